@@ -1,0 +1,7 @@
+// The park names its players, since a name that they chose could carry a message for free.
+pub table Player | title: Str {
+  heron          | "Heron"
+  carp           | "Carp"
+  cricket        | "Cricket"
+  sparrow        | "Sparrow"
+}

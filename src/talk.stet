@@ -1,0 +1,77 @@
+// Handles one connection: it finds the player a seat, and then carries lines both ways.
+import net
+import tasks
+import server/listener
+import ./command
+import ./park { Seat }
+
+const max_line_size = 1024
+
+pub const options: listener.Options = listener.Options {
+  idle_timeout: 10m,  // Long enough to read the rules before joining.
+  shutdown_timeout: 4s,
+  memory_per_connection: 96 << 10,  // This allows for a full outbox.
+  limits: tasks.Limits { cpu: :per_slice(10s), memory: 2 << 20 },
+}
+
+const welcome = """
+  BEFORE THE FIRST WORD DRIES
+  A park at noon. Type join, or agree on any word with your friends: join willow.
+
+  """
+
+pub fn handle_connection(edit connection: listener.Connection) {
+  connection.send(welcome)
+  seat = find_seat(edit connection) else return
+
+  // A player may wait a long time for friends. TCP keepalive drops a dead connection.
+  connection.idle_timeout = forever
+  stay_seated(edit connection, seat)
+}
+
+// Returns none if the visitor quits without joining a circle.
+fn find_seat(edit connection: listener.Connection) -> Seat? {
+  loop {
+    connection.mark_idle()
+    match command.parse(connection.read_line(max_line_size)) {
+      some(:join(place)) => return park.join(place) catch :full {
+        connection.send("Four are there already. Try another place, as in: join willow.\n")
+        continue
+      }
+      some(:quit) => return none
+      none => connection.send("Type join first.\n")
+    }
+  }
+}
+
+fn stay_seated(edit connection: listener.Connection, seat: Seat) {
+  loop {
+    outbox = seat.take_outbox()
+    connection.send(outbox.text)
+    if outbox.is_last { return }
+
+    connection.mark_idle()
+    line =
+      connection.read_line_or(max_line_size, seat.changed(), () => seat.has_output()) else continue
+
+    match command.parse(line) {
+      some(:join(_)) =>
+        seat.act((circle, player) => circle.tell(player, "You've joined already.\n"))
+      some(:quit) => return
+      none => seat.act((circle, player) => circle.tell(player, "Nobody hears that.\n"))
+    }
+  }
+}
+
+// The listener calls this whenever a connection ends, unless handle_connection returned normally.
+pub fn send_goodbye(socket: net.Conn, reason: listener.EndReason) {
+  goodbye = match reason {
+    :full => "The park is full. Come back later.\n"
+    :draining => "The park is closing.\n"
+    :idle => "You doze off on a bench.\n"
+    :too_long => "That line is too long. Goodbye.\n"
+    :stopped(_) | :closed | :aborted => return
+  }
+
+  _ = Net.write(socket, goodbye)
+}
