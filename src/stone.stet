@@ -1,4 +1,5 @@
 // One paving stone in the row, and how its word looks as it dries.
+import ./player { Player }
 
 // `rate` is how many drops a stone loses each minute.
 pub table Heat | rate: Int {
@@ -9,7 +10,8 @@ pub table Heat | rate: Int {
 
 pub type Word = Text where 1 <= it.size <= 12, it.bytes.all(byte => byte is 'A'..='Z')
 
-pub data Stone { word: Word, heat: Heat, water: Size = 0 }
+// Only the player that it's `known_to` is told its heat.
+pub data Stone { word: Word, heat: Heat, known_to: Player, water: Size = 0 }
 
 // A word needs a drop for each letter.
 pub fn Stone.is_whole(self) -> Bool { @water >= @word.size }

@@ -1,0 +1,61 @@
+// What's settled at noon: the stones, the secrets and the water in the bucket.
+import random { Rng }
+import ./player { Player }
+import ./stone { Heat, Stone }
+import ./verses { Verse }
+
+// Minutes after noon. Each turn takes one.
+pub type Minute = Int where 0 <= it < 60
+
+pub type Players = List<Player> where 2 <= it.size <= 4
+
+pub data Deal {
+  players: Players,  // in the order of their turns
+  stones: List<Stone>,
+  lookout: Player,  // the one who knows `arrival`
+  arrival: Minute,
+} where 1 <= stones.size <= 8, stones.size <= arrival
+
+pub fn Deal.new(take players: Players, verse: Verse, edit rng: Rng) -> Deal {
+  words = verse.line.words().list()
+
+  // Every row has a stone of each heat.
+  var heats = List.filled_by(words.size, i => Heat.all[if i < 3 { i } else { rng.below(3) }])
+  rng.shuffle(edit heats)
+
+  // The stones are shared out as evenly as they can be.
+  var knowers = List.filled_by(words.size, i => players[i % players.size])
+  rng.shuffle(edit knowers)
+
+  stones =
+    List.filled_by(words.size, i => Stone { word: words[i], heat: heats[i], known_to: knowers[i] })
+
+  (earliest, latest) = arrival_window(words.size, players.size)
+  var turn_order = copy players
+  rng.shuffle(edit turn_order)
+  Deal {
+    players: turn_order,
+    stones,
+    lookout: players[rng.below(players.size)],
+    arrival: rng.between(earliest, latest),
+  }
+}
+
+// Everyone is told this much. Even at the earliest, each player has a turn to spare for a hint.
+pub fn arrival_window(word_count: Int, player_count: Int) -> (Minute, Minute) {
+  earliest = word_count + player_count
+  (earliest, earliest + 5)
+}
+
+// The drops that a word needs if the verse is brushed in the last minutes before she comes.
+pub fn Deal.water_for_word(self, at: Size) -> Int {
+  stone = @stones[at]
+  stone.word.size + stone.heat.rate * (@stones.size - at)
+}
+
+// The bucket holds what the verse needs, and some more for hints and guesses. It's rounded up to
+// tens, since the exact figure would let players work out their partners' stones.
+pub fn Deal.bucket(self) -> Size {
+  needed = List.filled_by(@stones.size, at => @water_for_word(at)).sum()
+  (needed + 6 * (@players.size + 1)).round_up(10)
+}
