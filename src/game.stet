@@ -1,0 +1,125 @@
+// The rules of one verse, from noon until she comes.
+import random { Rng }
+import ./deal { Deal, Minute }
+import ./hint { Hint, Letters, water_in }
+import ./player { Player }
+import ./stone { Stone }
+
+pub type Drops = Size where it >= 1
+
+// Stones are counted from 0 here.
+pub type Move = brush(stone: Size, drops: Drops) | write(Letters) | wait
+
+pub type Refusal = game_over | not_your_turn | no_such_stone | out_of_order | not_enough_water
+
+// The private fields hold the secrets.
+pub type Game {
+  pub readonly turns: List<Player>,  // The first has the brush.
+  pub readonly minute: Minute = 0,
+  pub readonly bucket: Size,
+  pub readonly words_begun: Size = 0,
+  pub readonly hints: List<Hint> = [],
+  stones: List<Stone>,
+  lookout: Player,
+  arrival: Minute,
+  rng: Rng,
+}
+  claim @minute <= @arrival and @words_begun <= @stones.size
+
+  // Water never returns to the bucket.
+  claim every method { @bucket <= old @bucket }
+
+  // Nothing changes when she comes, or a stone's word, its heat or who knows it.
+  claim every method { @arrival == old @arrival and @lookout == old @lookout }
+  claim every method {
+    @stones.size == (old @stones).size
+      and every i, stone in @stones { stone == Stone { ..(old @stones)[i], water: stone.water } }
+  }
+
+pub fn Game.new(deal: Deal, take rng: Rng) -> Game {
+  Game {
+    turns: deal.players,
+    bucket: deal.bucket(),
+    stones: deal.stones,
+    lookout: deal.lookout,
+    arrival: deal.arrival,
+    rng,
+  }
+}
+
+pub fn Game.is_over(self) -> Bool { @minute == @arrival }
+
+pub fn Game.is_won(self) -> Bool { @is_over() and @stones.all(stone => stone.is_whole()) }
+
+fn Move.cost(self) -> Size {
+  match self {
+    :brush(_, drops) => drops
+    :write(letters) => water_in(letters)
+    :wait => 0
+  }
+}
+
+fn Game.refusal(self, player: Player, move: Move) -> Refusal? {
+  if @is_over() { return :game_over }
+  if @turns.first() != some(player) { return :not_your_turn }
+  if move is :brush(stone, _) {
+    if stone >= @stones.size { return :no_such_stone }
+    if stone > @words_begun { return :out_of_order }
+  }
+
+  if move.cost() > @bucket { :not_enough_water } else { none }
+}
+
+// Makes a move, and then lets a minute of sun fall on every stone.
+pub fn Game.play(edit self, player: Player, move: Move) fails Refusal {
+  // A move is only made in its player's turn, and one that's refused changes nothing.
+  claim if succeeds {
+    (old @turns).first() == some(player) and @minute == old @minute + 1
+  }
+
+  claim if succeeds { @turns == (old @turns)[1..] + [player] }
+  claim if fails { identical(self, old self) }
+
+  // The bucket pays for every drop that's brushed and every letter that's written.
+  claim if succeeds {
+    old @bucket - @bucket == match move {
+      :brush(_, drops) => drops
+      :write(letters) => letters.count(letter => letter != ' ')
+      :wait => 0
+    }
+  }
+
+  // Each stone dries at its own rate, whatever the move.
+  claim if succeeds {
+    every i, stone in old @stones {
+      @stones[i].water == max(stone.water + poured_on(i, move) - stone.heat.rate, 0)
+    }
+  }
+
+  if @refusal(player, move) is some(reason) { fail reason }
+
+  @bucket -= move.cost()
+  match move {
+    :brush(stone, drops) => {
+      @stones[stone].water += drops
+      @words_begun = max(@words_begun, stone + 1)
+    }
+    :write(letters) => @hints.push(Hint { author: player, letters })
+    :wait => {}
+  }
+
+  for edit stone in @stones { stone.dry() }
+  for edit hint in @hints { hint.dry(edit @rng) }
+  @hints.retain(hint => water_in(hint.letters) > 0)
+
+  @minute += 1
+  _ = @turns.remove(0)
+  @turns.push(player)
+}
+
+spec fn poured_on(stone: Int, move: Move) -> Int {
+  if move is :brush(brushed, drops) and brushed == stone { drops } else { 0 }
+}
+
+// The others take the leaver's turns, so the verse can still be finished. The secrets go home too.
+pub fn Game.leave(edit self, player: Player) { @turns.retain(each => each != player) }

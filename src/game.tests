@@ -1,0 +1,52 @@
+import ./examples { game_after, write }
+
+test "just enough water on each stone wins" {
+  game = game_after([:wait, :wait, :brush(0, 10), :brush(1, 5), :brush(2, 7)])
+  expect game.is_won() and game.bucket == 18
+}
+
+test "one drop too few on any stone loses" {
+  (first, second, third) = each((9, 5, 7), (10, 4, 7), (10, 5, 6))
+  game = game_after([:wait, :wait, :brush(0, first), :brush(1, second), :brush(2, third)])
+  expect game.is_over() and not game.is_won()
+}
+
+test "a verse that's whole too early isn't won, but its words can be gone over" {
+  early: List<Move> = [:brush(0, 10), :brush(1, 7), :brush(2, 15)]
+  expect not game_after(early).is_won()
+  expect not game_after(early + [:wait, :wait]).is_won()
+  expect game_after(early + [:brush(0, 4), :wait]).is_won()
+}
+
+test "moves against the rules are refused" {
+  var game = game_after([])
+  expect game.play(:carp, :wait) fails :not_your_turn
+  expect game.play(:heron, :brush(1, 5)) fails :out_of_order
+  expect game.play(:heron, :brush(3, 5)) fails :no_such_stone
+  expect game.play(:heron, :brush(0, 41)) fails :not_enough_water
+  expect game.play(:heron, write("A".repeat(41))) fails :not_enough_water
+
+  game.play(:heron, :brush(0, 40))
+  for _ in 0..4 { game.play(game.turns[0], :wait) }
+  expect game.play(game.turns[0], :wait) fails :game_over
+}
+
+test "each hint takes a turn and a spare stone, and loses three letters a minute" {
+  var game = game_after([write("THIRD IS HOT"), write("SOON")])
+  expect game.bucket == 26 and game.minute == 2
+  expect game.hints.map(hint => (hint.author, Int(water_in(hint.letters))))
+    == [(Player.heron, 4), (Player.carp, 1)]
+
+  game.play(:heron, :wait)
+  expect game.hints.map(hint => Int(water_in(hint.letters))) == [1]
+  game.play(:carp, :wait)
+  expect game.hints.is_empty()
+}
+
+test "whoever stays takes the turns of a player who leaves" {
+  var game = game_after([:wait, :wait])
+  game.leave(:heron)
+  expect game.play(:heron, :wait) fails :not_your_turn
+  for move in [Move.brush(0, 10), :brush(1, 5), :brush(2, 7)] { game.play(:carp, move) }
+  expect game.is_won()
+}
