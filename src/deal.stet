@@ -47,15 +47,14 @@ pub fn arrival_window(word_count: Int, player_count: Int) -> (Minute, Minute) {
   (earliest, earliest + 5)
 }
 
-// The drops that a word needs if the verse is brushed in the last minutes before she comes.
-pub fn Deal.water_for_word(self, at: Size) -> Int {
-  stone = @stones[at]
-  stone.word.size + stone.heat.rate * (@stones.size - at)
+// The drops that each word needs if the verse is brushed in the last minutes before she comes.
+pub fn Deal.needs(self) -> List<Int> {
+  List.filled_by(
+    @stones.size,
+    i => @stones[i].word.size + @stones[i].heat.rate * (@stones.size - i),
+  )
 }
 
 // The bucket holds what the verse needs, and some more for hints and guesses. It's rounded up to
 // tens, since the exact figure would let players work out their partners' stones.
-pub fn Deal.bucket(self) -> Size {
-  needed = List.filled_by(@stones.size, at => @water_for_word(at)).sum()
-  (needed + 6 * (@players.size + 1)).round_up(10)
-}
+pub fn Deal.bucket(self) -> Size { (@needs().sum() + 6 * (@players.size + 1)).round_up(10) }

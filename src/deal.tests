@@ -40,6 +40,6 @@ test "the bucket has more than the verse needs, rounded up to tens" {
     arrival: 5,
   }
 
-  expect deal.water_for_word(0) == 11 and deal.water_for_word(1) == 8
+  expect deal.needs() == [11, 8]
   expect deal.bucket() == 40
 }

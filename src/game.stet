@@ -123,3 +123,41 @@ spec fn poured_on(stone: Int, move: Move) -> Int {
 
 // The others take the leaver's turns, so the verse can still be finished. The secrets go home too.
 pub fn Game.leave(edit self, player: Player) { @turns.retain(each => each != player) }
+
+// Plays a deal as friends would if they knew every secret: they wait until the last minutes, and
+// then give each word just what it needs. The server never calls this. It's here for its claim.
+pub fn rehearse(deal: Deal, take rng: Rng) -> Game {
+  // Every verse could be finished with water to spare.
+  claim succeeds and result.is_won() and result.bucket >= 18
+
+  var game = Game.new(deal, rng)
+  word_count = deal.stones.size
+  for minute in 0..deal.arrival - word_count {
+    invariant game.minute == minute and game.bucket == deal.bucket() and is_playing(game, deal)
+
+    game.play(game.turns[0], :wait)
+  }
+
+  for at in 0..word_count {
+    invariant game.minute == deal.arrival - word_count + at and game.words_begun >= at
+    invariant is_playing(game, deal)
+    invariant game.bucket == deal.bucket() - deal.needs()[..at].sum()
+    invariant every i in 0..at {
+      game.stones[i].water
+        >= deal.stones[i].word.size + deal.stones[i].heat.rate * (word_count - at)
+    }
+
+    game.play(game.turns[0], :brush(at, deal.needs()[at]))
+  }
+
+  game
+}
+
+spec fn is_playing(game: Game, deal: Deal) -> Bool {
+  game.arrival == deal.arrival
+    and game.turns.size == deal.players.size
+    and game.stones.size == deal.stones.size
+    and every i, stone in game.stones {
+      stone.word == deal.stones[i].word and stone.heat == deal.stones[i].heat
+    }
+}

@@ -1,3 +1,5 @@
+import random
+import ./verses
 import ./examples { game_after, write }
 
 test "just enough water on each stone wins" {
@@ -49,4 +51,14 @@ test "whoever stays takes the turns of a player who leaves" {
   expect game.play(:heron, :wait) fails :not_your_turn
   for move in [Move.brush(0, 10), :brush(1, 5), :brush(2, 7)] { game.play(:carp, move) }
   expect game.is_won()
+}
+
+test "every verse can be won as it's really dealt" (seed: Int) {
+  var rng = random.new(seed)
+  for count in 2..=4 {
+    for verse in verses.for_circle(count) {
+      game = rehearse(Deal.new(Player.all[..count], verse, edit rng), rng)
+      expect game.is_won() and 6 * (count + 1) <= game.bucket < 6 * (count + 1) + 10
+    }
+  }
 }
