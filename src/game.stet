@@ -1,9 +1,11 @@
 // The rules of one verse, from noon until she comes.
+part view
+
 import random { Rng }
 import ./deal { Deal, Minute }
 import ./hint { Hint, Letters, water_in }
 import ./player { Player }
-import ./stone { Stone }
+import ./stone { Heat, Stone, Word, is_legible }
 
 pub type Drops = Size where it >= 1
 
@@ -12,7 +14,7 @@ pub type Move = brush(stone: Size, drops: Drops) | write(Letters) | wait
 
 pub type Refusal = game_over | not_your_turn | no_such_stone | out_of_order | not_enough_water
 
-// The private fields hold the secrets.
+// The private fields hold the secrets, which other modules can only see through `view`.
 pub type Game {
   pub readonly turns: List<Player>,  // The first has the brush.
   pub readonly minute: Minute = 0,

@@ -62,3 +62,17 @@ test "every verse can be won as it's really dealt" (seed: Int) {
     }
   }
 }
+
+test "partners see the same paving, but different secrets" {
+  game = game_after([:brush(0, 7)])
+  heron = game.view(:heron)
+  carp = game.view(:carp)
+
+  for view in [heron, carp] {
+    expect view.stones.map(stone => stone.face.utf8_lossy()) == ["Come", "   ", "   "]
+  }
+
+  expect heron.arrival == some(5) and carp.arrival is none
+  expect heron.stones.map(stone => stone.heat) == [some(:warm), none, none]
+  expect carp.stones.map(stone => stone.heat) == [none, some(:cool), some(:hot)]
+}

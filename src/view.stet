@@ -1,0 +1,74 @@
+// All that one player may be told about a game.
+part of game
+
+pub data StoneView { word: Word, face: List<u8>, heat: Heat? }
+
+pub data View {
+  minute: Minute,
+  bucket: Size,
+  turns: List<Player>,
+  words_begun: Size,
+  stones: List<StoneView>,
+  hints: List<Hint>,
+  arrival: Minute?,
+}
+
+pub fn Game.view(self, viewer: Player) -> View {
+  // Players are told their own secrets truly, and nobody else's.
+  claim result.arrival == if viewer == @lookout { some(@arrival) } else { none }
+  claim result.stones.size == @stones.size and every i, stone in @stones {
+    result.stones[i].heat == if stone.known_to == viewer { some(stone.heat) } else { none }
+  }
+
+  // What she reads is what's on the stones.
+  claim if @is_over() {
+    every i, stone in @stones { result.stones[i].face == stone.face() }
+  }
+
+  stones = @stones.map(stone => StoneView {
+    word: stone.word,
+    face: stone.face(),
+    heat: if stone.known_to == viewer { stone.heat } else { none },
+  })
+
+  View {
+    minute: @minute,
+    bucket: @bucket,
+    turns: @turns,
+    words_begun: @words_begun,
+    stones,
+    hints: @hints,
+    arrival: if viewer == @lookout { @arrival } else { none },
+  }
+}
+
+// A player can't tell apart two games that differ only in other players' secrets, in water that
+// doesn't show, or in the luck that's still to come.
+pub proof fn secrets_are_kept(a: Game, b: Game, viewer: Player) {
+  require a.minute == b.minute, a.bucket == b.bucket, a.turns == b.turns
+  require a.words_begun == b.words_begun, a.hints == b.hints, a.stones.size == b.stones.size
+  require every i, stone in a.stones {
+    stone.word == b.stones[i].word and stone.face() == b.stones[i].face()
+  }
+
+  require every i, stone in a.stones {
+    if stone.known_to == viewer or b.stones[i].known_to == viewer {
+      stone.known_to == b.stones[i].known_to and stone.heat == b.stones[i].heat
+    }
+  }
+
+  require if a.lookout == viewer or b.lookout == viewer {
+    a.lookout == b.lookout and a.arrival == b.arrival
+  }
+
+  claim a.view(viewer) == b.view(viewer)
+}
+
+// The verdict agrees with the paving: they've won exactly when she can read every letter.
+pub proof fn a_win_is_legible(game: Game, viewer: Player) {
+  require game.is_over()
+
+  claim game.is_won() == every seen in game.view(viewer).stones {
+    every i in 0..seen.word.size { is_legible(seen.face[i], seen.word[i]) }
+  }
+}
