@@ -1,0 +1,99 @@
+// Draws the game as text. It's only ever given a View, so it has no secret to let slip.
+import ./deal { Minute, arrival_window }
+import ./game { StoneView, View }
+import ./player { Player }
+import ./verses { Verse }
+
+// A silent film's title card.
+fn caption(text: Str) -> Text { "        ~ {text} ~\n" }
+
+fn clock(minute: Minute) -> Text { "12:{minute.zero_pad(2)}" }
+
+// What a player is told as a verse begins.
+pub fn briefing(view: View) -> Text {
+  (earliest, latest) = arrival_window(view.stones.size, view.turns.size)
+  "\n"
+    + caption("NOON. THE PAVING SHIMMERS.")
+    + "\n"
+    + "The verse: {view.stones.map(stone => stone.word).join(" ")}\n"
+    + "She will pass between {clock(earliest)} and {clock(latest)}. One of you knows when.\n"
+    + "Turns go {view.turns.map(player => player.title).join(", ")}. "
+    + "Only you see the heats in your row.\n"
+}
+
+// What a player is shown each minute until she comes.
+pub fn frame(view: View, viewer: Player) -> Text {
+  var text = "\n{clock(view.minute)}   {view.bucket.with_noun("drop", "drops")} in the bucket\n\n"
+  text.add(row("stone", view, (i, _) => "{i + 1}"))
+  text.add(paving(view))
+  text.add(row("verse", view, (_, stone) => stone.word))
+  text.add(row("heat", view, (_, stone) => stone.heat.map(heat => heat.name) else "?"))
+  text.add("\n")
+
+  // Blanks at either end would tell how long the hint once was.
+  for hint in view.hints {
+    text.add("On {hint.author.title}'s spare stone:  {hint.letters.trim().utf8_lossy()}\n")
+  }
+
+  if view.arrival is some(arrival) {
+    left = (arrival - view.minute).with_noun("minute", "minutes")
+    text.add("Only you know that she comes at {clock(arrival)}, in {left}.\n")
+  }
+
+  text + prompt(view, viewer)
+}
+
+pub fn prompt(view: View, viewer: Player) -> Text {
+  if view.turns[0] != viewer { return "{view.turns[0].title} has the brush.\n" }
+  next = view.stones.get(view.words_begun)
+    else return "Your turn: brush WORD DROPS to go over a word, write TEXT or wait.\n"
+  "Your turn: brush DROPS for {next.word} ({next.word.size} letters), write TEXT or wait.\n"
+}
+
+// What everyone is shown when she has come.
+pub fn ending(view: View, verse: Verse, is_won: Bool) -> Text {
+  reading = view.stones.map(stone => stone.face.utf8_lossy().upper_ascii()).join(" ")
+  verdict = if is_won {
+    "Every letter was wet, with {view.bucket.with_noun("drop", "drops")} to spare. You win."
+  } else {
+    "It should have read: {verse.line}"
+  }
+
+  "\n{clock(view.minute)}\n"
+    + caption("SHE IS HERE. SHE LOOKS DOWN.")
+    + "\n"
+    + paving(view)
+    + "\nShe reads: \"{reading}\"\n\n"
+    + caption(if is_won { verse.reply[..] } else { puzzlement(reading, verse) })
+    + "\n{verdict}\n"
+}
+
+fn puzzlement(reading: Str, verse: Verse) -> Str {
+  letters = verse.line.bytes.count(byte => byte.is_letter())
+  reaction(100 * reading.bytes.count(byte => byte.is_letter()) / letters)
+}
+
+table reaction(percent_read: Int) -> Str {
+  0       => "ONLY PAVING. SHE WALKS ON."
+  1..=39  => "SHE LOOKS UP FOR RAIN."
+  40..=79 => "SHE ADMIRES THE PENMANSHIP, AND WALKS ON."
+  else    => "SHE ALMOST SMILES. IT WILL NAG HER ALL DAY."
+}
+
+// A stone has room for its word, or for the name of its heat.
+fn width(stone: StoneView) -> Size { max(stone.word.size, 4) }
+
+const margin = 6
+
+fn row(label: Str, view: View, cell: fn(Int, StoneView) -> Text) -> Text {
+  var text = label.pad_end(margin)
+  for i, stone in view.stones { text.add("  {cell(i, stone).pad_end(width(stone))} ") }
+  "{text.trim_end()}\n"
+}
+
+fn paving(view: View) -> Text {
+  indent = " ".repeat(margin)
+  edges = view.stones.map(stone => "-".repeat(width(stone) + 2)).join("+")
+  faces = view.stones.map(stone => stone.face.utf8_lossy().pad_end(width(stone))).join(" | ")
+  "{indent}+{edges}+\n{indent}| {faces} |\n{indent}+{edges}+\n"
+}

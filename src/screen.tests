@@ -1,0 +1,83 @@
+import random
+import ./deal { Deal }
+import ./examples { game_after, write }
+import ./game { Game, Move }
+import ./verses
+
+const verse = Verse { line: "COME FOR TEA", reply: "SHE COMES." }
+
+fn ending_after(moves: [Move]) -> Text {
+  game = game_after(moves)
+  ending(game.view(:carp), verse, game.is_won())
+}
+
+test "the lookout's frame" {
+  expect frame(game_after([]).view(:heron), :heron) == """
+
+    12:00   40 drops in the bucket
+
+    stone   1      2      3
+          +------+------+------+
+          |      |      |      |
+          +------+------+------+
+    verse   COME   FOR    TEA
+    heat    warm   ?      ?
+
+    Only you know that she comes at 12:05, in 5 minutes.
+    Your turn: brush DROPS for COME (4 letters), write TEXT or wait.
+
+    """
+}
+
+test "a partner's frame" {
+  expect frame(game_after([:brush(0, 7), write("AAAA")]).view(:carp), :carp).ends_with("""
+          | com. |      |      |
+          +------+------+------+
+    verse   COME   FOR    TEA
+    heat    ?      cool   hot
+
+    On Carp's spare stone:  A
+    Heron has the brush.
+
+    """)
+}
+
+test "the ending shows exactly what she read" {
+  expect ending_after([:wait, :wait, :brush(0, 8), :brush(1, 1), :brush(2, 9)]) == """
+
+    12:05
+            ~ SHE IS HERE. SHE LOOKS DOWN. ~
+
+          +------+------+------+
+          | c.m. |      | TeA  |
+          +------+------+------+
+
+    She reads: "C.M.     TEA"
+
+            ~ SHE ADMIRES THE PENMANSHIP, AND WALKS ON. ~
+
+    It should have read: COME FOR TEA
+
+    """
+}
+
+test "she only replies to a whole verse" {
+  won = ending_after([:wait, :wait, :brush(0, 10), :brush(1, 5), :brush(2, 7)])
+  expect won.contains("She reads: \"COME FOR TEA\"\n\n        ~ SHE COMES. ~\n")
+  expect won.ends_with("Every letter was wet, with 18 drops to spare. You win.\n")
+
+  expect ending_after([:wait, :wait, :brush(0, 10), :brush(1, 5), :brush(2, 6)]).contains("ALMOST")
+  expect ending_after([:wait, :wait, :wait, :wait, :brush(0, 3)]).contains("RAIN")
+  expect ending_after([:wait, :wait, :wait, :wait, :wait]).contains("ONLY PAVING")
+}
+
+test "every verse fits in 80 columns" {
+  count = each(2, 3, 4)
+  for each_verse in verses.for_circle(count) {
+    var rng = random.new(0)
+    deal = Deal.new(Player.all[..count], each_verse, edit rng)
+    view = Game.new(deal, rng).view(deal.lookout)
+    text = briefing(view) + frame(view, view.turns[0]) + ending(view, each_verse, true)
+    for line in text.lines() { expect line.size <= 80 }
+  }
+}
