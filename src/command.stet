@@ -1,22 +1,46 @@
 // Reads the lines that players type.
+import ./game { Drops }
+import ./hint { Letters }
 
-pub type Command = join(place: Text) | quit
+// `stone` is a word of the verse or a stone's number. Without it, the next word is meant.
+pub type Command =
+  | join(place: Text)
+  | start
+  | brush(stone: Text?, drops: Drops)
+  | write(Letters)
+  | wait
+  | look
+  | quit
 
-const default_place = "gate"
+pub table Mistake | advice: Str {
+  unknown         | "Nobody hears that. You can start, brush, write, wait, look or quit."
+  bad_brush       | "Say how many drops, from 1 up: brush 12, or brush WORD 12."
+  bad_hint        | "Write something in plain letters, digits and marks: write THIRD IS HOT."
+}
 
-// Returns none if the line isn't a command. Case and extra spaces don't matter.
-pub fn parse(line: [u8]) -> Command? {
-  text = (try line.utf8()).lower_ascii()
-  match text.words().list() {
-    ["join"] => :join(default_place)
-    ["join", place] => :join(place)
-    ["quit"] => :quit
-    else => none
+const default_place = "GATE"
+
+// Case and extra spaces don't matter, so the gaps in a hint can't carry a message for free.
+pub fn parse(line: [u8]) -> Command fails Mistake {
+  text = line.utf8_lossy().upper_ascii()
+  words = text.words().list()
+  match words {
+    ["JOIN"] => :join(default_place)
+    ["JOIN", place] => :join(place)
+    ["START"] => :start
+    ["BRUSH", drops] => :brush(none, parse_drops(drops))
+    ["BRUSH", stone, drops] => :brush(stone, parse_drops(drops))
+    ["BRUSH", ..] => fail Mistake.bad_brush
+    ["WRITE"] => fail Mistake.bad_hint
+    ["WRITE", ..] =>
+      :write(Letters.of(words[1..].join(" ").into_bytes()) else fail Mistake.bad_hint)
+    ["WAIT"] => :wait
+    [] | ["LOOK"] => :look
+    ["QUIT"] => :quit
+    else => fail Mistake.unknown
   }
 }
 
-expect parse("join") == :join("gate")
-expect parse("  JOIN  Willow ") == :join("willow")
-expect parse("quit") == :quit
-expect parse("hello") is none
-expect parse([255]) is none
+fn parse_drops(text: Str) -> Drops {
+  Drops.of(text.to_int() else fail Mistake.bad_brush) else fail Mistake.bad_brush
+}

@@ -71,3 +71,54 @@ test "a shutdown says goodbye, and doesn't wait for a player" with scenarios {
     expect receive("a") == "The park is closing.\n"
   })
 }
+
+// Seats "a" and "b" and starts a verse. Returns whose turn it is, and then the partner.
+fn start_verse() -> (Text, Text) {
+  _ = send("a", "join")
+  _ = send("b", "join")
+  _ = receive("a")
+  has_a_the_brush = send("a", "start").contains("Your turn")
+  expect receive("b").contains("Your turn") != has_a_the_brush
+  if has_a_the_brush { ("a", "b") } else { ("b", "a") }
+}
+
+test "a hint reaches the partner three letters short" with scenarios {
+  with_server(() => {
+    (writer, partner) = start_verse()
+    _ = send(writer, "write zzzzzzzzzz")
+    expect receive(partner).count("Z") == 7
+    expect send("c", "join").contains("They're in the middle of a verse there.")
+  })
+}
+
+test "of two who start at once, only one deals a verse" with scenarios {
+  with_server(() => {
+    for i in 0..2 { _ = send("client-{i}", "join") }
+    replies = simulate(only: [], () => tasks.map_index(2, i => send("client-{i}", "start")))
+    for reply in replies { expect reply.count("The verse:") == 1 }
+    expect replies.count(reply => reply.contains("You've started already.")) == 1
+  })
+}
+
+test "players who all move at once see the same minutes, and nobody moves twice" with scenarios {
+  with_server(() => {
+    (first, second) = start_verse()
+    replies = simulate(only: [], () => tasks.map([first, second], name => send(name, "wait")))
+    has_second_moved = not replies[1].contains("Not yet")
+    for reply in replies {
+      expect reply.count("12:01   ") == 1 and not reply.contains("12:03   ")
+      expect reply.contains("12:02   ") == has_second_moved
+    }
+  })
+}
+
+test "a place is free again once everyone has dropped out of its verse" with scenarios {
+  with_server(() => {
+    (first, second) = start_verse()
+    close(first)
+    expect receive(second).contains("goes home.\nYour turn")
+    close(second)
+    wait(1s)
+    expect send("c", "join").contains("Here: Heron. Waiting for a friend.")
+  })
+}

@@ -20,9 +20,10 @@ pub fn new() -> SharedState<Park> { shared_state.new(Park {}, Park.visit_tables)
 pub unique type Seat { place: Text, player: Player } cleanup leave(place, player)
 
 pub fn join(place: Str) -> Seat {
+  seed = Random.bytes(8).load_le64(0)
   player = shared_state.change(Shared, (park, tx) => {
     tx.wake_all(circle_changed.derive_from_text(place))
-    park.circles.get_or_insert(place, Circle.new()).join()
+    park.circles.get_or_insert(place, Circle.new(seed)).join()
   })
 
   Seat { place, player }

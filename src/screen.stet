@@ -1,6 +1,6 @@
 // Draws the game as text. It's only ever given a View, so it has no secret to let slip.
 import ./deal { Minute, arrival_window }
-import ./game { StoneView, View }
+import ./game { Refusal, StoneView, View }
 import ./player { Player }
 import ./verses { Verse }
 
@@ -44,10 +44,22 @@ pub fn frame(view: View, viewer: Player) -> Text {
 }
 
 pub fn prompt(view: View, viewer: Player) -> Text {
+  if view.bucket == 0 { return "There is nothing to do but watch.\n" }
   if view.turns[0] != viewer { return "{view.turns[0].title} has the brush.\n" }
   next = view.stones.get(view.words_begun)
     else return "Your turn: brush WORD DROPS to go over a word, write TEXT or wait.\n"
   "Your turn: brush DROPS for {next.word} ({next.word.size} letters), write TEXT or wait.\n"
+}
+
+pub fn refusal(reason: Refusal, view: View) -> Text {
+  match reason {
+    :game_over => "She has already passed.\n"
+    :not_your_turn => "Not yet: {view.turns[0].title} has the brush.\n"
+    :no_such_stone => "Name a word of the verse, as in: brush {view.stones[0].word} 5.\n"
+    :out_of_order =>
+      "The verse is written in order: {view.stones[view.words_begun].word} is next.\n"
+    :not_enough_water => "The bucket only holds {view.bucket.with_noun("drop", "drops")}.\n"
+  }
 }
 
 // What everyone is shown when she has come.

@@ -33,13 +33,14 @@ pub fn handle_connection(edit connection: listener.Connection) {
 fn find_seat(edit connection: listener.Connection) -> Seat? {
   loop {
     connection.mark_idle()
-    match command.parse(connection.read_line(max_line_size)) {
-      some(:join(place)) => return park.join(place) catch :full {
-        connection.send("Four are there already. Try another place, as in: join willow.\n")
+    line = connection.read_line(max_line_size)
+    match some(command.parse(line)) catch _ { none } {
+      some(:join(place)) => return park.join(place) catch refusal {
+        connection.send("{refusal.advice} Try another place, as in: join pond.\n")
         continue
       }
       some(:quit) => return none
-      none => connection.send("Type join first.\n")
+      else => connection.send("Type join, or join and one word.\n")
     }
   }
 }
@@ -54,12 +55,7 @@ fn stay_seated(edit connection: listener.Connection, seat: Seat) {
     line =
       connection.read_line_or(max_line_size, seat.changed(), () => seat.has_output()) else continue
 
-    match command.parse(line) {
-      some(:join(_)) =>
-        seat.act((circle, player) => circle.tell(player, "You've joined already.\n"))
-      some(:quit) => return
-      none => seat.act((circle, player) => circle.tell(player, "Nobody hears that.\n"))
-    }
+    seat.act((circle, player) => circle.hear(player, line))
   }
 }
 

@@ -1,0 +1,89 @@
+import ./examples { game_after }
+
+// Heron and Carp, at noon of the small example game, with nothing left to read.
+fn small_circle() -> Circle {
+  var circle = Circle.new(0)
+  for _ in 0..2 { _ = circle.join() }
+  verse = Verse { line: "COME FOR TEA", reply: "SHE COMES." }
+  circle.round = Round { verse, game: game_after([]) }
+  for player in circle.outboxes.keys() { _ = circle.news(player) }
+  circle
+}
+
+fn Circle.news(edit self, player: Player) -> Text { @take_outbox(player).text }
+
+fn Circle.game(self) -> Game { (@round else panic("no game")).game }
+
+fn Circle.take_turns(edit self, lines: [Str]) {
+  for line in lines { @hear(@game().turns[0], line) }
+}
+
+test "a stone is named by its word or its number, or else is the next" {
+  var circle = small_circle()
+  circle.take_turns(["wait", "brush 1", "brush come 10", "brush 2 5", "brush 7"])
+  for player in [Player.heron, :carp] {
+    expect circle.news(player).ends_with(
+      "17 drops to spare. You win.\n\nHere: Heron, Carp. Type start when you're ready.\n"
+    )
+  }
+}
+
+test "a refused line costs nothing, and the partner hears nothing of it" {
+  (player, line, reply) = each(
+    (Player.carp, "wait", "Not yet: Heron has the brush."),
+    (Player.carp, "write SOON", "Not yet: Heron has the brush."),
+    (Player.heron, "brush 41", "The bucket only holds 40 drops."),
+    (Player.heron, "brush tea 5", "The verse is written in order: COME is next."),
+    (Player.heron, "brush 0 5", "Name a word of the verse, as in: brush COME 5."),
+    (Player.heron, "start", "You've started already."),
+    (Player.heron, "she comes at five", command.Mistake.unknown.advice),
+  )
+  var circle = small_circle()
+  circle.hear(player, line)
+  expect circle.news(player) == "{reply}\n"
+  for viewer in [Player.heron, :carp] {
+    expect circle.news(viewer) == ""
+    expect circle.game().view(viewer) == game_after([]).view(viewer)
+  }
+}
+
+test "once the bucket is empty, the minutes pass by themselves" {
+  var circle = small_circle()
+  circle.take_turns(["brush 40"])
+  news = circle.news(:carp)
+  expect news.count("There is nothing to do but watch.") == 4
+  expect news.contains("She reads: \"COME        \"")
+}
+
+test "the brush passes on when its holder leaves, and nobody joins until she has come" {
+  var circle = small_circle()
+  circle.leave(:heron)
+  expect circle.news(:carp).starts_with("Heron goes home.\nYour turn")
+  expect circle.join() fails :playing
+
+  circle.take_turns(["wait", "wait", "brush 10", "brush 5", "brush 7"])
+  expect circle.news(:carp).ends_with("You win.\n\nHere: Carp. Waiting for a friend.\n")
+  circle.hear(:carp, "start")
+  expect circle.news(:carp) == "It takes at least two.\n"
+  expect circle.join() == :heron
+}
+
+test "a circle meets every verse before it repeats one" {
+  var circle = small_circle(), seen = Set<Text>()
+  for _ in 0..8 {
+    while circle.round is not none { circle.take_turns(["wait"]) }
+    circle.hear(:carp, "start")
+    expect seen.add((circle.round else panic("no game")).verse.line)
+  }
+}
+
+test "a player who reads nothing is let go, and holds up nobody" {
+  var circle = small_circle()
+  for _ in 0..1000 { circle.hear(:carp, "look") }
+  circle.take_turns(["wait"])
+  expect circle.news(:heron).contains("12:01")
+
+  outbox = circle.take_outbox(:carp)
+  expect outbox.is_last and outbox.text.ends_with("You fell too far behind.\n")
+  expect outbox.text.size < max_outbox_size + 100
+}
