@@ -24,6 +24,7 @@ pub fn briefing(view: View) -> Text {
 // What a player is shown each minute until she comes.
 pub fn frame(view: View, viewer: Player) -> Text {
   var text = "\n{clock(view.minute)}   {view.bucket.with_noun("drop", "drops")} in the bucket\n\n"
+  if view.footsteps is some(minutes) { text.add(caption(footsteps(minutes)) + "\n") }
   text.add(row("stone", view, (i, _) => "{i + 1}"))
   text.add(paving(view))
   text.add(row("verse", view, (_, stone) => stone.word))
@@ -41,6 +42,12 @@ pub fn frame(view: View, viewer: Player) -> Text {
   }
 
   text + prompt(view, viewer)
+}
+
+table footsteps(minutes_away: Minute) -> Str {
+  1    => "HER STEP. ONE MINUTE."
+  2    => "FOOTSTEPS ON THE BRIDGE. TWO MINUTES."
+  else => "FAR OFF, FOOTSTEPS. THREE MINUTES."
 }
 
 pub fn prompt(view: View, viewer: Player) -> Text {

@@ -81,3 +81,15 @@ test "every verse fits in 80 columns" {
     for line in text.lines() { expect line.size <= 80 }
   }
 }
+
+test "her footsteps are announced to everyone, in the last three minutes only" {
+  (minute, announced) = each(
+    (1, ""),
+    (2, "~ FAR OFF, FOOTSTEPS. THREE MINUTES. ~"),
+    (3, "~ FOOTSTEPS ON THE BRIDGE. TWO MINUTES. ~"),
+    (4, "~ HER STEP. ONE MINUTE. ~"),
+  )
+  viewer = each(Player.heron, Player.carp)
+  text = frame(game_after(List.filled(minute, Move.wait)).view(viewer), viewer)
+  expect text.lines().filter(line => line.contains("~")).join("").trim() == announced
+}

@@ -1,6 +1,9 @@
 // All that one player may be told about a game.
 part of game
 
+// Everyone hears her for this many minutes, which is too few to brush a verse in.
+const earshot = 3
+
 pub data StoneView { word: Word, face: List<u8>, heat: Heat? }
 
 pub data View {
@@ -11,6 +14,7 @@ pub data View {
   stones: List<StoneView>,
   hints: List<Hint>,
   arrival: Minute?,
+  footsteps: Minute?,  // how many minutes away she is, once she can be heard
 }
 
 pub fn Game.view(self, viewer: Player) -> View {
@@ -31,6 +35,7 @@ pub fn Game.view(self, viewer: Player) -> View {
     heat: if stone.known_to == viewer { stone.heat } else { none },
   })
 
+  minutes_left = @arrival - @minute
   View {
     minute: @minute,
     bucket: @bucket,
@@ -39,6 +44,7 @@ pub fn Game.view(self, viewer: Player) -> View {
     stones,
     hints: @hints,
     arrival: if viewer == @lookout { @arrival } else { none },
+    footsteps: if minutes_left <= earshot { minutes_left } else { none },
   }
 }
 
@@ -60,6 +66,9 @@ pub proof fn secrets_are_kept(a: Game, b: Game, viewer: Player) {
   require if a.lookout == viewer or b.lookout == viewer {
     a.lookout == b.lookout and a.arrival == b.arrival
   }
+
+  // In her last three minutes, her footsteps give the time away.
+  require if min(a.arrival, b.arrival) - a.minute <= 3 { a.arrival == b.arrival }
 
   claim a.view(viewer) == b.view(viewer)
 }
