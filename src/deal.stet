@@ -1,6 +1,7 @@
-// What's settled at noon: the stones, the secrets and the water in the bucket.
+// What's settled at noon: the stones, the secrets, the shadows and the water in the bucket.
 import random { Rng }
 import ./player { Player }
+import ./shadow { Shadow }
 import ./stone { Heat, Stone }
 import ./verses { Verse }
 
@@ -14,6 +15,7 @@ pub data Deal {
   stones: List<Stone>,
   lookout: Player,  // the one who knows `arrival`
   arrival: Minute,
+  shadows: List<Shadow> = [],
 } where 1 <= stones.size <= 8, stones.size <= arrival
 
 pub fn Deal.new(take players: Players, verse: Verse, edit rng: Rng) -> Deal {
@@ -38,6 +40,7 @@ pub fn Deal.new(take players: Players, verse: Verse, edit rng: Rng) -> Deal {
     stones,
     lookout: players[rng.below(players.size)],
     arrival: rng.between(earliest, latest),
+    shadows: shadow.schedule(words.size, edit rng),
   }
 }
 

@@ -5,6 +5,7 @@ import random { Rng }
 import ./deal { Deal, Minute }
 import ./hint { Hint, Letters, water_in }
 import ./player { Player }
+import ./shadow { Caster, Shadow }
 import ./stone { Heat, Stone, Word, is_legible }
 
 pub type Drops = Size where it >= 1
@@ -24,6 +25,7 @@ pub type Game {
   stones: List<Stone>,
   lookout: Player,
   arrival: Minute,
+  shadows: List<Shadow>,
   rng: Rng,
 }
   claim @minute <= @arrival and @words_begun <= @stones.size
@@ -45,6 +47,7 @@ pub fn Game.new(deal: Deal, take rng: Rng) -> Game {
     stones: deal.stones,
     lookout: deal.lookout,
     arrival: deal.arrival,
+    shadows: deal.shadows,
     rng,
   }
 }

@@ -24,6 +24,7 @@ pub fn briefing(view: View) -> Text {
 // What a player is shown each minute until she comes.
 pub fn frame(view: View, viewer: Player) -> Text {
   var text = "\n{clock(view.minute)}   {view.bucket.with_noun("drop", "drops")} in the bucket\n\n"
+  if view.new_shadow is some(caster) { text.add(caption(caster.caption) + "\n") }
   if view.footsteps is some(minutes) { text.add(caption(footsteps(minutes)) + "\n") }
   text.add(row("stone", view, (i, _) => "{i + 1}"))
   text.add(paving(view))

@@ -1,7 +1,8 @@
 import random
 import ./deal { Deal }
-import ./examples { game_after, write }
+import ./examples { game_after, small_deal, write }
 import ./game { Game, Move }
+import ./shadow { Shadow }
 import ./verses
 
 const verse = Verse { line: "COME FOR TEA", reply: "SHE COMES." }
@@ -92,4 +93,21 @@ test "her footsteps are announced to everyone, in the last three minutes only" {
   viewer = each(Player.heron, Player.carp)
   text = frame(game_after(List.filled(minute, Move.wait)).view(viewer), viewer)
   expect text.lines().filter(line => line.contains("~")).join("").trim() == announced
+}
+
+test "a shadow hides each stone that it crosses, but not from her" {
+  deal = Deal {
+    ..small_deal(),
+    shadows: [Shadow { caster: :kite, first_minute: 3, first_stone: 0 }],
+  }
+
+  moves: List<Move> = [:wait, :wait, :brush(0, 10), :brush(1, 5), :brush(2, 7)]
+  entering = frame(game_after(moves[..3], deal).view(:carp), :carp)
+  expect entering.contains("~ A KITE'S SHADOW.") and entering.contains("| //// |      |      |")
+
+  passing = frame(game_after(moves[..4], deal).view(:carp), :carp)
+  expect not passing.contains("KITE") and passing.contains("| CoMe | ///  |      |")
+
+  game = game_after(moves, deal)
+  expect ending(game.view(:carp), verse, game.is_won()) == ending_after(moves)
 }

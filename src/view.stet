@@ -4,6 +4,9 @@ part of game
 // Everyone hears her for this many minutes, which is too few to brush a verse in.
 const earshot = 3
 
+const shade: u8 = '/'
+
+// In a shadow, `face` is all `shade`.
 pub data StoneView { word: Word, face: List<u8>, heat: Heat? }
 
 pub data View {
@@ -15,6 +18,7 @@ pub data View {
   hints: List<Hint>,
   arrival: Minute?,
   footsteps: Minute?,  // how many minutes away she is, once she can be heard
+  new_shadow: Caster?,
 }
 
 pub fn Game.view(self, viewer: Player) -> View {
@@ -29,10 +33,13 @@ pub fn Game.view(self, viewer: Player) -> View {
     every i, stone in @stones { result.stones[i].face == stone.face() }
   }
 
-  stones = @stones.map(stone => StoneView {
-    word: stone.word,
-    face: stone.face(),
-    heat: if stone.known_to == viewer { stone.heat } else { none },
+  stones = List.filled_by(@stones.size, i => {
+    stone = @stones[i]
+    StoneView {
+      word: stone.word,
+      face: if @is_in_shadow(i) { List.filled(stone.word.size, shade) } else { stone.face() },
+      heat: if stone.known_to == viewer { stone.heat } else { none },
+    }
   })
 
   minutes_left = @arrival - @minute
@@ -45,13 +52,19 @@ pub fn Game.view(self, viewer: Player) -> View {
     hints: @hints,
     arrival: if viewer == @lookout { @arrival } else { none },
     footsteps: if minutes_left <= earshot { minutes_left } else { none },
+    new_shadow: @shadows.first_where(shadow => shadow.first_minute == @minute)?.caster,
   }
+}
+
+// She reads in full sun.
+fn Game.is_in_shadow(self, stone: Size) -> Bool {
+  not @is_over() and @shadows.any(shadow => shadow.covers(stone, @minute))
 }
 
 // A player can't tell apart two games that differ only in other players' secrets, in water that
 // doesn't show, or in the luck that's still to come.
 pub proof fn secrets_are_kept(a: Game, b: Game, viewer: Player) {
-  require a.minute == b.minute, a.bucket == b.bucket, a.turns == b.turns
+  require a.minute == b.minute, a.bucket == b.bucket, a.turns == b.turns, a.shadows == b.shadows
   require a.words_begun == b.words_begun, a.hints == b.hints, a.stones.size == b.stones.size
   require every i, stone in a.stones {
     stone.word == b.stones[i].word and stone.face() == b.stones[i].face()
