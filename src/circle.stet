@@ -69,6 +69,7 @@ pub fn Circle.hear(edit self, player: Player, line: [u8]) {
       round = @round else return @tell(player, @roll_call())
       @tell(player, screen.frame(round.game.view(player), player))
     }
+    :help => @tell(player, screen.help)
     :quit => {
       @tell(player, "You shake out your brush and go home.\n")
       @outboxes[player].is_last = true

@@ -10,10 +10,11 @@ pub type Command =
   | write(Letters)
   | wait
   | look
+  | help
   | quit
 
 pub table Mistake | advice: Str {
-  unknown         | "Nobody hears that. You can start, brush, write, wait, look or quit."
+  unknown         | "Nobody hears that. The only way to talk is to write. Type help for more."
   bad_brush       | "Say how many drops, from 1 up: brush 12, or brush WORD 12."
   bad_hint        | "Write something in plain letters, digits and marks: write THIRD IS HOT."
 }
@@ -36,6 +37,7 @@ pub fn parse(line: [u8]) -> Command fails Mistake {
       :write(Letters.of(words[1..].join(" ").into_bytes()) else fail Mistake.bad_hint)
     ["WAIT"] => :wait
     [] | ["LOOK"] => :look
+    ["HELP"] => :help
     ["QUIT"] => :quit
     else => fail Mistake.unknown
   }

@@ -122,3 +122,14 @@ test "a place is free again once everyone has dropped out of its verse" with sce
     expect send("c", "join").contains("Here: Heron. Waiting for a friend.")
   })
 }
+
+test "the rules are shown on arrival, and again for help" with scenarios {
+  with_server(() => {
+    expect receive("a").contains("On your turn:")
+    expect send("a", "help").contains("On your turn:")
+    expect send("a", "wait").starts_with("Type join")
+    _ = send("a", "join")
+    expect send("a", "help").contains("On your turn:")
+    expect send("a", "wait").starts_with("There's no verse yet.")
+  })
+}

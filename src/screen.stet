@@ -4,6 +4,29 @@ import ./game { Refusal, StoneView, View }
 import ./player { Player }
 import ./verses { Verse }
 
+pub const help = """
+
+  Brush a verse in water, a word to a stone, so that every letter is wet when an
+  old friend walks past. Each of you knows how hot a few stones are, and one of
+  you knows when she will come. You share one bucket, and it is never refilled.
+
+  A turn takes a minute. Each minute, a cool stone loses 1 drop, a warm one 2 and
+  a hot one 4. When she comes, a word must still have a drop for each letter.
+  So PLUM, on a warm stone, 3 minutes before she comes, needs 4 + 2 x 3 = 10.
+
+    PLUM soaked    plum just wet    p.u. too dry    //// hidden by a shadow
+
+  On your turn:
+    brush 10        brush the next word with 10 drops
+    brush plum 5    go over a word again (or name its stone: brush 3 5)
+    write 1 IS HOT  write on a spare stone, for a drop a letter. It loses 3
+                    letters a minute, and the first 3 before anyone can read it
+    wait            let the minute pass
+  At any time: look, help, quit. Between verses: start.
+
+
+  """
+
 // A silent film's title card.
 fn caption(text: Str) -> Text { "        ~ {text} ~\n" }
 

@@ -111,3 +111,7 @@ test "a shadow hides each stone that it crosses, but not from her" {
   game = game_after(moves, deal)
   expect ending(game.view(:carp), verse, game.is_won()) == ending_after(moves)
 }
+
+test "the help fits in 80 columns" {
+  for line in help.lines() { expect line.size <= 80 }
+}

@@ -4,6 +4,7 @@ import tasks
 import server/listener
 import ./command
 import ./park { Seat }
+import ./screen
 
 const max_line_size = 1024
 
@@ -14,14 +15,13 @@ pub const options: listener.Options = listener.Options {
   limits: tasks.Limits { cpu: :per_slice(10s), memory: 2 << 20 },
 }
 
-const welcome = """
-  BEFORE THE FIRST WORD DRIES
-  A park at noon. Type join, or agree on any word with your friends: join willow.
+const title = "BEFORE THE FIRST WORD DRIES\n"
 
-  """
+const how_to_join =
+  "Type join to meet at the gate, or agree on a place with friends: join willow.\n"
 
 pub fn handle_connection(edit connection: listener.Connection) {
-  connection.send(welcome)
+  connection.send("{title}{screen.help}{how_to_join}")
   seat = find_seat(edit connection) else return
 
   // A player may wait a long time for friends. TCP keepalive drops a dead connection.
@@ -40,7 +40,8 @@ fn find_seat(edit connection: listener.Connection) -> Seat? {
         continue
       }
       some(:quit) => return none
-      else => connection.send("Type join, or join and one word.\n")
+      some(:help) => connection.send("{screen.help}{how_to_join}")
+      else => connection.send(how_to_join)
     }
   }
 }
