@@ -1,11 +1,11 @@
-import ./examples { game_after }
+import ./examples { game_after, small_deal }
 
 // Heron and Carp, at noon of the small example game, with nothing left to read.
-fn small_circle() -> Circle {
+fn small_circle(deal: Deal = small_deal()) -> Circle {
   var circle = Circle.new(0)
   for _ in 0..2 { _ = circle.join() }
   verse = Verse { line: "COME FOR TEA", reply: "SHE COMES." }
-  circle.round = Round { verse, game: game_after([]) }
+  circle.round = Round { verse, game: game_after([], deal) }
   for player in circle.outboxes.keys() { _ = circle.news(player) }
   circle
 }
@@ -86,4 +86,83 @@ test "a player who reads nothing is let go, and holds up nobody" {
   outbox = circle.take_outbox(:carp)
   expect outbox.is_last and outbox.text.ends_with("You fell too far behind.\n")
   expect outbox.text.size < max_outbox_size + 100
+}
+
+test "until a word is brushed, nothing that Carp is sent depends on Heron's secrets" {
+  var other_deal = small_deal()
+  other_deal.arrival = 9
+  other_deal.stones[0].heat = :cool
+  var one = small_circle(), other = small_circle(other_deal)
+  for line in ["look", "help", "wait", "brush 3 5"] {
+    one.hear(:carp, line)
+    other.hear(:carp, line)
+  }
+
+  one.take_turns(["write HELLO THERE"])
+  other.take_turns(["write HELLO THERE"])
+  expect one.news(:carp) == other.news(:carp)
+}
+
+test "hints that dry to the same letters are passed on alike" {
+  var one = small_circle(), other = small_circle()
+  one.take_turns(["write HOT"])
+  other.take_turns(["write 1 0 5"])
+  expect one.news(:carp) == other.news(:carp)
+}
+
+type Few = Int where 0 <= it <= 45
+
+type Deed =
+  | join
+  | leave
+  | start
+  | wait
+  | brush(Few)
+  | go_over(Few, Few)
+  | write(Few)
+  | say(List<u8>)
+
+// The bucket's level in each frame of `text`, or none where a new verse begins.
+fn bucket_levels(text: Str) -> List<Int?> {
+  var levels = List<Int?>()
+  for line in text.lines() {
+    match line.words().list() {
+      ["The", "verse:", ..] => levels.push(none)
+      [_, drops, _, "in", "the", "bucket"] => levels.push(drops.to_int())
+      else => {}
+    }
+  }
+
+  levels
+}
+
+test "whatever the others do, Heron never sees the bucket rise or anything but plain text" (
+  seed: u64,
+  deeds: List<(Player, Deed)>,
+) {
+  var circle = Circle.new(seed), seen = ""
+  for _ in 0..3 { _ = circle.join() }
+  circle.hear(:heron, "start")
+  for (player, deed) in deeds {
+    mover = circle.round?.game.turns[0] else Player.heron
+    is_here = circle.outboxes.has(player)
+    match deed {
+      :join => _ = circle.join() catch _ { continue }
+      :leave => if is_here and player != :heron { circle.leave(player) }
+      :start => circle.hear(mover, "start")
+      :wait => circle.hear(mover, "wait")
+      :brush(drops) => circle.hear(mover, "brush {drops}")
+      :go_over(stone, drops) => circle.hear(mover, "brush {stone} {drops}")
+      :write(size) => circle.hear(mover, "write {"A ".repeat(size)}")
+      :say(bytes) => if is_here { circle.hear(player, concat(["write ", bytes])) }
+    }
+
+    seen.add(circle.news(:heron))
+  }
+
+  expect seen.bytes.all(byte => byte == '\n' or ' ' <= byte <= '~')
+  levels = bucket_levels(seen)
+  for i in 1..levels.size {
+    if levels[i - 1] is some(before) and levels[i] is some(after) { expect after <= before }
+  }
 }
