@@ -1,0 +1,92 @@
+// Plays the built server over real sockets: 120 circles of two to four at once, each of which pools
+// its secrets and has to win, using only what its players were sent.
+//
+// It's run with the program's path in PROGRAM and a free port in PORT.
+import exec
+import net
+import settings
+import tasks
+import unix
+
+const circle_count = 120
+
+// Reads until the text ends a line that has one of `endings`.
+fn read_until(client: net.Conn, endings: [Str]) -> Text {
+  var text = ""
+  while not endings.any(ending => text.ends_with("{ending}\n")) {
+    text.add((client.next() else panic("the server hung up after: {text}")).utf8_lossy())
+  }
+
+  text
+}
+
+fn read_screen(client: net.Conn) -> Text {
+  read_until(client, ["has the brush.", "or wait.", "you're ready.", "a friend."])
+}
+
+// Returns the words that follow `label` on its line.
+fn words_after(screen: Str, label: Str) -> List<Text>? {
+  (line, _) = (try screen.cut_text(label).1).cut('\n')
+  line.words().map(word => "{word}")
+}
+
+table rate(heat: Str) -> Int {
+  "cool" => 1
+  "warm" => 2
+  "hot"  => 4
+  else   => 0
+}
+
+fn play(port: net.Port, place: Int, player_count: Int) {
+  var clients = List<net.Conn>()
+  for joined in 0..player_count {
+    clients.push(net.connect("127.0.0.1", port))
+    clients[joined].add("join {place}\n".bytes)
+    for client in clients { _ = read_screen(client) }
+  }
+
+  clients[0].add("start\n".bytes)
+  var screens = clients.map(client => read_screen(client))
+  words = words_after(screens[0], "The verse: ") else panic("no verse")
+  heats = screens.map(screen => words_after(screen, "\nheat ") else panic("no heats"))
+  [time] = screens.filter_map(screen => words_after(screen, "she comes at 12:"))
+    else panic("there isn't exactly one lookout")
+  arrival = time[0].trim_suffix(",").to_int() else panic("no time")
+
+  for minute in 0..arrival {
+    next = words.size - (arrival - minute)
+    line = if next < 0 {
+      "wait\n"
+    } else {
+      [heat] = heats.filter(row => row[next] != "?") else panic("a stone isn't known just once")
+      "brush {words[next].size + rate(heat[next]) * (arrival - minute)}\n"
+    }
+
+    mover = screens.find_where(screen => screen.contains("Your turn")) else panic("nobody's turn")
+    clients[mover].add(line.bytes)
+    screens = clients.map(client => read_screen(client))
+  }
+
+  for screen in screens {
+    if not screen.contains("She reads: \"{words.join(" ")}\"") or not screen.contains("You win.") {
+      panic("a perfect game was lost: {screen}")
+    }
+  }
+}
+
+fn main() {
+  program = Env.get("PROGRAM") else panic("PROGRAM isn't set")
+  port = settings.port("PORT") else panic("PORT isn't set")
+  command = exec.any_program(program, ["--listen", "127.0.0.1:{port}"])
+  :started(server) = exec.start(command, exec.Start { output: :pipe, error: :inherit })
+    else panic("the server didn't start")
+  if Exec.stream(server, :output)?.next() is none { panic("the server didn't start") }
+
+  _ = tasks.map_index(circle_count, i => play(port, i, 2 + i % 3))
+
+  // On Windows, :term is a kill.
+  stopped = exec.stop(server, :term, 10s)
+  if stopped is not :exited(0) and Process.system() is not :windows {
+    panic("the server didn't stop cleanly")
+  }
+}
