@@ -7,15 +7,35 @@
 - **What does a passing shadow do?** Stones dry at a steady rate, so a shadow can't cool one. Here
   it hides a stone from the players while it passes.
 - **Is the level of the bucket "passed on"?** Everyone can see it, since nobody could plan without
-  it. So partners can tell how much a turn spent, and that signal costs water like any other.
+  it. So partners can tell how much a turn spent, and that signal costs water like any other. Everyone
+  also sees whose turn it is and which word is next, even if the last one dried at once.
+- **Does a hint take a turn?** The spec only lists brushing and waiting. Here it does.
 
 ## Rules that must always hold
 1. Water never returns to the bucket. Every word and every hint is paid for from it, and nobody can
    spend more than it holds.
 2. Each stone dries at its own steady rate, whatever anyone does.
-3. Nothing that I type reaches my partners, except the letters that are still wet.
+3. No word that I type reaches my partners, except for the letters that are still wet.
 4. My secrets are mine: only I am told how hot my stones are, and only one of us is told when she
    will come.
 5. Every verse could be finished with water to spare.
 6. We win exactly when every letter is wet as she passes, and we're shown exactly what she read.
 7. Nobody can take my turn, and a move that's refused costs nothing.
+
+## Other rules
+- A verse has four more words than there are players. Each stone is known to exactly one player, and
+  every row has a stone of each heat.
+- She comes at one of six minutes, the earliest of which leaves each player a turn to spare.
+- The bucket holds what perfect play needs, plus 6 drops for each player and 6 more, rounded up to
+  tens. So a fuller bucket suggests a hotter row.
+- Each hint gets a spare stone of its own. It's put in capitals, with single spaces, which are free.
+  It may only hold printable ASCII.
+- Once the bucket is empty, the remaining minutes pass by themselves.
+- No shadow hides a spare stone, or what she reads. Secrets aren't revealed at the end.
+- The park names the players. A bare `join` meets at the place called gate.
+- Nobody can join a place that has four players or is in the middle of a verse, even to come back.
+- If a player leaves, the others take over the turns, even if only one is left. The leaver's secrets
+  are lost.
+- A turn has no time limit. A visitor who hasn't joined is disconnected after 10 silent minutes, and
+  so is anyone who sends a line of over 1,024 bytes or falls more than 64 KB behind.
+- Games are kept in memory, and end when the server stops.
