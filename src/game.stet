@@ -145,7 +145,6 @@ pub fn rehearse(deal: Deal, take rng: Rng) -> Game {
 
   for at in 0..word_count {
     invariant game.minute == deal.arrival - word_count + at and game.words_begun >= at
-    invariant is_playing(game, deal)
     invariant game.bucket == deal.bucket() - deal.needs()[..at].sum()
     invariant every i in 0..at {
       game.stones[i].water

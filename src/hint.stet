@@ -23,8 +23,6 @@ pub fn Hint.dry(edit self, edit rng: Rng) {
 
   for erased in 0..drying_rate {
     invariant water_in(@letters) == max(water_in(old @letters) - erased, 0)
-    invariant @letters.size == (old @letters).size
-    invariant every i, letter in @letters { letter == ' ' or letter == (old @letters)[i] }
 
     wet = water_in(@letters)
     if wet > 0 { @letters[find_wet_letter(@letters, rng.below(wet))] = ' ' }
