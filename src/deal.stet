@@ -16,7 +16,7 @@ pub data Deal {
   lookout: Player,  // the one who knows `arrival`
   arrival: Minute,
   shadows: List<Shadow> = [],
-} where 1 <= stones.size <= 8, stones.size <= arrival
+} where 1 <= stones.size <= 8, stones.size <= arrival, stones.all(stone => stone.water == 0)
 
 pub fn Deal.new(take players: Players, verse: Verse, edit rng: Rng) -> Deal {
   words = verse.line.words().list()

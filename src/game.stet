@@ -27,8 +27,13 @@ pub type Game {
   arrival: Minute,
   shadows: List<Shadow>,
   rng: Rng,
+  moves: ProofOnly<List<Move>> = proof_only([]),  // the move that was made in each minute so far
 }
   claim @minute <= @arrival and @words_begun <= @stones.size
+  claim @moves.size == @minute
+
+  // A stone holds what was brushed on it, less its own rate for each minute, whatever else is done.
+  claim every i, stone in @stones { stone.water == water_after(@moves, i, stone.heat) }
 
   // Water never returns to the bucket.
   claim every method { @bucket <= old @bucket }
@@ -83,6 +88,7 @@ pub fn Game.play(edit self, player: Player, move: Move) fails Refusal {
   }
 
   claim if succeeds { @turns == (old @turns)[1..] + [player] }
+  claim if succeeds { @moves == old @moves + [move] }
   claim if fails { identical(self, old self) }
 
   // The bucket pays for every drop that's brushed and every letter that's written.
@@ -117,6 +123,7 @@ pub fn Game.play(edit self, player: Player, move: Move) fails Refusal {
   for edit hint in @hints { hint.dry(edit @rng) }
   @hints.retain(hint => water_in(hint.letters) > 0)
 
+  @moves = proof_only(@moves + [move])
   @minute += 1
   _ = @turns.remove(0)
   @turns.push(player)
@@ -126,8 +133,20 @@ spec fn poured_on(stone: Int, move: Move) -> Int {
   if move is :brush(brushed, drops) and brushed == stone { drops } else { 0 }
 }
 
+// The drops on a stone that was dry at noon.
+spec fn water_after(moves: [Move], stone: Int, heat: Heat) -> Int {
+  move = moves.last() else return 0
+  max(water_after(moves[..moves.size - 1], stone, heat) + poured_on(stone, move) - heat.rate, 0)
+}
+
 // The others take the leaver's turns, so the verse can still be finished. The secrets go home too.
-pub fn Game.leave(edit self, player: Player) { @turns.retain(each => each != player) }
+pub fn Game.leave(edit self, player: Player) {
+  // The others keep their order, and nothing else changes.
+  claim @turns == (old @turns).filter(each => each != player)
+  claim identical(self, Game { ..old self, turns: @turns })
+
+  @turns.retain(each => each != player)
+}
 
 // Plays a deal as friends would if they knew every secret: they wait until the last minutes, and
 // then give each word just what it needs. The server never calls this. It's here for its claim.

@@ -1,6 +1,6 @@
 import random
 import ./verses
-import ./examples { game_after, write }
+import ./examples { game_after, small_deal, write }
 
 test "just enough water on each stone wins" {
   game = game_after([:wait, :wait, :brush(0, 10), :brush(1, 5), :brush(2, 7)])
@@ -51,6 +51,14 @@ test "whoever stays takes the turns of a player who leaves" {
   expect game.play(:heron, :wait) fails :not_your_turn
   for move in [Move.brush(0, 10), :brush(1, 5), :brush(2, 7)] { game.play(:carp, move) }
   expect game.is_won()
+}
+
+test "a player's leaving dries nothing, and keeps the others in their order" {
+  deal = Deal { ..small_deal(), players: [:heron, :carp, :cricket] }
+  before = game_after([:brush(0, 9), write("THIRD IS HOT")], deal)
+  var game = copy before
+  game.leave(:heron)
+  expect game.view(:carp) == View { ..before.view(:carp), turns: [:cricket, :carp] }
 }
 
 test "every verse can be won as it's really dealt" (seed: Int) {
