@@ -3,7 +3,7 @@ part view
 
 import random { Rng }
 import ./deal { Deal, Minute }
-import ./hint { Hint, Letters, water_in }
+import ./hint { Hint, Letters, a_minute_drier, is_left_of, water_in, wet_letters, wetness }
 import ./player { Player }
 import ./shadow { Caster, Shadow }
 import ./stone { Heat, Stone, Word, is_legible }
@@ -34,6 +34,13 @@ pub type Game {
 
   // A stone holds what was brushed on it, less its own rate for each minute, whatever else is done.
   claim every i, stone in @stones { stone.water == water_after(@moves, i, stone.heat) }
+
+  // A hint is only ever what's still wet of one that was written, whatever else is done.
+  claim every hint in @hints {
+    any written_at, move in @moves {
+      move is :write(written) and is_left_of(hint.letters, written, @minute - written_at)
+    }
+  }
 
   // Water never returns to the bucket.
   claim every method { @bucket <= old @bucket }
@@ -107,6 +114,11 @@ pub fn Game.play(edit self, player: Player, move: Move) fails Refusal {
     }
   }
 
+  // So does each hint, even the one that's being written.
+  claim if succeeds {
+    wetness(@hints) == a_minute_drier(wetness(old @hints) + written_by(move))
+  }
+
   if @refusal(player, move) is some(reason) { fail reason }
 
   @bucket -= move.cost()
@@ -120,8 +132,7 @@ pub fn Game.play(edit self, player: Player, move: Move) fails Refusal {
   }
 
   for edit stone in @stones { stone.dry() }
-  for edit hint in @hints { hint.dry(edit @rng) }
-  @hints.retain(hint => water_in(hint.letters) > 0)
+  hint.dry_all(edit @hints, edit @rng)
 
   @moves = proof_only(@moves + [move])
   @minute += 1
@@ -131,6 +142,10 @@ pub fn Game.play(edit self, player: Player, move: Move) fails Refusal {
 
 spec fn poured_on(stone: Int, move: Move) -> Int {
   if move is :brush(brushed, drops) and brushed == stone { drops } else { 0 }
+}
+
+spec fn written_by(move: Move) -> [Int] {
+  if move is :write(letters) { [wet_letters(letters)] } else { [] }
 }
 
 // The drops on a stone that was dry at noon.

@@ -45,6 +45,11 @@ test "each hint takes a turn and a spare stone, and loses three letters a minute
   expect game.hints.is_empty()
 }
 
+test "a hint dries alike under every kind of move" {
+  move = each(Move.wait, Move.brush(0, 5), write("SOON"))
+  expect water_in(game_after([write("THIRD IS HOT"), move]).hints[0].letters) == 4
+}
+
 test "whoever stays takes the turns of a player who leaves" {
   var game = game_after([:wait, :wait])
   game.leave(:heron)

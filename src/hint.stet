@@ -29,6 +29,48 @@ pub fn Hint.dry(edit self, edit rng: Rng) {
   }
 }
 
+// Lets a minute of sun fall on the spare stones, and forgets those that are then dry.
+pub fn dry_all(edit hints: List<Hint>, edit rng: Rng) {
+  claim wetness(hints) == a_minute_drier(wetness(old hints))
+  claim every hint in hints {
+    any earlier in old hints { is_left_of(hint.letters, earlier.letters, 1) }
+  }
+
+  for at, edit hint in hints {
+    invariant every i in 0..at {
+      has_lost_letters(hints[i].letters, (old hints)[i].letters)
+        and wet_letters(hints[i].letters) == max(wet_letters((old hints)[i].letters) - 3, 0)
+    }
+
+    hint.dry(edit rng)
+  }
+
+  prove wetness(hints) == wetness(old hints).map(wet => max(wet - 3, 0))
+  spec dried = hints
+  hints.retain(hint => water_in(hint.letters) > 0)
+  prove wetness(hints) == wetness(dried).filter(wet => wet > 0)
+}
+
+// Whether `letters` is `written` with three letters blanked for each minute, and some still wet.
+pub spec fn is_left_of(letters: [u8], written: [u8], minutes: Int) -> Bool {
+  has_lost_letters(letters, written)
+    and 0 < wet_letters(letters) == wet_letters(written) - 3 * minutes
+}
+
+spec fn has_lost_letters(letters: [u8], written: [u8]) -> Bool {
+  letters.size == written.size
+    and every i, letter in letters { letter == ' ' or letter == written[i] }
+}
+
+pub spec fn wet_letters(letters: [u8]) -> Int { letters.count(letter => letter != ' ') }
+
+pub spec fn wetness(hints: [Hint]) -> [Int] { hints.map(hint => wet_letters(hint.letters)) }
+
+// Every hint loses three letters, and none is gone before its last letter is.
+pub spec fn a_minute_drier(wet_counts: [Int]) -> [Int] {
+  wet_counts.map(wet => max(wet - 3, 0)).filter(wet => wet > 0)
+}
+
 // Returns the position of the wet letter that has `skipped` wet letters before it.
 fn find_wet_letter(letters: [u8], skipped: Size) -> Size {
   claim result < letters.size and letters[result] != ' '
