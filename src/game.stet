@@ -27,6 +27,7 @@ pub type Game {
   arrival: Minute,
   shadows: List<Shadow>,
   rng: Rng,
+  bucket_at_noon: ProofOnly<Size>,
   moves: ProofOnly<List<Move>> = proof_only([]),  // the move that was made in each minute so far
 }
   claim @minute <= @arrival and @words_begun <= @stones.size
@@ -42,6 +43,10 @@ pub type Game {
     }
   }
 
+  // The bucket has paid for every move, and no stone holds more than has left it.
+  claim @bucket == @bucket_at_noon - @moves.sum(move => price(move))
+  claim every stone in @stones { stone.water <= @bucket_at_noon - @bucket }
+
   // Water never returns to the bucket.
   claim every method { @bucket <= old @bucket }
 
@@ -53,9 +58,11 @@ pub type Game {
   }
 
 pub fn Game.new(deal: Deal, take rng: Rng) -> Game {
+  bucket = deal.bucket()
   Game {
     turns: deal.players,
-    bucket: deal.bucket(),
+    bucket,
+    bucket_at_noon: proof_only(bucket),
     stones: deal.stones,
     lookout: deal.lookout,
     arrival: deal.arrival,
@@ -89,22 +96,26 @@ fn Game.refusal(self, player: Player, move: Move) -> Refusal? {
 
 // Makes a move, and then lets a minute of sun fall on every stone.
 pub fn Game.play(edit self, player: Player, move: Move) fails Refusal {
+  claim never panics
+
+  // Every fair move is accepted, and no other.
+  claim succeeds == is_fair(old self, player, move)
+
   // A move is only made in its player's turn, and one that's refused changes nothing.
   claim if succeeds {
     (old @turns).first() == some(player) and @minute == old @minute + 1
   }
 
   claim if succeeds { @turns == (old @turns)[1..] + [player] }
-  claim if succeeds { @moves == old @moves + [move] }
+  claim if succeeds {
+    @moves == old @moves + [move] and old @bucket - @bucket == price(move)
+  }
+
   claim if fails { identical(self, old self) }
 
-  // The bucket pays for every drop that's brushed and every letter that's written.
+  // Brushing the next word is the only way to begin it.
   claim if succeeds {
-    old @bucket - @bucket == match move {
-      :brush(_, drops) => drops
-      :write(letters) => letters.count(letter => letter != ' ')
-      :wait => 0
-    }
+    @words_begun == old @words_begun + if poured_on(old @words_begun, move) > 0 { 1 } else { 0 }
   }
 
   // Each stone dries at its own rate, whatever the move.
@@ -138,6 +149,22 @@ pub fn Game.play(edit self, player: Player, move: Move) fails Refusal {
   @minute += 1
   _ = @turns.remove(0)
   @turns.push(player)
+}
+
+spec fn is_fair(game: Game, player: Player, move: Move) -> Bool {
+  game.minute < game.arrival
+    and game.turns.first() == some(player)
+    and price(move) <= game.bucket
+    and if move is :brush(stone, _) { stone < game.stones.size and stone <= game.words_begun }
+}
+
+// The bucket pays for every drop that's brushed and every letter that's written.
+spec fn price(move: Move) -> Int {
+  match move {
+    :brush(_, drops) => drops
+    :write(letters) => wet_letters(letters)
+    :wait => 0
+  }
 }
 
 spec fn poured_on(stone: Int, move: Move) -> Int {

@@ -33,6 +33,10 @@ test "moves against the rules are refused" {
   expect game.play(game.turns[0], :wait) fails :game_over
 }
 
+test "the last drop can be spent on a word or on a hint" {
+  expect game_after([each(Move.brush(0, 40), write("A ".repeat(40)))]).bucket == 0
+}
+
 test "each hint takes a turn and a spare stone, and loses three letters a minute" {
   var game = game_after([write("THIRD IS HOT"), write("SOON")])
   expect game.bucket == 26 and game.minute == 2
