@@ -1,5 +1,5 @@
 // The rules of one verse, from noon until she comes.
-part view
+part view, secrecy
 
 import random { Rng }
 import ./deal { Deal, Minute }
@@ -50,8 +50,11 @@ pub type Game {
   // Water never returns to the bucket.
   claim every method { @bucket <= old @bucket }
 
-  // Nothing changes when she comes, or a stone's word, its heat or who knows it.
+  // Nothing changes what was dealt: her time, the shadows, or a stone's word, heat or knower.
   claim every method { @arrival == old @arrival and @lookout == old @lookout }
+  claim every method {
+    @shadows == old @shadows and @bucket_at_noon == old @bucket_at_noon
+  }
   claim every method {
     @stones.size == (old @stones).size
       and every i, stone in @stones { stone == Stone { ..(old @stones)[i], water: stone.water } }
@@ -100,6 +103,7 @@ pub fn Game.play(edit self, player: Player, move: Move) fails Refusal {
 
   // Every fair move is accepted, and no other.
   claim succeeds == is_fair(old self, player, move)
+  claim if fails reason { (old self).refusal(player, move) == some(reason) }
 
   // A move is only made in its player's turn, and one that's refused changes nothing.
   claim if succeeds {
@@ -128,6 +132,11 @@ pub fn Game.play(edit self, player: Player, move: Move) fails Refusal {
   // So does each hint, even the one that's being written.
   claim if succeeds {
     wetness(@hints) == a_minute_drier(wetness(old @hints) + written_by(move))
+  }
+
+  // No secret has a say in which letters dry.
+  claim if succeeds {
+    identical((@hints, @rng), spare_stones_after(old @hints, old @rng, player, move))
   }
 
   if @refusal(player, move) is some(reason) { fail reason }

@@ -54,6 +54,13 @@ test "a hint dries alike under every kind of move" {
   expect water_in(game_after([write("THIRD IS HOT"), move]).hints[0].letters) == 4
 }
 
+test "the same letters of a hint dry, whatever the secrets are" {
+  var other = Deal { ..small_deal(), lookout: :carp, arrival: 9 }
+  for edit stone in other.stones { stone.heat = :hot }
+  moves = [write("ABCDEFGHIJKLMNOP"), :brush(0, 5), write("QRSTUVWXYZ")]
+  expect game_after(moves, other).hints == game_after(moves).hints
+}
+
 test "whoever stays takes the turns of a player who leaves" {
   var game = game_after([:wait, :wait])
   game.leave(:heron)
