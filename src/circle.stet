@@ -1,7 +1,7 @@
 // The friends who have met at one place, their game, and what each of them has yet to be sent.
-import random { Rng }
+import random
 import ./command
-import ./deal { Deal, Players }
+import ./deal { Deal, Luck, Players }
 import ./game { Game, Move, View }
 import ./player { Player }
 import ./screen
@@ -18,7 +18,7 @@ pub type Circle {
   outboxes: Map<Player, Outbox> = Map(),
   round: Round? = none,  // This is none between verses.
   verse_number: Size,    // Verses are taken in order, so that none comes twice running.
-  rng: Rng,
+  luck: Luck,
 }
 
 pub table JoinRefusal | advice: Str {
@@ -26,9 +26,8 @@ pub table JoinRefusal | advice: Str {
   playing             | "They're in the middle of a verse there."
 }
 
-pub fn Circle.new(seed: u64) -> Circle {
-  var rng = random.new(seed)
-  Circle { verse_number: rng.below(1 << 20), rng }
+pub fn Circle.new(take luck: Luck) -> Circle {
+  Circle { verse_number: luck.open.below(1 << 20), luck }
 }
 
 pub fn Circle.is_empty(self) -> Bool { @outboxes.is_empty() }
@@ -84,8 +83,8 @@ fn Circle.start(edit self, player: Player) {
   choices = verses.for_circle(players.size)
   verse = choices[@verse_number % choices.size]
   @verse_number += 1
-  deal = Deal.new(players, verse, edit @rng)
-  @round = Round { verse, game: Game.new(deal, random.new(@rng.next())) }
+  deal = Deal.new(players, verse, edit @luck)
+  @round = Round { verse, game: Game.new(deal, random.new(@luck.open.next())) }
   @show_everyone((view, viewer) => screen.briefing(view) + screen.frame(view, viewer))
 }
 

@@ -1,8 +1,8 @@
-import ./examples { game_after, small_deal }
+import ./examples { game_after, luck_from, small_deal }
 
 // Heron and Carp, at noon of the small example game, with nothing left to read.
 fn small_circle(deal: Deal = small_deal()) -> Circle {
-  var circle = Circle.new(0)
+  var circle = Circle.new(luck_from(0))
   for _ in 0..2 { _ = circle.join() }
   verse = Verse { line: "COME FOR TEA", reply: "SHE COMES." }
   circle.round = Round { verse, game: game_after([], deal) }
@@ -137,10 +137,10 @@ fn bucket_levels(text: Str) -> List<Int?> {
 }
 
 test "whatever the others do, Heron never sees the bucket rise or anything but plain text" (
-  seed: u64,
+  seed: Int,
   deeds: List<(Player, Deed)>,
 ) {
-  var circle = Circle.new(seed), seen = ""
+  var circle = Circle.new(luck_from(seed)), seen = ""
   for _ in 0..3 { _ = circle.join() }
   circle.hear(:heron, "start")
   for (player, deed) in deeds {

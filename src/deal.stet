@@ -18,29 +18,38 @@ pub data Deal {
   shadows: List<Shadow> = [],
 } where 1 <= stones.size <= 8, stones.size <= arrival, stones.all(stone => stone.water == 0)
 
-pub fn Deal.new(take players: Players, verse: Verse, edit rng: Rng) -> Deal {
+// Whatever everyone sees is drawn from one generator and the secrets from another, since a
+// generator's numbers say something about the rest of them.
+pub data Luck { open: Rng, secret: Rng }
+
+pub fn Luck.new(open_seed: u64, secret_seed: u64) -> Luck {
+  Luck { open: random.new(open_seed), secret: random.new(secret_seed) }
+}
+
+pub fn Deal.new(take players: Players, verse: Verse, edit luck: Luck) -> Deal {
   words = verse.line.words().list()
 
   // Every row has a stone of each heat.
-  var heats = List.filled_by(words.size, i => Heat.all[if i < 3 { i } else { rng.below(3) }])
-  rng.shuffle(edit heats)
+  var heats =
+    List.filled_by(words.size, i => Heat.all[if i < 3 { i } else { luck.secret.below(3) }])
+  luck.secret.shuffle(edit heats)
 
   // The stones are shared out as evenly as they can be.
   var knowers = List.filled_by(words.size, i => players[i % players.size])
-  rng.shuffle(edit knowers)
+  luck.secret.shuffle(edit knowers)
 
   stones =
     List.filled_by(words.size, i => Stone { word: words[i], heat: heats[i], known_to: knowers[i] })
 
   (earliest, latest) = arrival_window(words.size, players.size)
   var turn_order = copy players
-  rng.shuffle(edit turn_order)
+  luck.open.shuffle(edit turn_order)
   Deal {
     players: turn_order,
     stones,
-    lookout: players[rng.below(players.size)],
-    arrival: rng.between(earliest, latest),
-    shadows: shadow.schedule(words.size, edit rng),
+    lookout: players[luck.secret.below(players.size)],
+    arrival: luck.secret.between(earliest, latest),
+    shadows: shadow.schedule(words.size, edit luck.open),
   }
 }
 

@@ -1,11 +1,12 @@
+import ./examples { luck_from }
 import ./verses
 
 test "a deal gives everyone a few stones, and time for a hint" {
   players: Players = Player.all[..each(2, 3, 4)]
   for verse in verses.for_circle(players.size) {
     for seed in 0..50 {
-      var rng = random.new(seed)
-      deal = Deal.new(players, verse, edit rng)
+      var luck = luck_from(seed)
+      deal = Deal.new(players, verse, edit luck)
 
       expect deal.stones.map(stone => stone.word).join(" ") == verse.line
       expect deal.players.size == players.size and players.has(deal.lookout)
@@ -21,8 +22,8 @@ test "a deal gives everyone a few stones, and time for a hint" {
 
 test "any player may go first or be the lookout, and she may come at any time in the window" {
   deals = List.filled_by(200, seed => {
-    var rng = random.new(seed)
-    Deal.new([:heron, :carp, :cricket], verses.for_circle(3)[0], edit rng)
+    var luck = luck_from(seed)
+    Deal.new([:heron, :carp, :cricket], verses.for_circle(3)[0], edit luck)
   })
 
   expect Set.of(deals.map(deal => (deal.players[0], deal.lookout))).size == 9

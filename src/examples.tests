@@ -1,6 +1,6 @@
 // A small game that the tests of several modules play.
 import random
-import ./deal { Deal }
+import ./deal { Deal, Luck }
 import ./game { Game, Move }
 import ./stone { Stone }
 
@@ -22,6 +22,10 @@ pub fn game_after(moves: [Move], deal: Deal = small_deal()) -> Game {
   var game = Game.new(deal, random.new(0))
   for move in moves { game.play(game.turns[0], move) }
   game
+}
+
+pub fn luck_from(seed: Int) -> Luck {
+  Luck { open: random.stream(seed, 0), secret: random.stream(seed, 1) }
 }
 
 pub fn write(text: Str) -> Move { :write(copy text.bytes) }

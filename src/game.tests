@@ -1,6 +1,5 @@
-import random
 import ./verses
-import ./examples { game_after, small_deal, write }
+import ./examples { game_after, luck_from, small_deal, write }
 
 test "just enough water on each stone wins" {
   game = game_after([:wait, :wait, :brush(0, 10), :brush(1, 5), :brush(2, 7)])
@@ -78,10 +77,10 @@ test "a player's leaving dries nothing, and keeps the others in their order" {
 }
 
 test "every verse can be won as it's really dealt" (seed: Int) {
-  var rng = random.new(seed)
+  var luck = luck_from(seed)
   for count in 2..=4 {
     for verse in verses.for_circle(count) {
-      game = rehearse(Deal.new(Player.all[..count], verse, edit rng), rng)
+      game = rehearse(Deal.new(Player.all[..count], verse, edit luck), luck.open)
       expect game.is_won() and 6 * (count + 1) <= game.bucket < 6 * (count + 1) + 10
     }
   }

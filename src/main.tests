@@ -82,6 +82,22 @@ fn start_verse() -> (Text, Text) {
   if has_a_the_brush { ("a", "b") } else { ("b", "a") }
 }
 
+test "each new circle has luck of its own, both in what's shared and in its secrets"
+    with scenarios {
+  with_server(() => {
+    var verses = Set<Text>(), times = Set<Text>()
+    for place in 0..12 {
+      for name in ["a", "b"] { _ = send("{name}{place}", "join {place}") }
+      for line in (send("a{place}", "start") + receive("b{place}")).lines() {
+        if line.starts_with("The verse:") { verses.add(line) }
+        if line.starts_with("Only you know") { times.add(line) }
+      }
+    }
+
+    expect verses.size > 1 and times.size > 1
+  })
+}
+
 test "a hint reaches the partner three letters short" with scenarios {
   with_server(() => {
     (writer, partner) = start_verse()

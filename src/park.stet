@@ -3,6 +3,7 @@
 import shared_state { SharedState, Table, Visitor }
 import tasks
 import ./circle { Circle, Outbox }
+import ./deal { Luck }
 import ./player { Player }
 
 const circle_changed = tasks.Notify.new()
@@ -20,14 +21,16 @@ pub fn new() -> SharedState<Park> { shared_state.new(Park {}, Park.visit_tables)
 pub unique type Seat { place: Text, player: Player } cleanup leave(place, player)
 
 pub fn join(place: Str) -> Seat {
-  seed = Random.bytes(8).load_le64(0)
+  luck = Luck.new(fresh_seed(), fresh_seed())
   player = shared_state.change(Shared, (park, tx) => {
     tx.wake_all(circle_changed.derive_from_text(place))
-    park.circles.get_or_insert(place, Circle.new(seed)).join()
+    park.circles.get_or_insert(place, Circle.new(luck)).join()
   })
 
   Seat { place, player }
 }
+
+fn fresh_seed() -> u64 { Random.bytes(8).load_le64(0) }
 
 fn leave(place: Str, player: Player) {
   shared_state.change(Shared, (park, tx) => {

@@ -1,6 +1,5 @@
-import random
 import ./deal { Deal }
-import ./examples { game_after, small_deal, write }
+import ./examples { game_after, luck_from, small_deal, write }
 import ./game { Game, Move }
 import ./shadow { Shadow }
 import ./verses
@@ -75,9 +74,9 @@ test "she only replies to a whole verse" {
 test "every verse fits in 80 columns" {
   count = each(2, 3, 4)
   for each_verse in verses.for_circle(count) {
-    var rng = random.new(0)
-    deal = Deal.new(Player.all[..count], each_verse, edit rng)
-    view = Game.new(deal, rng).view(deal.lookout)
+    var luck = luck_from(0)
+    deal = Deal.new(Player.all[..count], each_verse, edit luck)
+    view = Game.new(deal, luck.open).view(deal.lookout)
     text = briefing(view) + frame(view, view.turns[0]) + ending(view, each_verse, true)
     for line in text.lines() { expect line.size <= 80 }
   }
