@@ -1,8 +1,10 @@
 // The friends who have met at one place, their game, and what each of them has yet to be sent.
-import random
+part circle_secrecy
+
+import random { Rng }
 import ./command
 import ./deal { Deal, Luck, Players }
-import ./game { Game, Move, View }
+import ./game { Game, Move, View, in_step }
 import ./player { Player }
 import ./screen
 import ./verses { Verse }
