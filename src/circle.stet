@@ -1,10 +1,10 @@
 // The friends who have met at one place, their game, and what each of them has yet to be sent.
-part circle_secrecy
+part circle_proofs
 
 import random { Rng }
 import ./command
 import ./deal { Deal, Luck, Players }
-import ./game { Game, Move, View, in_step }
+import ./game { Game, Move, Refusal, View, in_step }
 import ./player { Player }
 import ./screen
 import ./verses { Verse }
@@ -59,6 +59,27 @@ fn Circle.roll_call(self) -> Text {
 
 // Acts on a line that a player typed. One that's refused is only answered to its sender.
 pub fn Circle.hear(edit self, player: Player, line: [u8]) {
+  // If a line neither starts a verse nor takes a minute, the partners are sent nothing.
+  claim if @minute() == (old self).minute() { is_unheard_by_partners(old self, self, player) }
+
+  // If it does, they're only sent a drawing of their own view. For the ending, see `show_minute`.
+  claim if old @round is none and @round is some(round) {
+    every viewer, _ in old @outboxes {
+      is_told(old self, self, viewer, screen.opening(round.game.view(viewer), viewer))
+    }
+  }
+
+  claim if old @round is not none and @round is some(round) and @minute() != (old self).minute() {
+    every viewer, _ in old @outboxes {
+      is_told(old self, self, viewer, screen.frame(round.game.view(viewer), viewer))
+    }
+  }
+
+  // Whoever looks is shown their own view.
+  claim if old @round is some(round) and command.parse(line) returns :look {
+    is_told(old self, self, player, screen.frame(round.game.view(player), player))
+  }
+
   heard = command.parse(line) catch mistake { return @tell(player, "{mistake.advice}\n") }
   match heard {
     :join(_) => @tell(player, "You've joined already.\n")
@@ -79,6 +100,14 @@ pub fn Circle.hear(edit self, player: Player, line: [u8]) {
 }
 
 fn Circle.start(edit self, player: Player) {
+  claim if old @round is none and @round is some(round) {
+    every viewer, _ in old @outboxes {
+      is_told(old self, self, viewer, screen.opening(round.game.view(viewer), viewer))
+    }
+  } else {
+    identical(@round, old @round) and is_unheard_by_partners(old self, self, player)
+  }
+
   if @round is not none { return @tell(player, "You've started already.\n") }
   players = Players.of(@outboxes.keys()) else return @tell(player, "It takes at least two.\n")
 
@@ -87,7 +116,7 @@ fn Circle.start(edit self, player: Player) {
   @verse_number += 1
   deal = Deal.new(players, verse, edit @luck)
   @round = Round { verse, game: Game.new(deal, random.new(@luck.open.next())) }
-  @show_everyone((view, viewer) => screen.briefing(view) + screen.frame(view, viewer))
+  @show_everyone((view, viewer) => screen.opening(view, viewer))
 }
 
 // If there's no such stone, this returns a position past the row's end, which the game refuses.
@@ -101,6 +130,21 @@ fn find_stone(view: View, name: Text?) -> Size {
 }
 
 fn Circle.play(edit self, player: Player, choose_move: fn(View) -> Move) {
+  claim if old @round is none { @round is none }
+  claim if @minute() == (old self).minute() { is_unheard_by_partners(old self, self, player) }
+  claim if @round is some(round) and @minute() != (old self).minute() {
+    every viewer, _ in old @outboxes {
+      is_told(old self, self, viewer, screen.frame(round.game.view(viewer), viewer))
+    }
+  }
+
+  // A refusal is worded from the mover's own view.
+  claim if old @round is some(round) and @minute() == (old self).minute() {
+    any reason: Refusal {
+      is_told(old self, self, player, screen.refusal(reason, round.game.view(player)))
+    }
+  }
+
   edit round = @round else return @tell(player, "There's no verse yet. {@roll_call()}")
   view = round.game.view(player)
   round.game.play(player, choose_move(view)) catch refusal {
@@ -108,9 +152,12 @@ fn Circle.play(edit self, player: Player, choose_move: fn(View) -> Move) {
   }
 
   @show_minute()
+  spec shown = self
 
   // With the bucket empty, there's nothing to do but watch.
   while edit @round is some(rest) and rest.game.bucket == 0 {
+    invariant identical(self, shown) or if @round is some(dry) { dry.game.bucket == 0 }
+
     rest.game.play(rest.game.turns[0], :wait) catch _ { panic("a wait was refused") }
     @show_minute()
   }
@@ -118,20 +165,57 @@ fn Circle.play(edit self, player: Player, choose_move: fn(View) -> Move) {
 
 // Shows the minute that has just begun, and ends the round if she has come.
 fn Circle.show_minute(edit self) {
+  // Each player is shown their own view, and in the end the game's own verdict.
+  claim (@round is none) == (old @round is some(round) and round.game.is_over())
+  claim if old @round is some(round) {
+    every viewer, _ in old @outboxes {
+      if round.game.is_over() {
+        is_told(
+          old self,
+          self,
+          viewer,
+          screen.ending(round.game.view(viewer), round.verse, round.game.is_won())
+            + "\n{@roll_call()}",
+        )
+      } else {
+        is_told(old self, self, viewer, screen.frame(round.game.view(viewer), viewer))
+      }
+    }
+  }
+
   round = @round else panic("a minute passed between verses")
   if not round.game.is_over() {
     return @show_everyone((view, viewer) => screen.frame(view, viewer))
   }
 
-  @show_everyone((view, _) => screen.ending(view, round.verse, round.game.is_won()))
+  roll_call = @roll_call()
+  @show_everyone(
+    (view, _) => screen.ending(view, round.verse, round.game.is_won()) + "\n{roll_call}"
+  )
   @round = none
-  @tell_everyone("\n{@roll_call()}")
 }
 
 // Sends each player a drawing of that player's own view.
 fn Circle.show_everyone(edit self, draw: fn(View, Player) -> Text) {
+  claim @outboxes.keys() == (old @outboxes).keys()
+  claim @round is some(shown) and every viewer, _ in old @outboxes {
+    is_told(old self, self, viewer, draw(shown.game.view(viewer), viewer))
+  }
+
   round = @round else panic("there's no game to show")
-  for player in @outboxes.keys() { @tell(player, draw(round.game.view(player), player)) }
+  players = @outboxes.keys()
+  for at, player in players {
+    invariant @outboxes.keys() == players
+    invariant every viewer, _ in old @outboxes {
+      if players[..at].has(viewer) {
+        is_told(old self, self, viewer, draw(round.game.view(viewer), viewer))
+      } else {
+        @outboxes.get(viewer) == (old @outboxes).get(viewer)
+      }
+    }
+
+    @tell(player, draw(round.game.view(player), player))
+  }
 }
 
 pub fn Circle.has_output(self, player: Player) -> Bool { @outboxes[player].text != "" }
@@ -143,12 +227,21 @@ pub fn Circle.take_outbox(edit self, player: Player) -> Outbox {
 }
 
 fn Circle.tell(edit self, player: Player, text: Str) {
-  edit outbox = @outboxes[player]
-  if outbox.is_last { return }
-  outbox.is_last = outbox.text.size + text.size > max_outbox_size
-  outbox.text.add(if outbox.is_last { "You fell too far behind.\n" } else { text })
+  claim @outboxes.keys() == (old @outboxes).keys()
+  claim is_told(old self, self, player, text) and is_unheard_by_partners(old self, self, player)
+
+  @outboxes[player].add(text)
 }
 
 fn Circle.tell_everyone(edit self, text: Str) {
-  for player in @outboxes.keys() { @tell(player, text) }
+  claim @outboxes.keys() == (old @outboxes).keys()
+  claim every viewer, _ in old @outboxes { is_told(old self, self, viewer, text) }
+
+  for _, edit outbox in @outboxes { outbox.add(text) }
+}
+
+fn Outbox.add(edit self, text: Str) {
+  if @is_last { return }
+  @is_last = @text.size + text.size > max_outbox_size
+  @text.add(if @is_last { "You fell too far behind.\n" } else { text })
 }

@@ -32,8 +32,10 @@ fn caption(text: Str) -> Text { "        ~ {text} ~\n" }
 
 fn clock(minute: Minute) -> Text { "12:{minute.zero_pad(2)}" }
 
-// What a player is told as a verse begins.
-pub fn briefing(view: View) -> Text {
+// What a player is shown as a verse begins.
+pub fn opening(view: View, viewer: Player) -> Text { briefing(view) + frame(view, viewer) }
+
+fn briefing(view: View) -> Text {
   (earliest, latest) = arrival_window(view.stones.size, view.turns.size)
   "\n"
     + caption("NOON. THE PAVING SHIMMERS.")

@@ -1,28 +1,0 @@
-// Carries the proofs of src/secrecy.stet out to the circle. The server never calls this code.
-part of circle
-
-// Whatever secrets are drawn, a circle gets the same verse, in a game that's in step, and has the
-// same open luck left for the verses to come.
-pub fn the_deal_lets_no_secret_out(
-  edit a: Circle,
-  take other_secrets: Rng,
-  player: Player,
-) -> ProofOnly<Bool> fails nothing {
-  claim result
-
-  if a.round is not none { return proof_only(true) }
-  var b = copy a
-  b.luck.secret = other_secrets
-  a.start(player)
-  b.start(player)
-  proof_only(have_same_open_luck(a, b) and rounds_in_step(a, b))
-}
-
-spec fn have_same_open_luck(a: Circle, b: Circle) -> Bool {
-  a.verse_number == b.verse_number and identical(a.luck.open, b.luck.open)
-}
-
-spec fn rounds_in_step(a: Circle, b: Circle) -> Bool {
-  one = a.round else return b.round is none
-  b.round is some(other) and one.verse == other.verse and in_step(one.game, other.game)
-}
