@@ -4,7 +4,7 @@ part circle_proofs
 import random { Rng }
 import ./command
 import ./deal { Deal, Luck, Players }
-import ./game { Game, Move, Refusal, View, in_step }
+import ./game { Game, Move, Refusal, View, goes_on_from, in_step }
 import ./player { Player }
 import ./screen
 import ./verses { Verse }
@@ -22,6 +22,19 @@ pub type Circle {
   verse_number: Size,    // Verses are taken in order, so that none comes twice running.
   luck: Luck,
 }
+  // A verse that's under way is only ever played on. It's never dealt again, refilled or rewound.
+  claim every method {
+    if old @round is some(before) and @round is some(after) {
+      after.verse == before.verse and goes_on_from(after.game, before.game)
+    }
+  }
+
+  // Only dealing draws on the luck, so how a verse went has no say in the next.
+  claim every method {
+    if old @round is not none {
+      identical(@luck, old @luck) and @verse_number == old @verse_number
+    }
+  }
 
 pub table JoinRefusal | advice: Str {
   full                | "Four are there already."
@@ -44,6 +57,12 @@ pub fn Circle.join(edit self) -> Player {
 }
 
 pub fn Circle.leave(edit self, player: Player) {
+  // It takes no time, and the others keep their turns.
+  claim @minute() == (old self).minute()
+  claim if old @round is some(before) and @round is some(after) {
+    after.game.turns == before.game.turns.filter(each => each != player)
+  }
+
   @outboxes.retain((each, _) => each != player)
   @tell_everyone("{player.title} goes home.\n")
   edit round = @round else return @tell_everyone(@roll_call())
@@ -59,6 +78,13 @@ fn Circle.roll_call(self) -> Text {
 
 // Acts on a line that a player typed. One that's refused is only answered to its sender.
 pub fn Circle.hear(edit self, player: Player, line: [u8]) {
+  // Nobody can take my turn, and a line that takes no minute changes nothing in the game.
+  claim if old @round is some(round) and round.game.turns.first() != some(player) {
+    @minute() == (old self).minute()
+  }
+
+  claim if @minute() == (old self).minute() { identical(@round, old @round) }
+
   // If a line neither starts a verse nor takes a minute, the partners are sent nothing.
   claim if @minute() == (old self).minute() { is_unheard_by_partners(old self, self, player) }
 
@@ -130,8 +156,11 @@ fn find_stone(view: View, name: Text?) -> Size {
 }
 
 fn Circle.play(edit self, player: Player, choose_move: fn(View) -> Move) {
-  claim if old @round is none { @round is none }
-  claim if @minute() == (old self).minute() { is_unheard_by_partners(old self, self, player) }
+  claim if (old @round)?.game.turns.first() != some(player) { @minute() == (old self).minute() }
+  claim if @minute() == (old self).minute() {
+    identical(@round, old @round) and is_unheard_by_partners(old self, self, player)
+  }
+
   claim if @round is some(round) and @minute() != (old self).minute() {
     every viewer, _ in old @outboxes {
       is_told(old self, self, viewer, screen.frame(round.game.view(viewer), viewer))
@@ -157,6 +186,11 @@ fn Circle.play(edit self, player: Player, choose_move: fn(View) -> Move) {
   // With the bucket empty, there's nothing to do but watch.
   while edit @round is some(rest) and rest.game.bucket == 0 {
     invariant identical(self, shown) or if @round is some(dry) { dry.game.bucket == 0 }
+    invariant if old @round is some(before) and @round is some(after) {
+      after.verse == before.verse
+        and goes_on_from(after.game, before.game)
+        and after.game.minute > before.game.minute
+    }
 
     rest.game.play(rest.game.turns[0], :wait) catch _ { panic("a wait was refused") }
     @show_minute()

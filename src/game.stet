@@ -160,6 +160,20 @@ pub fn Game.play(edit self, player: Player, move: Move) fails Refusal {
   @turns.push(player)
 }
 
+// Whether `later` is the same deal as `earlier`, with the same moves and perhaps some more.
+pub spec fn goes_on_from(later: Game, earlier: Game) -> Bool {
+  earlier.moves.is_prefix_of(later.moves)
+    and later.bucket <= earlier.bucket
+    and later.bucket_at_noon == earlier.bucket_at_noon
+    and later.arrival == earlier.arrival
+    and later.lookout == earlier.lookout
+    and later.shadows == earlier.shadows
+    and later.stones.size == earlier.stones.size
+    and every i, stone in later.stones {
+      stone == Stone { ..earlier.stones[i], water: stone.water }
+    }
+}
+
 spec fn is_fair(game: Game, player: Player, move: Move) -> Bool {
   game.minute < game.arrival
     and game.turns.first() == some(player)
