@@ -1,6 +1,10 @@
 # Notes
 
 ## Open questions
+- **May the bucket at noon give a heat away?** It's worked out from the heats (see Other rules). Over
+  all deals, a player who does the sums can be certain of a partner's stone 1 time in 7 in a game for
+  two (and of all three, 1 time in 40), 1 in 22 for three, and 1 in 72 for four. Sizing it for the
+  hottest row would end that, but cooler rows would then be easier to win. It's left as it was.
 - **Must the verse be written in order?** The spec doesn't say. The title suggests it, and otherwise
   everyone would brush the stones that they know and nobody would need a hint. So words are begun in
   order, and a word that's been begun can be gone over again.
@@ -17,7 +21,12 @@
 2. Each stone dries at its own steady rate, whatever anyone does.
 3. No word that I type reaches my partners, except for the letters that are still wet.
 4. My secrets are mine: only I am told how hot my stones are, and only one of us is told when she
-   will come.
+   will come. Nothing else that my partners are sent depends on those secrets, except:
+   - the bucket at noon, which tells a weighted total of the row's heats to within ten drops. That
+     can be enough to be certain of a stone. It says nothing of when she comes.
+   - how a stone looks once it's been brushed, which shows how fast it dries.
+   - her footsteps in the last three minutes, and the silence before them.
+   - what I choose to write and spend.
 5. Every verse could be finished with water to spare.
 6. We win exactly when every letter is wet as she passes, and we're shown exactly what she read.
 7. Nobody can take my turn, and a move that's refused costs nothing.
@@ -27,7 +36,8 @@
   every row has a stone of each heat.
 - She comes at one of six minutes, the earliest of which leaves each player a turn to spare.
 - The bucket holds what perfect play needs, plus 6 drops for each player and 6 more, rounded up to
-  tens. So a fuller bucket suggests a hotter row.
+  tens. Perfect play needs a drop for each letter, and each stone's rate once for itself and once for
+  each word after it.
 - Each hint gets a spare stone of its own. It's put in capitals, with single spaces, which are free.
   It may only hold printable ASCII.
 - Once the bucket is empty, the remaining minutes pass by themselves.

@@ -4,7 +4,7 @@ part circle_proofs
 import random { Rng }
 import ./command
 import ./deal { Deal, Luck, Players }
-import ./game { Game, Move, Refusal, View, goes_on_from, in_step }
+import ./game { Game, Move, Refusal, View, goes_on_from, in_step, is_freshly_dealt }
 import ./player { Player }
 import ./screen
 import ./verses { Verse }
@@ -126,6 +126,7 @@ pub fn Circle.hear(edit self, player: Player, line: [u8]) {
 }
 
 fn Circle.start(edit self, player: Player) {
+  claim if old @round is none and @round is some(round) { is_freshly_dealt(round.game) }
   claim if old @round is none and @round is some(round) {
     every viewer, _ in old @outboxes {
       is_told(old self, self, viewer, screen.opening(round.game.view(viewer), viewer))

@@ -68,5 +68,16 @@ pub fn Deal.needs(self) -> List<Int> {
 }
 
 // The bucket holds what the verse needs, and some more for hints and guesses. It's rounded up to
-// tens, since the exact figure would let players work out their partners' stones.
-pub fn Deal.bucket(self) -> Size { (@needs().sum() + 6 * (@players.size + 1)).round_up(10) }
+// tens, which blurs what it says about the heats, but doesn't always hide it (see NOTES.md).
+pub fn Deal.bucket(self) -> Size {
+  claim is_noon_bucket(result, @stones, @players.size)
+
+  (@needs().sum() + 6 * (@players.size + 1)).round_up(10)
+}
+
+// Of the secrets, the bucket only depends on one weighted total of the heats.
+pub spec fn is_noon_bucket(drops: Int, stones: [Stone], player_count: Int) -> Bool {
+  letters = range_list(0, stones.size).sum(i => stones[i].word.size)
+  heat_total = range_list(0, stones.size).sum(i => stones[i].heat.rate * (stones.size - i))
+  drops % 10 == 0 and 0 <= drops - (letters + heat_total + 6 * player_count + 6) < 10
+}

@@ -44,3 +44,56 @@ test "the bucket has more than the verse needs, rounded up to tens" {
   expect deal.needs() == [11, 8]
   expect deal.bucket() == 40
 }
+
+// Returns how many rows could be dealt for a player who knows the stones at `known`, and in how
+// many of those the bucket settles the heat of some other stone. Each row counts as often as it's
+// dealt.
+fn odds_of_certainty(rows: [(List<Heat>, Size)], known: [Int]) -> (Int, Int) {
+  var dealt = 0, certain = 0
+  for _, alike in rows.group_by(((heats, bucket)) => (Int(bucket), known.map(i => heats[i]))) {
+    ways = alike.sum(((heats, _)) => {
+      heats.count(heat => heat == :cool) * heats.count(heat => heat == :warm)
+        * heats.count(heat => heat == :hot)
+    })
+
+    dealt += ways
+    for i, heat in alike[0].0 {
+      if not known.has(i) and alike.all(((heats, _)) => heats[i] == heat) {
+        certain += ways
+        break
+      }
+    }
+  }
+
+  (dealt, certain)
+}
+
+// Every row of heats that the verse could be dealt for two players, with its bucket.
+fn rows_for_two(verse: Verse) -> List<(List<Heat>, Size)> {
+  words = verse.line.words().list()
+  List
+    .filled_by(3.pow(6), number => List.filled_by(6, i => Heat.all[number / 3.pow(i) % 3]))
+    .filter(heats => Heat.all.all(heat => heats.has(heat)))
+    .map(heats => {
+      stones = List.filled_by(6, i => Stone { word: words[i], heat: heats[i], known_to: :heron })
+      (copy heats, Deal { players: [:heron, :carp], stones, lookout: :heron, arrival: 8 }.bucket())
+    })
+}
+
+test "in a game for two, the bucket settles a partner's stone for one player in seven" {
+  var dealt = 0, certain = 0
+  for verse in verses.for_circle(2) {
+    rows = rows_for_two(verse)
+    for first in 0..6 {
+      for second in first + 1..6 {
+        for third in second + 1..6 {
+          odds = odds_of_certainty(rows, [first, second, third])
+          dealt += odds.0
+          certain += odds.1
+        }
+      }
+    }
+  }
+
+  expect 1000 * certain / dealt == 146
+}

@@ -2,7 +2,7 @@
 part view, secrecy
 
 import random { Rng }
-import ./deal { Deal, Minute }
+import ./deal { Deal, Minute, is_noon_bucket }
 import ./hint { Hint, Letters, a_minute_drier, is_left_of, water_in, wet_letters, wetness }
 import ./player { Player }
 import ./shadow { Caster, Shadow }

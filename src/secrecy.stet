@@ -16,6 +16,11 @@ pub spec fn in_step(a: Game, b: Game) -> Bool {
     and every i, stone in a.stones { stone.word == b.stones[i].word }
 }
 
+// Whether nothing has been played, and the bucket says no more than `is_noon_bucket` lets it.
+pub spec fn is_freshly_dealt(game: Game) -> Bool {
+  game.minute == 0 and is_noon_bucket(game.bucket, game.stones, game.turns.size)
+}
+
 // What a move does to the hints and the luck, worked out with no sight of the rest of the game.
 fn spare_stones_after(hints: [Hint], rng: Rng, player: Player, move: Move) -> (List<Hint>, Rng) {
   var next_hints = copy hints, next_rng = copy rng
