@@ -1,0 +1,258 @@
+// Plays whole verses, and checks every screen against a plain model of the rules. The referee knows
+// only what the players were sent, and shares no rule with the code.
+import ./circle { Circle }
+import ./examples { luck_from }
+import ./player { Player }
+
+data ModelStone { word: Text, rate: Int, knower: Player, water: Int = 0 }
+data ModelHint { author: Player, text: Text, wet: Int }
+
+type Referee {
+  circle: Circle,
+  turns: List<Player>,
+  stones: List<ModelStone>,
+  lookout: Player,
+  arrival: Int,
+  bucket: Int,
+  minute: Int = 0,
+  begun: Int = 0,
+  hints: List<ModelHint> = [],
+}
+
+// Returns the rest of each line that starts with `label`.
+fn after(label: Str, screen: Str) -> List<Text> {
+  screen.lines().filter_map(line => line.strip_prefix(label)).map(rest => "{rest.trim()}")
+}
+
+fn words_after(label: Str, screen: Str) -> List<Text> {
+  [rest] = after(label, screen) else panic("not just one '{label}' in: {screen}")
+  rest.words().map(word => "{word.trim_chars(",")}")
+}
+
+table rate_of(heat: Str) -> Int {
+  "cool" => 1
+  "warm" => 2
+  "hot"  => 4
+  else   => 0
+}
+
+fn Referee.new(seed: Int, player_count: Int) -> Referee {
+  var circle = Circle.new(luck_from(seed))
+  players = List.filled_by(player_count, _ => circle.join() catch _ { panic("no seat") })
+  circle.hear(:heron, "start")
+  screens = players.map(player => circle.take_outbox(player).text)
+
+  var stones = List<ModelStone>()
+  for i, word in words_after("The verse: ", screens[0]) {
+    rates = screens.map(screen => rate_of(words_after("heat ", screen)[i]))
+    [knower] = players.filter(player => rates[Int(player)] > 0) else panic("not known just once")
+    stones.push(ModelStone { word, rate: rates[Int(knower)], knower })
+  }
+
+  [lookout] = players.filter(player => screens[Int(player)].contains("Only you know"))
+    else panic("there isn't just one lookout")
+  time = words_after("Only you know that she comes at 12:", screens[Int(lookout)])[0]
+  order = after("Turns go ", screens[0])[0]
+  Referee {
+    circle,
+    turns: players.sorted_by(player => order.find_bytes(player.title) else panic("no turn")),
+    stones,
+    lookout,
+    arrival: time.to_int() else panic("no time"),
+    bucket: words_after("12:00", screens[0])[0].to_int() else panic("no bucket"),
+  }
+}
+
+fn Referee.brush(edit self, player: Player, stone: Int, drops: Int) {
+  line = if stone == @begun { "brush {drops}" } else { "brush {stone + 1} {drops}" }
+  is_fair = stone < @stones.size and stone <= @begun and 1 <= drops <= @bucket
+  if not @submit(player, line, is_fair) { return }
+  @bucket -= drops
+  @stones[stone].water += drops
+  @begun = max(@begun, stone + 1)
+  @pass_time()
+}
+
+// No letter comes twice, so each can be followed as the hint dries.
+fn Referee.write(edit self, player: Player, size: Int) {
+  text = "ABC DEFGH I JKLMNOPQRS TUVW XYZ 0123456789"[..size].trim()
+  wet = text.size - text.count(" ")
+  if not @submit(player, "write {text}", 1 <= wet <= @bucket) { return }
+  @bucket -= wet
+  @hints.push(ModelHint { author: player, text, wet })
+  @pass_time()
+}
+
+fn Referee.wait(edit self, player: Player) {
+  if @submit(player, "wait", true) { @pass_time() }
+}
+
+// Returns whether the move should have been made. If not, only its sender hears of it.
+fn Referee.submit(edit self, player: Player, line: Str, is_fair: Bool) -> Bool {
+  @circle.hear(player, line)
+  if is_fair and player == @turns[0] { return true }
+  for viewer in @turns {
+    expect @circle.take_outbox(viewer).text.count("\n") == if viewer == player { 1 } else { 0 }
+  }
+
+  @check_by_looking()
+  false
+}
+
+fn Referee.leave(edit self, player: Player) {
+  @circle.leave(player)
+  @turns.retain(each => each != player)
+  for viewer in @turns { expect @circle.take_outbox(viewer).text.count("\n") == 2 }
+  @check_by_looking()
+}
+
+fn Referee.check_by_looking(edit self) {
+  for viewer in copy @turns {
+    @circle.hear(viewer, "look")
+    screen = @circle.take_outbox(viewer).text
+    @check_frame(screen, viewer)
+  }
+}
+
+// Lets a minute pass, or all that are left if the bucket is empty. Each should bring one screen.
+fn Referee.pass_time(edit self) {
+  var screens = Map<Player, List<Text>>()
+  for viewer in @turns {
+    screens[viewer] = @circle.take_outbox(viewer).text.split_text("\n12:").map(rest => "12:{rest}")
+  }
+
+  first_minute = @minute
+  while @minute == first_minute or (@bucket == 0 and @minute < @arrival) {
+    @minute += 1
+    @turns = @turns[1..] + [@turns[0]]
+    for edit stone in @stones { stone.water = max(stone.water - stone.rate, 0) }
+    for edit hint in @hints { hint.wet -= 3 }
+    @hints.retain(hint => hint.wet > 0)
+    for viewer, sent in screens {
+      screen = sent[@minute - first_minute]
+      if @minute < @arrival { @check_frame(screen, viewer) } else { @check_ending(screen) }
+    }
+  }
+
+  for _, sent in screens { expect sent.size == 1 + @minute - first_minute }
+}
+
+fn Referee.check_frame(self, screen: Str, viewer: Player) {
+  expect words_after("12:{@minute.zero_pad(2)}", screen)[0] == "{@bucket}"
+  expect words_after("heat ", screen).map(heat => rate_of(heat))
+    == @stones.map(stone => if stone.knower == viewer { stone.rate } else { 0 })
+  expect screen.contains("she comes at") == (viewer == @lookout)
+  expect screen.contains(" MINUTE") == (@arrival - @minute <= 3)
+  expect screen.contains("Your turn") == (viewer == @turns[0] and @bucket > 0)
+
+  faces = faces_in(screen)
+  expect faces.count(face => face.contains("/")) <= 1
+  for i, stone in @stones {
+    if faces[i] != "/".repeat(stone.word.size) { check_face(faces[i], stone) }
+  }
+
+  shown = after("On ", screen)
+  expect shown.size == @hints.size
+  for i, hint in @hints {
+    letters = shown[i].strip_prefix("{hint.author.title}'s spare stone:  ") else panic("{shown[i]}")
+    start = hint.text.find(letters[0]) else panic("a letter that wasn't written")
+    expect letters.size - letters.count(" ") == hint.wet
+    for at, letter in letters.bytes { expect letter == ' ' or letter == hint.text[start + at] }
+  }
+}
+
+fn Referee.check_ending(self, screen: Str) {
+  faces = faces_in(screen)
+  for i, stone in @stones { check_face(faces[i], stone) }
+  reading = List.filled_by(@stones.size, i => faces[i].upper_ascii().pad_end(@stones[i].word.size))
+  expect after("She reads: ", screen) == ["\"{reading.join(" ")}\""]
+  expect screen.contains("You win.") == @is_all_wet()
+  expect screen.contains("It should have read") != @is_all_wet()
+}
+
+fn Referee.is_all_wet(self) -> Bool { @stones.all(stone => stone.water >= stone.word.size) }
+
+fn faces_in(screen: Str) -> List<Text> {
+  after("      |", screen)[0].split('|').map(face => "{face.trim()}")
+}
+
+// A letter's first drop makes it legible, and its second makes it a capital.
+fn check_face(face: Str, stone: ModelStone) {
+  size = stone.word.size
+  expect face.size == if stone.water == 0 { 0 } else { size }
+  expect face.bytes.count(mark => mark.is_letter()) == min(stone.water, size)
+  expect face.bytes.count(mark => mark is 'A'..='Z') == (stone.water - size).clamp(0, size)
+  for i, mark in face.upper_ascii().bytes { expect mark == '.' or mark == stone.word[i] }
+}
+
+// Waits for the last minutes, and then gives each word what it needs. One word may be a drop short.
+fn Referee.finish(edit self, short_word: Int? = none) {
+  while @minute < @arrival {
+    minutes_left = @arrival - @minute
+    next = @stones.size - minutes_left
+    var drops = 0
+    if 0 <= next <= @begun {
+      stone = @stones[next]
+      drops = stone.word.size + stone.rate * minutes_left - stone.water
+      if short_word == next { drops -= 1 }
+    }
+
+    if 1 <= drops <= @bucket { @brush(@turns[0], next, drops) } else { @wait(@turns[0]) }
+  }
+}
+
+type PlayerCount = Int where 2 <= it <= 4
+type Few = Int where 0 <= it <= 40
+
+type Deed = wait | brush(Few) | go_over(Few, Few) | pour_it_all | write(Few) | leave
+type Step = in_turn(Deed) | by(Player, Deed)
+
+test "every screen agrees with the rules, whatever the players do" (
+  seed: Int,
+  player_count: PlayerCount,
+  steps: List<Step>,
+) {
+  var referee = Referee.new(seed, player_count)
+  referee.check_by_looking()
+  for step in steps {
+    if referee.minute == referee.arrival { break }
+    (player, deed) = match step {
+      :in_turn(deed) => (referee.turns[0], deed)
+      :by(player, deed) => (referee.turns[Int(player) % referee.turns.size], deed)
+    }
+
+    match deed {
+      :wait => referee.wait(player)
+      :brush(drops) => referee.brush(player, referee.begun, drops)
+      :go_over(stone, drops) => referee.brush(player, stone % 9, drops)
+      :pour_it_all => referee.brush(player, 0, referee.bucket)
+      :write(size) => referee.write(player, size)
+      :leave => if referee.turns.size > 1 { referee.leave(player) }
+    }
+  }
+
+  referee.finish()
+}
+
+test "pooled secrets win with water to spare, and a drop less on any word loses" {
+  (seed, player_count) = (each(0..3), each(2, 3, 4))
+  var perfect = Referee.new(seed, player_count)
+  perfect.finish()
+  expect perfect.is_all_wet() and perfect.bucket >= 18
+
+  for word in 0..perfect.stones.size {
+    var short = Referee.new(seed, player_count)
+    short.finish(short_word: word)
+    expect not short.is_all_wet()
+  }
+}
+
+test "several hints dry side by side, through a brush, a leaving and an empty bucket" {
+  var referee = Referee.new(each(0..3), 4)
+  for size in [40, 25, 20] { referee.write(referee.turns[0], size) }
+  referee.brush(referee.turns[0], 0, 12)
+  referee.leave(referee.hints[0].author)
+  expect referee.hints.size == 3
+  referee.brush(referee.turns[0], 1, referee.bucket)
+  expect referee.minute == referee.arrival
+}
