@@ -1,3 +1,5 @@
+import ./deal { Minute }
+import ./stone { Heat, Stone }
 import ./examples { game_after, luck_from, small_deal }
 
 // Heron and Carp, at noon of the small example game, with nothing left to read.
@@ -165,4 +167,57 @@ test "whatever the others do, Heron never sees the bucket rise or anything but p
   for i in 1..levels.size {
     if levels[i - 1] is some(before) and levels[i] is some(after) { expect after <= before }
   }
+}
+
+// A circle in which Heron knows when she comes, and the heats of the last two stones.
+fn circle_with_secrets(heats: (Heat, Heat), arrival: Minute) -> Circle {
+  var deal = Deal { ..small_deal(), arrival }
+  deal.stones = [
+    Stone { word: "COME", heat: :hot, known_to: :carp },
+    Stone { word: "FOR", heat: heats.0, known_to: :heron },
+    Stone { word: "TEA", heat: heats.1, known_to: :heron },
+  ]
+
+  small_circle(deal)
+}
+
+const other_lines: List<Text> = [
+  "look", "help", "start", "join", "quit", "hello", "write", "brush 0", "brush tea 5", "brush 9 5",
+  "brush 1 99",
+]
+
+// Heron's stones are never brushed, since how they dry would show their heat.
+type Remark = wait | brush_first(Few) | write(Few) | other(Few) | knock | leave
+
+test "until her footsteps, nothing that Carp is sent depends on Heron's secrets" (
+  remarks: List<(Bool, Remark)>,
+) {
+  // These heats give the same bucket.
+  var circles = [circle_with_secrets((:cool, :warm), 13), circle_with_secrets((:warm, :hot), 12)]
+  for (is_heron, remark) in remarks {
+    game = circles[0].game()
+    if game.minute == 8 { break }
+    player = if is_heron and game.turns.has(:heron) { Player.heron } else { :carp }
+    for edit circle in circles {
+      match remark {
+        :wait => circle.hear(player, "wait")
+        // Neither of these empties the bucket, which would bring her at once.
+        :brush_first(drops) => circle.hear(player, "brush 1 {min(drops, game.bucket - 1)}")
+        :write(size) => circle.hear(player, "write {"AB".repeat(30)[..min(size, game.bucket - 1)]}")
+        :other(i) => circle.hear(player, other_lines[i % other_lines.size])
+        :knock => expect circle.join() fails :playing
+        :leave => if player == :heron { circle.leave(player) }
+      }
+    }
+
+    expect circles[0].take_outbox(:carp) == circles[1].take_outbox(:carp)
+  }
+}
+
+test "between verses, a look shows who is there" {
+  var circle = small_circle()
+  circle.take_turns(["brush 40"])
+  _ = circle.news(:carp)
+  circle.hear(:carp, "look")
+  expect circle.news(:carp) == "Here: Heron, Carp. Type start when you're ready.\n"
 }

@@ -107,6 +107,24 @@ test "a hint reaches the partner three letters short" with scenarios {
   })
 }
 
+test "nothing that's typed reaches another player as it was typed" with scenarios {
+  with_server(() => {
+    for name in ["stranger", "visitor"] { _ = receive(name) }
+    _ = send("stranger", "join pond")
+    (mover, partner) = start_verse()
+    for line in ["zqz", "join zqz", "brush zqz 5", "write \u{1b}zqz", "quit zqz", "write zqz"] {
+      for name in ["visitor", "stranger", partner, mover] {
+        // Only the mover's last line is a move, and its three letters dry at once.
+        expect not send(name, line).upper_ascii().contains("ZQ")
+      }
+    }
+
+    seen = receive(partner)
+    expect seen.contains("12:01") and not seen.contains("spare stone")
+    expect receive("stranger") == "" and receive("visitor") == ""
+  })
+}
+
 test "of two who start at once, only one deals a verse" with scenarios {
   with_server(() => {
     for i in 0..2 { _ = send("client-{i}", "join") }
