@@ -4,7 +4,9 @@ part circle_proofs
 import random { Rng }
 import ./command
 import ./deal { Deal, Luck, Players }
-import ./game { Game, Move, Refusal, View, goes_on_from, in_step, is_freshly_dealt }
+import ./game {
+  Game, Move, Refusal, View, goes_on_from, have_same_secrets, in_step, is_freshly_dealt,
+}
 import ./player { Player }
 import ./screen
 import ./verses { Verse }
@@ -29,7 +31,7 @@ pub type Circle {
     }
   }
 
-  // Only dealing draws on the luck, so how a verse went has no say in the next.
+  // Nothing draws on the luck during a verse, so how one went has no say in the next.
   claim every method {
     if old @round is not none {
       identical(@luck, old @luck) and @verse_number == old @verse_number

@@ -19,6 +19,27 @@ pub fn the_deal_lets_no_secret_out(
   proof_only(have_same_open_luck(a, b) and rounds_in_step(a, b))
 }
 
+// Nor does the open luck have a say in the secrets, or its turns and shadows could hint at them.
+pub fn the_open_luck_deals_no_secret(
+  edit a: Circle,
+  take other_luck: Rng,
+  player: Player,
+) -> ProofOnly<Bool> fails nothing {
+  claim result
+
+  if a.round is not none { return proof_only(true) }
+  var b = copy a
+  b.luck.open = other_luck
+  a.start(player)
+  b.start(player)
+  proof_only(
+    identical(a.luck.secret, b.luck.secret)
+      and if a.round is some(one) {
+        b.round is some(other) and have_same_secrets(one.game, other.game)
+      }
+  )
+}
+
 spec fn have_same_open_luck(a: Circle, b: Circle) -> Bool {
   a.verse_number == b.verse_number and identical(a.luck.open, b.luck.open)
 }

@@ -16,6 +16,10 @@ pub spec fn in_step(a: Game, b: Game) -> Bool {
     and every i, stone in a.stones { stone.word == b.stones[i].word }
 }
 
+pub spec fn have_same_secrets(a: Game, b: Game) -> Bool {
+  a.stones == b.stones and a.lookout == b.lookout and a.arrival == b.arrival
+}
+
 // Whether nothing has been played, and the bucket says no more than `is_noon_bucket` lets it.
 pub spec fn is_freshly_dealt(game: Game) -> Bool {
   game.minute == 0 and is_noon_bucket(game.bucket, game.stones, game.turns.size)
