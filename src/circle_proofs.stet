@@ -8,14 +8,15 @@ pub fn the_deal_lets_no_secret_out(
   edit a: Circle,
   take other_secrets: Rng,
   player: Player,
+  line: [u8],
 ) -> ProofOnly<Bool> fails nothing {
   claim result
 
   if a.round is not none { return proof_only(true) }
   var b = copy a
   b.luck.secret = other_secrets
-  a.start(player)
-  b.start(player)
+  a.hear(player, line)
+  b.hear(player, line)
   proof_only(have_same_open_luck(a, b) and rounds_in_step(a, b))
 }
 
@@ -24,14 +25,15 @@ pub fn the_open_luck_deals_no_secret(
   edit a: Circle,
   take other_luck: Rng,
   player: Player,
+  line: [u8],
 ) -> ProofOnly<Bool> fails nothing {
   claim result
 
   if a.round is not none { return proof_only(true) }
   var b = copy a
   b.luck.open = other_luck
-  a.start(player)
-  b.start(player)
+  a.hear(player, line)
+  b.hear(player, line)
   proof_only(
     identical(a.luck.secret, b.luck.secret)
       and if a.round is some(one) {
