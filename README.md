@@ -41,20 +41,54 @@ So WITHOUT, above, needs 7 + 2 × 3 = 13.
 `PLUM` is soaked, `plum` is just wet, `p.u.` is too dry, and `////` is hidden by a passing shadow.
 
 ## What's proved
-- The bucket never gains water. A move takes exactly the drops brushed or the letters written.
-- Every move dries each stone in the row by its own rate, and no stone's heat ever changes.
-- When a hint dries, it loses three letters, or all if it has fewer, and the rest stay as written.
-- A move only succeeds in its player's turn, and one that's refused changes nothing in the game.
-- A player's view of the game has that player's secrets, and doesn't depend on anyone else's, apart
-  from how the stones look, the level of the bucket and her footsteps in the last three minutes.
-- Every deal can be won with at least 18 drops left, by players who know all of its secrets.
-- The verse is won exactly when every letter in the final view is legible.
+The numbers are those of the rules in NOTES.md.
 
-The proofs cover calls that return. These are only tested: that dealing and playing don't panic, that
-each hint dries once a minute, reading commands, drawing a view as text and sending it to the right
-player, shadows, joining and leaving, and many players acting at once.
+1. **The bucket** holds what it did at noon, less the drops brushed and the letters written. No stone
+   holds more than was taken out, and nothing deals a verse again while it's under way.
+2. **A stone** starts dry, and holds what was brushed on it less its own rate for each minute,
+   whatever is played and whoever leaves. Its heat never changes.
+3. **A hint** in the game is only ever one that was written, with three letters blanked for each minute
+   since. None is gone before its last letter is.
+4. **Secrets.** A player's view has their own secrets, and depends on the others' in just three ways:
+   - The bucket at noon tells a weighted total of the heats, to within ten drops. **That can give a
+     stone away:** in a game for two, one player in seven could be certain of a partner's.
+   - A stone that's been brushed shows how it dries.
+   - Her footsteps give the time away, in the last three minutes only.
+
+   From the deal on, the secrets have no say in the verse, the turns, the shadows, which letters of a
+   hint dry, or which moves are refused, except through the bucket and her coming. The luck that
+   settles the turns, the shadows and the hints has no say in the secrets either.
+   Each player's opening, minutes, `look`, refused moves and ending are drawn from their own view. A
+   line that neither starts a verse nor takes a minute sends the partners nothing.
+5. **Every deal can be won** with at least 18 drops left, by players who know all of its secrets.
+6. **The verdict** is a win exactly when every letter in the final view is legible, and that view shows
+   what's on the stones.
+7. **A move** is accepted exactly when she hasn't come, it's that player's turn, the bucket can pay for
+   it, and any word that it brushes is the next or one that's begun. One that's refused changes nothing
+   in the game, and nor does any line that's typed out of turn.
+
+### Where the proofs stop
+They go as far as the text that a circle queues for each player, and take the drawing of a view as
+given. They cover calls that return, though `Game.play` is also proved never to panic. They say nothing
+of timing, or of what players signal by how much they spend. The secrets come from a fast generator
+with a 64-bit seed for each circle, which isn't made to withstand cryptanalysis.
+
+These are only tested:
+- Reading a line as a move, drawing a view as text, and the rates 1, 2 and 4. src/referee.tests checks
+  every screen of whole verses against a plain model. The drawing is what hides how long a hint was.
+- That the other replies, and the news of who comes and goes, hold no secret.
+- That a line takes just one minute unless it empties the bucket, that a verse only ends when she
+  comes, and that the line which ends it sends nothing but its last minutes and the ending.
+- That each stone and her time are dealt to someone who's there, and that a circle's two seeds are
+  drawn separately. The one in seven is counted by a test, over every deal for two.
+- Shadows, joining, carrying text to and from the right connection, many players acting at once, and
+  that the rest of the server doesn't panic.
+
+These are checked as it runs: that a deal has two to four players, dry stones and a minute for each
+word, and that a hint holds only printable ASCII.
 
 ## The code
 src/game.stet has the rules, and src/view.stet what a player may know, which src/screen.stet draws.
 src/circle.stet runs one group's games, src/park.stet holds the groups, and src/talk.stet handles a
-connection. The verses are in src/verses.stet. NOTES.md has the smaller rules.
+connection. src/secrecy.stet and src/circle_proofs.stet prove that secrets are kept, by comparing two
+games. The verses are in src/verses.stet. NOTES.md has the smaller rules.
