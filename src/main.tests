@@ -25,6 +25,17 @@ test "friends meet at a place, and don't see those at another" with scenarios {
   })
 }
 
+test "strangers whose terminals don't send UTF-8 aren't seated together" with scenarios {
+  with_server(() => {
+    for name in ["a", "b"] { _ = receive(name) }
+
+    // These are 柳 and 池, willow and pond, in GBK.
+    _ = write_bytes("a", concat(["join ", [0xc1, 0xf8], "\n"]), 1s)
+    _ = write_bytes("b", concat(["join ", [0xb3, 0xd8], "\n"]), 1s)
+    expect receive("a") == ""
+  })
+}
+
 test "of five who join at once, four get different names and one is turned away" with scenarios {
   with_server(() => {
     for i in 0..5 { _ = receive("client-{i}") }
