@@ -18,3 +18,23 @@ test "a hint can't be empty, or hold anything but plain characters" {
   bytes: List<u8> = each([], [27, '[', '2', 'J'], [127], [255], copy "水".bytes)
   expect parse(concat(["write ", bytes])) fails :bad_hint
 }
+
+// No two of these are the same letter. The last four are 柳 and 池 in GBK, and é and è in Latin-1.
+const letters: List<List<u8>> = ["a", "e", "é", "è", "и", "й", "柳", "池", "7", "\u{fffd}"].map(
+  letter => copy letter.bytes
+) + [[0xc1, 0xf8], [0xb3, 0xd8], [0xe9], [0xe8]]
+
+fn spell(picks: [Size]) -> List<u8> { picks.flat_map(pick => copy letters[pick % letters.size]) }
+
+fn place_of(word: [u8]) -> Text? {
+  :join(place) = (parse(concat(["join ", word])) catch _ { return none }) else return none
+  place
+}
+
+test "words that differ by a letter never lead to the same place" (
+  before: List<Size>,
+  after: List<Size>,
+) {
+  places = letters.filter_map(letter => place_of(spell(before) + letter + spell(after)))
+  expect Set.of(places).size == places.size
+}
