@@ -15,6 +15,7 @@ pub type Command =
 
 pub table Mistake | advice: Str {
   unknown         | "Nobody hears that. The only way to talk is to write. Type help for more."
+  bad_place       | "That name didn't arrive as UTF-8. Try plain letters: join pond."
   bad_brush       | "Say how many drops, from 1 up: brush 12, or brush WORD 12."
   bad_hint        | "Write something in plain letters, digits and marks: write THIRD IS HOT."
 }
@@ -27,6 +28,7 @@ pub fn parse(line: [u8]) -> Command fails Mistake {
   words = text.words().list()
   match words {
     ["JOIN"] => :join(default_place)
+    ["JOIN", _] if line.utf8() is none => fail Mistake.bad_place
     ["JOIN", place] => :join(place)
     ["START"] => :start
     ["BRUSH", drops] => :brush(none, parse_drops(drops))

@@ -31,8 +31,10 @@ test "strangers whose terminals don't send UTF-8 aren't seated together" with sc
 
     // These are 柳 and 池, willow and pond, in GBK.
     _ = write_bytes("a", concat(["join ", [0xc1, 0xf8], "\n"]), 1s)
-    _ = write_bytes("b", concat(["join ", [0xb3, 0xd8], "\n"]), 1s)
+    reply = write_bytes("b", concat(["join ", [0xb3, 0xd8], "\n"]), 1s)
     expect receive("a") == ""
+    expect reply.bytes().utf8_lossy().starts_with("That name didn't arrive as UTF-8.")
+    expect send("b", "join 池").starts_with("You are Heron.\n")
   })
 }
 
@@ -172,7 +174,7 @@ test "the rules are shown on arrival, and again for help" with scenarios {
   with_server(() => {
     expect receive("a").contains("On your turn:")
     expect send("a", "help").contains("On your turn:")
-    expect send("a", "wait").starts_with("Type join")
+    for line in ["wait", "hello", "brush"] { expect send("a", line).starts_with("Type join") }
     _ = send("a", "join")
     expect send("a", "help").contains("On your turn:")
     expect send("a", "wait").starts_with("There's no verse yet.")

@@ -34,13 +34,18 @@ fn find_seat(edit connection: listener.Connection) -> Seat? {
   loop {
     connection.mark_idle()
     line = connection.read_line(max_line_size)
-    match some(command.parse(line)) catch _ { none } {
-      some(:join(place)) => return park.join(place) catch refusal {
+    heard = command.parse(line) catch mistake {
+      connection.send(if mistake is :bad_place { "{mistake.advice}\n" } else { how_to_join })
+      continue
+    }
+
+    match heard {
+      :join(place) => return park.join(place) catch refusal {
         connection.send("{refusal.advice} Try another place, as in: join pond.\n")
         continue
       }
-      some(:quit) => return none
-      some(:help) => connection.send("{screen.help}{how_to_join}")
+      :quit => return none
+      :help => connection.send("{screen.help}{how_to_join}")
       else => connection.send(how_to_join)
     }
   }
