@@ -25,6 +25,21 @@ test "friends meet at a place, and don't see those at another" with scenarios {
   })
 }
 
+test "friends who agree on a word meet, however each of them types it" with scenarios {
+  (one, other) = each(
+    ("Étang", "étang"),
+    ("Ива", "ива"),
+    ("ΚΗΠΟΣ", "κηπος"),
+    ("caf\u{e9}", "cafe\u{301}"),
+    ("柳\u{3000}", "柳"),
+    ("", "Gate"),
+  )
+  with_server(() => {
+    _ = send("a", "join {one}")
+    expect send("b", "join {other}").contains("Here: Heron, Carp.")
+  })
+}
+
 test "strangers whose terminals don't send UTF-8 aren't seated together" with scenarios {
   with_server(() => {
     for name in ["a", "b"] { _ = receive(name) }
