@@ -43,7 +43,8 @@
 - Once the bucket is empty, the remaining minutes pass by themselves.
 - No shadow hides a spare stone, or what she reads. Secrets aren't revealed at the end.
 - The park names the players. A bare `join` meets at the place called gate.
-- A place's name has to be UTF-8. One that isn't is refused.
+- A place's name can be in any alphabet. Its case doesn't matter, but its accents do. One that isn't
+  UTF-8 is refused.
 - Nobody can join a place that has four players or is in the middle of a verse, even to come back.
 - If a player leaves, the others take over the turns, even if only one is left. The leaver's secrets
   are lost.

@@ -1,4 +1,5 @@
 // Reads the lines that players type.
+import unicode
 import ./game { Drops }
 import ./hint { Letters }
 
@@ -20,7 +21,7 @@ pub table Mistake | advice: Str {
   bad_hint        | "Write something in plain letters, digits and marks: write THIRD IS HOT."
 }
 
-const default_place = "GATE"
+const default_place = "gate"
 
 // Case and extra spaces don't matter, so the gaps in a hint can't carry a message for free.
 pub fn parse(line: [u8]) -> Command fails Mistake {
@@ -29,7 +30,7 @@ pub fn parse(line: [u8]) -> Command fails Mistake {
   match words {
     ["JOIN"] => :join(default_place)
     ["JOIN", _] if line.utf8() is none => fail Mistake.bad_place
-    ["JOIN", place] => :join(place)
+    ["JOIN", place] => :join(unicode.name_key(place))
     ["START"] => :start
     ["BRUSH", drops] => :brush(none, parse_drops(drops))
     ["BRUSH", stone, drops] => :brush(stone, parse_drops(drops))
