@@ -64,8 +64,9 @@ The numbers are those of the rules in NOTES.md.
 6. **The verdict** is a win exactly when every letter in the final view is legible, and that view shows
    what's on the stones.
 7. **A move** is accepted exactly when she hasn't come, it's that player's turn, the bucket can pay for
-   it, and any word that it brushes is the next or one that's begun. One that's refused changes nothing
-   in the game, and nor does any line that's typed out of turn.
+   it, and any word that it brushes is the next or one that's begun. It's played as it was read, and takes
+   one minute unless it empties the bucket. Only that, or her coming, lets a move end the verse. A move
+   that's refused changes nothing in the game, and nor does any other line.
 
 ### Where the proofs stop
 They go as far as the text that a circle queues for each player, and take the drawing of a view as
@@ -77,8 +78,7 @@ These are only tested:
 - Reading a line as a move, drawing a view as text, and the rates 1, 2 and 4. src/referee.tests checks
   every screen of whole verses against a plain model. The drawing is what hides how long a hint was.
 - That the other replies, and the news of who comes and goes, hold no secret.
-- That a line takes just one minute unless it empties the bucket, that a verse only ends when she
-  comes, and that the line which ends it sends nothing but its last minutes and the ending.
+- That the move which ends a verse sends nothing but its last minutes and the ending.
 - That each stone and her time are dealt to someone who's there, and that a circle's two seeds are
   drawn separately. The one in seven is counted by a test, over every deal for two.
 - Shadows, joining, carrying text to and from the right connection, many players acting at once, and

@@ -2,10 +2,11 @@
 part circle_proofs
 
 import random { Rng }
-import ./command
+import ./command { Command }
 import ./deal { Deal, Luck, Players }
 import ./game {
-  Game, Move, Refusal, View, goes_on_from, have_same_secrets, in_step, is_freshly_dealt,
+  Game, Move, Refusal, View, follows_by, goes_on_from, have_same_secrets, in_step, is_fair,
+  is_freshly_dealt, is_last_move,
 }
 import ./player { Player }
 import ./screen
@@ -87,6 +88,16 @@ pub fn Circle.hear(edit self, player: Player, line: [u8]) {
 
   claim if @minute() == (old self).minute() { identical(@round, old @round) }
 
+  // A move is played as it was typed, if it's fair. No other line takes a minute.
+  claim if old @round is some(round) {
+    if command.parse(line) returns heard
+        and move_meant(heard, round.game.view(player)) is some(move) {
+      is_played_if_fair(old self, self, player, move)
+    } else {
+      identical(@round, old @round)
+    }
+  }
+
   // If a line neither starts a verse nor takes a minute, the partners are sent nothing.
   claim if @minute() == (old self).minute() { is_unheard_by_partners(old self, self, player) }
 
@@ -159,6 +170,10 @@ fn find_stone(view: View, name: Text?) -> Size {
 }
 
 fn Circle.play(edit self, player: Player, choose_move: fn(View) -> Move) {
+  claim if old @round is some(round) {
+    is_played_if_fair(old self, self, player, choose_move(round.game.view(player)))
+  }
+
   claim if (old @round)?.game.turns.first() != some(player) { @minute() == (old self).minute() }
   claim if @minute() == (old self).minute() {
     identical(@round, old @round) and is_unheard_by_partners(old self, self, player)
@@ -185,10 +200,18 @@ fn Circle.play(edit self, player: Player, choose_move: fn(View) -> Move) {
 
   @show_minute()
   spec shown = self
+  prove old @round is some(was)
+    and if @round is some(now) {
+      follows_by(now.game, was.game, choose_move(view))
+        and is_last_move(was.game, choose_move(view)) == (now.game.bucket == 0)
+    } else {
+      is_last_move(was.game, choose_move(view))
+    }
 
   // With the bucket empty, there's nothing to do but watch.
   while edit @round is some(rest) and rest.game.bucket == 0 {
     invariant identical(self, shown) or if @round is some(dry) { dry.game.bucket == 0 }
+    invariant identical(self, shown) or shown.round?.game.bucket == some(0)
     invariant if old @round is some(before) and @round is some(after) {
       after.verse == before.verse
         and goes_on_from(after.game, before.game)

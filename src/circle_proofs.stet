@@ -55,6 +55,23 @@ spec fn Circle.minute(self) -> Int? {
   if @round is some(round) { some(round.game.minute) } else { none }
 }
 
+spec fn move_meant(heard: Command, view: View) -> Move? {
+  match heard {
+    :brush(stone, drops) => some(:brush(find_stone(view, stone), drops))
+    :write(letters) => some(:write(letters))
+    :wait => some(:wait)
+    else => none
+  }
+}
+
+// An unfair move changes nothing. A fair one is the only move made, unless it ends the verse.
+spec fn is_played_if_fair(before: Circle, after: Circle, player: Player, move: Move) -> Bool {
+  was = before.round else return false
+  if not is_fair(was.game, player, move) { return identical(after.round, before.round) }
+  now = after.round else return is_last_move(was.game, move)
+  follows_by(now.game, was.game, move) and not is_last_move(was.game, move)
+}
+
 // Whether a player was sent just `text`, unless they've quit or fallen too far behind.
 spec fn is_told(before: Circle, after: Circle, player: Player, text: [u8]) -> Bool {
   was = before.outboxes.get(player) else return false

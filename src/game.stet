@@ -174,7 +174,17 @@ pub spec fn goes_on_from(later: Game, earlier: Game) -> Bool {
     }
 }
 
-spec fn is_fair(game: Game, player: Player, move: Move) -> Bool {
+// Whether `later` has had just one more move than `earlier`, and it was `move`.
+pub spec fn follows_by(later: Game, earlier: Game, move: Move) -> Bool {
+  later.moves == earlier.moves + [move]
+}
+
+// Whether there's nothing left to play after this move, since she comes or the bucket is empty.
+pub spec fn is_last_move(game: Game, move: Move) -> Bool {
+  game.minute + 1 == game.arrival or price(move) == game.bucket
+}
+
+pub spec fn is_fair(game: Game, player: Player, move: Move) -> Bool {
   game.minute < game.arrival
     and game.turns.first() == some(player)
     and price(move) <= game.bucket
