@@ -49,7 +49,8 @@ The numbers are those of the rules in NOTES.md.
    whatever is played and whoever leaves. Its heat never changes.
 3. **A hint** in the game is only ever one that was written, with three letters blanked for each minute
    since. None is gone before its last letter is.
-4. **Secrets.** A player's view has their own secrets, and depends on the others' in just three ways:
+4. **Secrets.** A player's view has the true bucket, turns and hints, each stone that's not in a shadow,
+   and their own secrets. It depends on the others' secrets in just three ways:
    - The bucket at noon tells a weighted total of the heats, to within ten drops. **That can give a
      stone away:** in a game for two, one player in seven could be certain of a partner's.
    - A stone that's been brushed shows how it dries.

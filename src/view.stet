@@ -28,6 +28,14 @@ pub fn Game.view(self, viewer: Player) -> View {
     result.stones[i].heat == if stone.known_to == viewer { some(stone.heat) } else { none }
   }
 
+  // They see all that's shared as it is, except for a stone that's in a shadow.
+  claim result.minute == @minute and result.bucket == @bucket and result.hints == @hints
+  claim result.turns == @turns and result.words_begun == @words_begun
+  claim every i, stone in @stones {
+    result.stones[i].word == stone.word
+      and (result.stones[i].face == stone.face() or @shadows.any(each => each.covers(i, @minute)))
+  }
+
   // What she reads is what's on the stones.
   claim if @is_over() {
     every i, stone in @stones { result.stones[i].face == stone.face() }
