@@ -61,7 +61,8 @@ The numbers are those of the rules in NOTES.md.
    settles the turns, the shadows and the hints has no say in the secrets either.
    Each player's opening, minutes, `look`, refused moves and ending are drawn from their own view. A
    line that neither starts a verse nor takes a minute sends the partners nothing.
-5. **Every deal can be won** with at least 18 drops left, by players who know all of its secrets.
+5. **Every deal can be won** with at least 18 drops left, by players who know all of its secrets. Each
+   secret is dealt to one of its players.
 6. **The verdict** is a win exactly when every letter in the final view is legible, and that view shows
    what's on the stones.
 7. **A move** is accepted exactly when she hasn't come, it's that player's turn, the bucket can pay for
@@ -71,8 +72,8 @@ The numbers are those of the rules in NOTES.md.
 
 ### Where the proofs stop
 They go as far as the text that a circle queues for each player, and take the drawing of a view as
-given. They cover calls that return, though `Game.play` is also proved never to panic. They say nothing
-of timing, or of what players signal by how much they spend. The secrets come from a fast generator
+given. They cover calls that return, though a move and the winning play of rule 5 are also proved never
+to panic. They say nothing of timing, or of what players signal by how much they spend. The secrets come from a fast generator
 with a 64-bit seed for each circle, which isn't made to withstand cryptanalysis.
 
 These are only tested:
@@ -80,7 +81,7 @@ These are only tested:
   every screen of whole verses against a plain model. The drawing is what hides how long a hint was.
 - That the other replies, and the news of who comes and goes, hold no secret.
 - That the move which ends a verse sends nothing but its last minutes and the ending.
-- That each stone and her time are dealt to someone who's there, and that a circle's two seeds are
+- That a verse is dealt to just those who are there, and that a circle's two seeds are
   drawn separately. The one in seven is counted by a test, over every deal for two.
 - Shadows, joining, carrying text to and from the right connection, many players acting at once, and
   that the rest of the server doesn't panic.

@@ -70,6 +70,20 @@ test "the brush passes on when its holder leaves, and nobody joins until she has
   expect circle.join() == :heron
 }
 
+test "whoever has gone home, those who start a verse are told all of its secrets" {
+  var circle = Circle.new(luck_from(each(0..8)))
+  for _ in 0..3 { _ = circle.join() }
+  circle.leave(each(Player.heron, :carp, :cricket))
+  players = circle.outboxes.keys()
+  circle.hear(players[0], "start")
+
+  views = players.map(player => circle.game().view(player))
+  expect views.count(view => view.arrival is not none) == 1
+  for i in 0..6 {
+    expect views.count(view => view.stones[i].heat is not none) == 1
+  }
+}
+
 test "a circle meets every verse before it repeats one" {
   var circle = small_circle(), seen = Set<Text>()
   for _ in 0..8 {

@@ -27,6 +27,10 @@ pub fn Luck.new(open_seed: u64, secret_seed: u64) -> Luck {
 }
 
 pub fn Deal.new(take players: Players, verse: Verse, edit luck: Luck) -> Deal {
+  // No secret is dealt to an empty seat.
+  claim players.has(result.lookout)
+  claim every stone in result.stones { players.has(stone.known_to) }
+
   words = verse.line.words().list()
 
   // Every row has a stone of each heat.

@@ -228,6 +228,7 @@ pub fn Game.leave(edit self, player: Player) {
 pub fn rehearse(deal: Deal, take rng: Rng) -> Game {
   // Every verse could be finished with water to spare.
   claim succeeds and result.is_won() and result.bucket >= 18
+  claim never panics
 
   var game = Game.new(deal, rng)
   word_count = deal.stones.size
