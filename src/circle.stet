@@ -198,24 +198,35 @@ fn Circle.play(edit self, player: Player, choose_move: fn(View) -> Move) {
     return @tell(player, screen.refusal(refusal, view))
   }
 
+  spec played = self
   @show_minute()
-  spec shown = self
-  prove old @round is some(was)
-    and if @round is some(now) {
-      follows_by(now.game, was.game, choose_move(view))
-        and is_last_move(was.game, choose_move(view)) == (now.game.bucket == 0)
-    } else {
-      is_last_move(was.game, choose_move(view))
-    }
 
-  // With the bucket empty, there's nothing to do but watch.
+  // These steps keep the proof quick.
+  spec shown = self
+  prove played.outboxes == old @outboxes
+  prove if @round is some(now) {
+    every viewer, _ in old @outboxes {
+      is_told(old self, self, viewer, screen.frame(now.game.view(viewer), viewer))
+    }
+  }
+
+  @watch_if_dry()
+  prove @round is none or identical(self, shown)
+}
+
+// With the bucket empty, there's nothing to do but watch.
+fn Circle.watch_if_dry(edit self) {
+  claim if (old @round)?.game.bucket == some(0) {
+    @round is none
+  } else {
+    identical(self, old self)
+  }
+
   while edit @round is some(rest) and rest.game.bucket == 0 {
-    invariant identical(self, shown) or if @round is some(dry) { dry.game.bucket == 0 }
-    invariant identical(self, shown) or shown.round?.game.bucket == some(0)
-    invariant if old @round is some(before) and @round is some(after) {
-      after.verse == before.verse
-        and goes_on_from(after.game, before.game)
-        and after.game.minute > before.game.minute
+    invariant if (old @round)?.game.bucket == some(0) {
+      if @round is some(dry) { dry.game.bucket == 0 }
+    } else {
+      identical(self, old self)
     }
 
     rest.game.play(rest.game.turns[0], :wait) catch _ { panic("a wait was refused") }
