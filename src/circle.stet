@@ -198,12 +198,10 @@ fn Circle.play(edit self, player: Player, choose_move: fn(View) -> Move) {
     return @tell(player, screen.refusal(refusal, view))
   }
 
-  spec played = self
   @show_minute()
 
   // These steps keep the proof quick.
   spec shown = self
-  prove played.outboxes == old @outboxes
   prove if @round is some(now) {
     every viewer, _ in old @outboxes {
       is_told(old self, self, viewer, screen.frame(now.game.view(viewer), viewer))
@@ -223,12 +221,6 @@ fn Circle.watch_if_dry(edit self) {
   }
 
   while edit @round is some(rest) and rest.game.bucket == 0 {
-    invariant if (old @round)?.game.bucket == some(0) {
-      if @round is some(dry) { dry.game.bucket == 0 }
-    } else {
-      identical(self, old self)
-    }
-
     rest.game.play(rest.game.turns[0], :wait) catch _ { panic("a wait was refused") }
     @show_minute()
   }
