@@ -4,10 +4,18 @@
 - **May the bucket at noon give a heat away?** It's worked out from the heats (see Other rules). Over
   all deals, a player who does the sums can be certain of a partner's stone 1 time in 7 in a game for
   two (and of all three, 1 time in 40), 1 in 22 for three, and 1 in 72 for four. Sizing it for the
-  hottest row would end that, but cooler rows would then be easier to win. It's left as it was.
+  hottest row would end that, but then players who know her time could always win by treating
+  every unknown stone as hot, with no hint about heat. It's left as it was.
+- **Is there too much water?** Treating every unknown stone as hot, and brushing in the last minutes,
+  already wins about 70% of deals for two, 44% for three and 29% for four, if her time is known.
+- **Should a player who's cut off get their seat back?** Now their secrets are lost, and if they knew
+  her time, nobody does. Coming back would need a token, and a limit on how long the others wait.
+- **Should a turn have a time limit?** Without one, a stranger can join the gate, start a verse and
+  never move, which keeps everyone else out of that place. Pauses can also carry a message for free.
 - **Must the verse be written in order?** The spec doesn't say. The title suggests it, and otherwise
   everyone would brush the stones that they know and nobody would need a hint. So words are begun in
-  order, and a word that's been begun can be gone over again.
+  order, and a word that's been begun can be gone over again. One drop begins a word, so with turns
+  to spare, players can leave the real brushing of a stone to whoever knows it.
 - **What does a passing shadow do?** Stones dry at a steady rate, so a shadow can't cool one. Here
   it hides a stone from the players while it passes.
 - **Is the level of the bucket "passed on"?** Everyone can see it, since nobody could plan without
@@ -35,9 +43,9 @@
 - A verse has four more words than there are players. Each stone is known to exactly one player, and
   every row has a stone of each heat.
 - She comes at one of six minutes, the earliest of which leaves each player a turn to spare.
-- The bucket holds what perfect play needs, plus 6 drops for each player and 6 more, rounded up to
-  tens. Perfect play needs a drop for each letter, and each stone's rate once for itself and once for
-  each word after it.
+- The bucket holds what it takes to brush each word once, in the last minutes, plus 6 drops for each
+  player and 6 more, rounded up to tens. That takes a drop for each letter, and each stone's rate once
+  for itself and once for each word after it.
 - Each hint gets a spare stone of its own. It's put in capitals, with single spaces, which are free.
   It may only hold printable ASCII.
 - Once the bucket is empty, the remaining minutes pass by themselves.

@@ -49,8 +49,8 @@ The numbers are those of the rules in NOTES.md.
    whatever is played and whoever leaves. Its heat never changes.
 3. **A hint** in the game is only ever one that was written, with three letters blanked for each minute
    since. None is gone before its last letter is.
-4. **Secrets.** A player's view has the true bucket, turns and hints, each stone that's not in a shadow,
-   and their own secrets. It depends on the others' secrets in just three ways:
+4. **Secrets.** A player's view has the true bucket, turns and hints, each stone that's not in a
+   shadow, and their own secrets. It depends on the others' secrets in just three ways:
    - The bucket at noon tells a weighted total of the heats, to within ten drops. **That can give a
      stone away:** in a game for two, one player in seven could be certain of a partner's.
    - A stone that's been brushed shows how it dries.
@@ -60,29 +60,33 @@ The numbers are those of the rules in NOTES.md.
    hint dry, or which moves are refused, except through the bucket and her coming. The luck that
    settles the turns, the shadows and the hints has no say in the secrets either.
    Each player's opening, minutes, `look`, refused moves and ending are drawn from their own view. A
-   line that neither starts a verse nor takes a minute sends the partners nothing.
-5. **Every deal can be won** with at least 18 drops left, by players who know all of its secrets. Each
-   secret is dealt to one of its players.
+   line that neither starts a verse nor takes a minute sends the partners nothing, except that
+   they're told when a player quits.
+5. **Every deal can be won** with at least 18 drops left, by players who know all of its secrets. No
+   secret is dealt to an empty seat.
 6. **The verdict** is a win exactly when every letter in the final view is legible, and that view shows
    what's on the stones.
 7. **A move** is accepted exactly when she hasn't come, it's that player's turn, the bucket can pay for
-   it, and any word that it brushes is the next or one that's begun. It's played as it was read, and takes
-   one minute unless it empties the bucket. Only that, or her coming, lets a move end the verse. A move
-   that's refused changes nothing in the game, and nor does any other line.
+   it, and any word that it brushes is the next or one that's begun. It's played as it was read, and
+   takes one minute unless it empties the bucket. It only ends the verse if it does that, or if she
+   comes. A refused move changes nothing in the game, and nor does any other line but `quit`.
 
 ### Where the proofs stop
 They go as far as the text that a circle queues for each player, and take the drawing of a view as
-given. They cover calls that return, though a move and the winning play of rule 5 are also proved never
-to panic. They say nothing of timing, or of what players signal by how much they spend. The secrets come from a fast generator
-with a 64-bit seed for each circle, which isn't made to withstand cryptanalysis.
+given. They cover calls that return, though `Game.play` and the winning play of rule 5 are also proved
+never to panic. They say nothing of timing, or of what players signal by how much they spend. The
+secrets come from a fast generator with a 64-bit seed for each circle, which isn't made to withstand
+cryptanalysis.
 
 These are only tested:
-- Reading a line as a move, drawing a view as text, and the rates 1, 2 and 4. src/referee.tests checks
-  every screen of whole verses against a plain model. The drawing is what hides how long a hint was.
+- Reading a line as a move, finding the stone that it names, drawing a view as text, and the rates 1,
+  2 and 4. src/referee.tests checks every screen of whole verses against a plain model. The drawing
+  hides the blanks at a hint's ends, though the bucket tells how many letters it had.
 - That the other replies, and the news of who comes and goes, hold no secret.
-- That the move which ends a verse sends nothing but its last minutes and the ending.
-- That a verse is dealt to just those who are there, and that a circle's two seeds are
-  drawn separately. The one in seven is counted by a test, over every deal for two.
+- That the move which ends a verse is the last that's played but for waits, and sends nothing but its
+  last minutes and the ending.
+- That a verse is dealt to just those who are there, and that a circle's two seeds are drawn
+  separately. The one in seven is counted by a test, over every deal for two.
 - Shadows, joining, carrying text to and from the right connection, many players acting at once, and
   that the rest of the server doesn't panic.
 
