@@ -67,9 +67,9 @@ The numbers are those of the rules in NOTES.md.
 6. **The verdict** is a win exactly when every letter in the final view is legible, and that view shows
    what's on the stones.
 7. **A move** is accepted exactly when she hasn't come, it's that player's turn, the bucket can pay for
-   it, and any word that it brushes is the next or one that's begun. It's played as it was read, and
-   takes one minute unless it empties the bucket. It only ends the verse if it does that, or if she
-   comes. A refused move changes nothing in the game, and nor does any other line but `quit`.
+   it, and any word that it brushes is the next or one that's begun. It ends the verse exactly when it
+   empties the bucket or she comes. Otherwise it's played as it was read, and takes one minute. A
+   refused move changes nothing in the game, and nor does any other line but `quit`.
 
 ### Where the proofs stop
 They go as far as the text that a circle queues for each player, and take the drawing of a view as
@@ -83,8 +83,8 @@ These are only tested:
   2 and 4. src/referee.tests checks every screen of whole verses against a plain model. The drawing
   hides the blanks at a hint's ends, though the bucket tells how many letters it had.
 - That the other replies, and the news of who comes and goes, hold no secret.
-- That the move which ends a verse is the last that's played but for waits, and sends nothing but its
-  last minutes and the ending.
+- That the move which ends a verse is played as it was read, and sends nothing but its last
+  minutes and the ending.
 - That a verse is dealt to just those who are there, and that a circle's two seeds are drawn
   separately. The one in seven is counted by a test, over every deal for two.
 - Shadows, joining, carrying text to and from the right connection, many players acting at once, and
