@@ -1,27 +1,10 @@
 # Notes
 
 ## Open questions
-- **May the bucket at noon give a heat away?** It's worked out from the heats (see Other rules). Over
-  all deals, a player who does the sums can be certain of a partner's stone 1 time in 7 in a game for
-  two (and of all three, 1 time in 40), 1 in 22 for three, and 1 in 72 for four. Sizing it for the
-  hottest row would end that, but then players who know her time could always win by treating
-  every unknown stone as hot, with no hint about heat. It's left as it was.
-- **Is there too much water?** Treating every unknown stone as hot, and brushing in the last minutes,
-  already wins about 70% of deals for two, 44% for three and 29% for four, if her time is known.
-- **Should a player who's cut off get their seat back?** Now their secrets are lost, and if they knew
-  her time, nobody does. Coming back would need a token, and a limit on how long the others wait.
-- **Should a turn have a time limit?** Without one, a stranger can join the gate, start a verse and
-  never move, which keeps everyone else out of that place. Pauses can also carry a message for free.
-- **Must the verse be written in order?** The spec doesn't say. The title suggests it, and otherwise
-  everyone would brush the stones that they know and nobody would need a hint. So words are begun in
-  order, and a word that's been begun can be gone over again. One drop begins a word, so with turns
-  to spare, players can leave the real brushing of a stone to whoever knows it.
-- **What does a passing shadow do?** Stones dry at a steady rate, so a shadow can't cool one. Here
-  it hides a stone from the players while it passes.
-- **Is the level of the bucket "passed on"?** Everyone can see it, since nobody could plan without
-  it. So partners can tell how much a turn spent, and that signal costs water like any other. Everyone
-  also sees whose turn it is and which word is next, even if the last one dried at once.
-- **Does a hint take a turn?** The spec only lists brushing and waiting. Here it does.
+- **May friends use coming back to cheat?** Hanging up and rejoining costs no water and no minute, and
+  partners are told of both. So it can signal a secret for free, or hand the brush to whoever knows
+  the next stone. Two who take it in turns can also keep a verse at one minute for ever, since each
+  gets the brush afresh. Nothing limits how often a player comes back.
 
 ## Rules that must always hold
 1. Water never returns to the bucket. Every word and every hint is paid for from it, and nobody can
@@ -34,10 +17,14 @@
      can be enough to be certain of a stone. It says nothing of when she comes.
    - how a stone looks once it's been brushed, which shows how fast it dries.
    - her footsteps in the last three minutes, and the silence before them.
-   - what I choose to write and spend.
+   - what I choose to write and spend, and when I choose to move, go or come back.
 5. Every verse could be finished with water to spare.
 6. We win exactly when every letter is wet as she passes, and we're shown exactly what she read.
-7. Nobody can take my turn, and a move that's refused costs nothing.
+7. Nobody can take my turn while I'm there, and a move that's refused costs nothing.
+8. Only my token gets my seat back, and I then see no partner's secret and no letter that has dried.
+9. Being cut off or coming back takes no minute, changes no stone, hint or drop, and never takes the
+   brush from a partner.
+10. Nobody keeps the brush beyond the limit without moving.
 
 ## Other rules
 - A verse has four more words than there are players. Each stone is known to exactly one player, and
@@ -46,16 +33,34 @@
 - The bucket holds what it takes to brush each word once, in the last minutes, plus 6 drops for each
   player and 6 more, rounded up to tens. That takes a drop for each letter, and each stone's rate once
   for itself and once for each word after it.
-- Each hint gets a spare stone of its own. It's put in capitals, with single spaces, which are free.
-  It may only hold printable ASCII.
+- The bucket stands in plain sight. Everyone sees its level, and whatever a player can work out from
+  it is fair, even a partner's heat.
+- Words are begun in order, and one drop begins a word. A word that's been begun can be gone over.
+  Everyone sees whose turn it is and which word is next, even if the last one dried at once.
+- A hint takes a turn, and gets a spare stone of its own. It's put in capitals, with single spaces,
+  which are free. It may only hold printable ASCII.
 - Once the bucket is empty, the remaining minutes pass by themselves.
-- No shadow hides a spare stone, or what she reads. Secrets aren't revealed at the end.
+- A shadow only hides a stone, and doesn't cool it. None hides a spare stone, or what she reads.
+- Secrets aren't revealed at the end.
 - The park names the players. A bare `join` meets at the place called gate.
 - A place's name can be in any alphabet. Its case doesn't matter, but its accents do. One that isn't
   UTF-8 is refused.
-- Nobody can join a place that has four players or is in the middle of a verse, even to come back.
-- If a player leaves, the others take over the turns, even if only one is left. The leaver's secrets
-  are lost.
-- A turn has no time limit. A visitor who hasn't joined is disconnected after 10 silent minutes, and
-  so is anyone who sends a line of over 1,024 bytes or falls more than 64 KB behind.
+- Nobody can join a place that has four players or is in the middle of a verse, except by `rejoin`.
+- On joining, only that player is told a token of 12 letters and digits. It's new for each join, its
+  case doesn't matter, and it works until the seat is given up. It never holds 0, 1, I or O.
+- If a player quits or is cut off, the others take over the turns, even if only one is left.
+- A connection that ends during a verse without `quit` is cut off, and its seat and secrets are kept.
+- Whoever comes back is told their name, the two times that were announced at noon (during a verse),
+  and what `look` shows. Whoever has the brush keeps it, and turns go on in the order announced at
+  noon, skipping anyone who's away.
+- If the seat is still connected, the new connection takes it over as it stands, and the partners are
+  told nothing. The old one is closed. What it had yet to be sent doesn't go to the new one.
+- A seat is given up by `quit`, by a connection that ends between verses, and by being away when she
+  passes. If nobody is left connected, the verse is dropped with all of its seats.
+- A `rejoin` with a wrong token, or with none, is refused, and the visitor stays connected.
+- A turn lasts at most `--turn-limit` seconds (1 to 86,400, or 300 if it's left out). The time runs
+  from getting the brush, and afresh after each move. Nothing else restarts it, and it doesn't run
+  between verses. When it runs out, that player dozes off and is cut off, even if they're the last.
+- A visitor who hasn't joined is disconnected after 10 silent minutes, and so is anyone who sends a
+  line of over 1,024 bytes or falls more than 64 KB behind.
 - Games are kept in memory, and end when the server stops.
