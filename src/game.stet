@@ -17,7 +17,8 @@ pub type Refusal = game_over | not_your_turn | no_such_stone | out_of_order | no
 
 // The private fields hold the secrets, which other modules can only see through `view`.
 pub type Game {
-  pub readonly turns: List<Player>,  // The first has the brush.
+  pub readonly order: List<Player>,  // the turns as they were announced at noon
+  pub readonly turns: List<Player>,  // The first has the brush. Those who are away are left out.
   pub readonly minute: Minute = 0,
   pub readonly bucket: Size,
   pub readonly words_begun: Size = 0,
@@ -50,7 +51,9 @@ pub type Game {
   // Water never returns to the bucket.
   claim every method { @bucket <= old @bucket }
 
-  // Nothing changes what was dealt: her time, the shadows, or a stone's word, heat or knower.
+  // Nothing changes what was dealt: the order, her time, the shadows, or a stone's word, heat or
+  // knower.
+  claim every method { @order == old @order }
   claim every method { @arrival == old @arrival and @lookout == old @lookout }
   claim every method {
     @shadows == old @shadows and @bucket_at_noon == old @bucket_at_noon
@@ -63,6 +66,7 @@ pub type Game {
 pub fn Game.new(deal: Deal, take rng: Rng) -> Game {
   bucket = deal.bucket()
   Game {
+    order: deal.players,
     turns: deal.players,
     bucket,
     bucket_at_noon: proof_only(bucket),
@@ -165,6 +169,7 @@ pub spec fn goes_on_from(later: Game, earlier: Game) -> Bool {
   earlier.moves.is_prefix_of(later.moves)
     and later.bucket <= earlier.bucket
     and later.bucket_at_noon == earlier.bucket_at_noon
+    and later.order == earlier.order
     and later.arrival == earlier.arrival
     and later.lookout == earlier.lookout
     and later.shadows == earlier.shadows
@@ -214,13 +219,20 @@ spec fn water_after(moves: [Move], stone: Int, heat: Heat) -> Int {
   max(water_after(moves[..moves.size - 1], stone, heat) + poured_on(stone, move) - heat.rate, 0)
 }
 
-// The others take the leaver's turns, so the verse can still be finished. The secrets go home too.
+// The others take the leaver's turns, so the verse can still be finished.
 pub fn Game.leave(edit self, player: Player) {
   // The others keep their order, and nothing else changes.
   claim @turns == (old @turns).filter(each => each != player)
   claim identical(self, Game { ..old self, turns: @turns })
 
   @turns.retain(each => each != player)
+}
+
+// Whoever has the brush keeps it, and from there the turns go round as they did at noon.
+pub fn Game.come_back(edit self, player: Player) {
+  holder = @order.find(@turns[0]) else panic("a stranger has the brush")
+  from_holder = @order[holder..] + @order[..holder]
+  @turns = from_holder.filter(each => each == player or @turns.has(each))
 }
 
 // Plays a deal as friends would if they knew every secret: they wait until the last minutes, and

@@ -76,6 +76,20 @@ test "a player's leaving dries nothing, and keeps the others in their order" {
   expect game.view(:carp) == View { ..before.view(:carp), turns: [:cricket, :carp] }
 }
 
+test "whoever comes back follows the same player as at noon, and the brush stays where it is" {
+  deal = Deal { ..small_deal(), players: [:cricket, :heron, :sparrow, :carp] }
+  var game = game_after([write("THIRD IS HOT")], deal)
+  for player in [Player.heron, :carp] { game.leave(player) }
+  game.play(:sparrow, :brush(0, 9))
+  before = game.view(:carp)
+
+  game.come_back(:carp)
+  expect game.view(:carp) == View { ..before, turns: [:cricket, :sparrow, :carp] }
+  game.play(:cricket, :wait)
+  game.come_back(:heron)
+  expect game.turns == [:sparrow, :carp, :cricket, :heron]
+}
+
 test "every verse can be won as it's really dealt" (seed: Int) {
   var luck = luck_from(seed)
   for count in 2..=4 {

@@ -6,6 +6,7 @@ part of game
 // have any heats, any lookout and any arrival, and so may have begun with different buckets.
 pub spec fn in_step(a: Game, b: Game) -> Bool {
   a.minute == b.minute
+    and a.order == b.order
     and a.turns == b.turns
     and a.words_begun == b.words_begun
     and identical(a.hints, b.hints)
@@ -34,7 +35,7 @@ fn spare_stones_after(hints: [Hint], rng: Rng, player: Player, move: Move) -> (L
 }
 
 // All that can happen to a game.
-pub type Event = plays(Player, Move) | leaves(Player)
+pub type Event = plays(Player, Move) | leaves(Player) | comes_back(Player)
 
 inline fn refusal_of(edit game: Game, player: Player, move: Move) -> Refusal? {
   game.play(player, move) catch refusal { return refusal }
@@ -70,6 +71,10 @@ pub fn secrets_stay_out(edit a: Game, edit b: Game, events: [Event]) -> ProofOnl
       :leaves(player) => {
         a.leave(player)
         b.leave(player)
+      }
+      :comes_back(player) => {
+        a.come_back(player)
+        b.come_back(player)
       }
     }
   }

@@ -12,6 +12,7 @@ pub data StoneView { word: Word, face: List<u8>, heat: Heat? }
 pub data View {
   minute: Minute,
   bucket: Size,
+  order: List<Player>,
   turns: List<Player>,
   words_begun: Size,
   stones: List<StoneView>,
@@ -30,7 +31,7 @@ pub fn Game.view(self, viewer: Player) -> View {
 
   // They see all that's shared as it is, except for a stone that's in a shadow.
   claim result.minute == @minute and result.bucket == @bucket and result.hints == @hints
-  claim result.turns == @turns and result.words_begun == @words_begun
+  claim result.order == @order and result.turns == @turns and result.words_begun == @words_begun
   claim every i, stone in @stones {
     result.stones[i].word == stone.word
       and (result.stones[i].face == stone.face() or @shadows.any(each => each.covers(i, @minute)))
@@ -54,6 +55,7 @@ pub fn Game.view(self, viewer: Player) -> View {
   View {
     minute: @minute,
     bucket: @bucket,
+    order: @order,
     turns: @turns,
     words_begun: @words_begun,
     stones,
@@ -74,6 +76,7 @@ fn Game.is_in_shadow(self, stone: Size) -> Bool {
 pub proof fn secrets_are_kept(a: Game, b: Game, viewer: Player) {
   require a.minute == b.minute, a.bucket == b.bucket, a.turns == b.turns, a.shadows == b.shadows
   require a.words_begun == b.words_begun, a.hints == b.hints, a.stones.size == b.stones.size
+  require a.order == b.order
   require every i, stone in a.stones {
     stone.word == b.stones[i].word and stone.face() == b.stones[i].face()
   }
