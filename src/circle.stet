@@ -20,9 +20,9 @@ pub data Outbox { text: Text = "", is_last: Bool = false }
 data Round { verse: Verse, game: Game }
 
 pub type Circle {
-  outboxes: Map<Player, Outbox> = Map(),
+  outboxes: Map<Player, Outbox> = Map(),  // A player who's away has none.
   round: Round? = none,  // This is none between verses.
-  verse_number: Size,    // Verses are taken in order, so that none comes twice running.
+  verse_number: Size,  // Verses are taken in order, so that none comes twice running.
   luck: Luck,
 }
   // A verse that's under way is only ever played on. It's never dealt again, refilled or rewound.
@@ -59,7 +59,12 @@ pub fn Circle.join(edit self) -> Player {
   player
 }
 
-pub fn Circle.leave(edit self, player: Player) {
+pub table Departure | news: Str {
+  goes_home         | "goes home"
+  cut_off           | "is cut off"
+}
+
+pub fn Circle.leave(edit self, player: Player, how: Departure = :goes_home) {
   // It takes no time, and the others keep their turns.
   claim @minute() == (old self).minute()
   claim if old @round is some(before) and @round is some(after) {
@@ -67,10 +72,24 @@ pub fn Circle.leave(edit self, player: Player) {
   }
 
   @outboxes.retain((each, _) => each != player)
-  @tell_everyone("{player.title} goes home.\n")
+  @tell_everyone("{player.title} {how.news}.\n")
   edit round = @round else return @tell_everyone(@roll_call())
   round.game.leave(player)
   @show_everyone((view, viewer) => screen.prompt(view, viewer))
+}
+
+// Seats a player again. If they never left, the partners hear nothing of it.
+pub fn Circle.come_back(edit self, player: Player) {
+  if not @outboxes.has(player) {
+    edit round = @round else panic("a seat was kept between verses")
+    round.game.come_back(player)
+    @tell_everyone("{player.title} is back.\n")
+  }
+
+  // What was waiting to be sent is dropped, since it may show letters that have dried.
+  @outboxes[player] = Outbox { text: "You are {player.title}.\n" }
+  round = @round else return @tell(player, @roll_call())
+  @tell(player, screen.reminder(round.game.view(player), player))
 }
 
 fn Circle.roll_call(self) -> Text {

@@ -70,6 +70,36 @@ test "the brush passes on when its holder leaves, and nobody joins until she has
   expect circle.join() == :heron
 }
 
+test "a player who's cut off comes back to their secrets, but not to the brush" {
+  var circle = small_circle()
+  circle.leave(:heron, :cut_off)
+  expect circle.news(:carp).starts_with("Heron is cut off.\nYour turn")
+
+  circle.come_back(:heron)
+  expect circle.news(:carp) == "Heron is back.\n"
+  news = circle.news(:heron)
+  expect news.starts_with("You are Heron.\nShe will pass between 12:05 and 12:10.")
+  expect news.ends_with("she comes at 12:05, in 5 minutes.\nCarp has the brush.\n")
+}
+
+test "whoever takes a seat over isn't sent the old screens that were waiting there" {
+  var circle = small_circle()
+  circle.take_turns(["write ZZZZZZ", "wait"])
+  for _ in 0..each(0, 1000) { circle.hear(:carp, "look") }
+  circle.come_back(:carp)
+  outbox = circle.take_outbox(:carp)
+  expect outbox.text.contains("12:02") and not outbox.text.contains("Z") and not outbox.is_last
+}
+
+test "between verses, whoever takes a seat over is shown who is there" {
+  var circle = small_circle()
+  circle.take_turns(["brush 40"])
+  _ = circle.news(:heron)
+  circle.come_back(:carp)
+  expect circle.news(:carp) == "You are Carp.\nHere: Heron, Carp. Type start when you're ready.\n"
+  expect circle.news(:heron) == ""
+}
+
 test "whoever has gone home, those who start a verse are told all of its secrets" {
   var circle = Circle.new(luck_from(each(0..8)))
   for _ in 0..3 { _ = circle.join() }
@@ -201,7 +231,7 @@ const other_lines: List<Text> = [
 ]
 
 // Heron's stones are never brushed, since how they dry would show their heat.
-type Remark = wait | brush_first(Few) | write(Few) | other(Few) | knock | leave
+type Remark = wait | brush_first(Few) | write(Few) | other(Few) | knock | leave | come_back
 
 test "until her footsteps, nothing that Carp is sent depends on Heron's secrets" (
   remarks: List<(Bool, Remark)>,
@@ -221,6 +251,7 @@ test "until her footsteps, nothing that Carp is sent depends on Heron's secrets"
         :other(i) => circle.hear(player, other_lines[i % other_lines.size])
         :knock => expect circle.join() fails :playing
         :leave => if player == :heron { circle.leave(player) }
+        :come_back => circle.come_back(if is_heron { :heron } else { :carp })
       }
     }
 

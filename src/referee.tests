@@ -1,6 +1,6 @@
 // Plays whole verses, and checks every screen against a plain model of the rules. The referee knows
 // only what the players were sent, and shares no rule with the code.
-import ./circle { Circle }
+import ./circle { Circle, Departure }
 import ./examples { luck_from }
 import ./player { Player }
 
@@ -9,6 +9,8 @@ data ModelHint { author: Player, text: Text, wet: Int }
 
 type Referee {
   circle: Circle,
+  order: List<Player>,  // as announced at noon
+  times: List<Text>,    // as announced at noon
   turns: List<Player>,
   stones: List<ModelStone>,
   lookout: Player,
@@ -52,10 +54,13 @@ fn Referee.new(seed: Int, player_count: Int) -> Referee {
   [lookout] = players.filter(player => screens[Int(player)].contains("Only you know"))
     else panic("there isn't just one lookout")
   time = words_after("Only you know that she comes at 12:", screens[Int(lookout)])[0]
-  order = after("Turns go ", screens[0])[0]
+  announced = after("Turns go ", screens[0])[0]
+  order = players.sorted_by(player => announced.find_bytes(player.title) else panic("no turn"))
   Referee {
     circle,
-    turns: players.sorted_by(player => order.find_bytes(player.title) else panic("no turn")),
+    order,
+    times: words_after("She will pass between ", screens[0]),
+    turns: order,
     stones,
     lookout,
     arrival: time.to_int() else panic("no time"),
@@ -99,10 +104,33 @@ fn Referee.submit(edit self, player: Player, line: Str, is_fair: Bool) -> Bool {
   false
 }
 
-fn Referee.leave(edit self, player: Player) {
-  @circle.leave(player)
+fn Referee.leave(edit self, player: Player, how: Departure = :goes_home) {
+  @circle.leave(player, how)
   @turns.retain(each => each != player)
   for viewer in @turns { expect @circle.take_outbox(viewer).text.count("\n") == 2 }
+  @check_by_looking()
+}
+
+// The player may be away, or may be taking over a seat that's still connected.
+fn Referee.come_back(edit self, player: Player) {
+  @circle.come_back(player)
+  was_away = not @turns.has(player)
+  for viewer in @turns.filter(each => each != player) {
+    expect @circle.take_outbox(viewer).text
+      == if was_away { "{player.title} is back.\n" } else { "" }
+  }
+
+  if was_away {
+    // They go after the nearest player who came before them at noon, and isn't away.
+    var at = @order.find(player) else panic("not dealt in")
+    while not @turns.has(@order[at]) { at = (at - 1).floor_mod(@order.size) }
+    @turns.insert((@turns.find(@order[at]) else panic("away")) + 1, player)
+  }
+
+  screen = @circle.take_outbox(player).text
+  expect screen.starts_with("You are {player.title}.\n")
+  expect words_after("She will pass between ", screen) == @times
+  @check_frame(screen, player)
   @check_by_looking()
 }
 
@@ -204,7 +232,15 @@ fn Referee.finish(edit self, short_word: Int? = none) {
 type PlayerCount = Int where 2 <= it <= 4
 type Few = Int where 0 <= it <= 40
 
-type Deed = wait | brush(Few) | go_over(Few, Few) | pour_it_all | write(Few) | leave
+type Deed =
+  | wait
+  | brush(Few)
+  | go_over(Few, Few)
+  | pour_it_all
+  | write(Few)
+  | leave(Departure)
+  | come_back(Player)
+
 type Step = in_turn(Deed) | by(Player, Deed)
 
 test "every screen agrees with the rules, whatever the players do" (
@@ -227,7 +263,8 @@ test "every screen agrees with the rules, whatever the players do" (
       :go_over(stone, drops) => referee.brush(player, stone % 9, drops)
       :pour_it_all => referee.brush(player, 0, referee.bucket)
       :write(size) => referee.write(player, size)
-      :leave => if referee.turns.size > 1 { referee.leave(player) }
+      :leave(how) => if referee.turns.size > 1 { referee.leave(player, how) }
+      :come_back(who) => referee.come_back(referee.order[Int(who) % player_count])
     }
   }
 
@@ -255,4 +292,17 @@ test "several hints dry side by side, through a brush, a leaving and an empty bu
   expect referee.hints.size == 3
   referee.brush(referee.turns[0], 1, referee.bucket)
   expect referee.minute == referee.arrival
+}
+
+test "any two of four can be cut off and come back, a move apart" {
+  (one, other) = (each(Player.all), each(Player.all))
+  if one == other { return }
+  var referee = Referee.new(0, 4)
+  for player in [one, other] { referee.leave(player, :cut_off) }
+  for player in [one, other] {
+    referee.write(referee.turns[0], 12)
+    referee.come_back(player)
+  }
+
+  referee.finish()
 }

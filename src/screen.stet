@@ -35,13 +35,20 @@ fn clock(minute: Minute) -> Text { "12:{minute.zero_pad(2)}" }
 // What a player is shown as a verse begins.
 pub fn opening(view: View, viewer: Player) -> Text { briefing(view) + frame(view, viewer) }
 
+// What a player is shown on coming back to a verse.
+pub fn reminder(view: View, viewer: Player) -> Text { announced_times(view) + frame(view, viewer) }
+
+fn announced_times(view: View) -> Text {
+  (earliest, latest) = arrival_window(view.stones.size, view.order.size)
+  "She will pass between {clock(earliest)} and {clock(latest)}. One of you knows when.\n"
+}
+
 fn briefing(view: View) -> Text {
-  (earliest, latest) = arrival_window(view.stones.size, view.turns.size)
   "\n"
     + caption("NOON. THE PAVING SHIMMERS.")
     + "\n"
     + "The verse: {view.stones.map(stone => stone.word).join(" ")}\n"
-    + "She will pass between {clock(earliest)} and {clock(latest)}. One of you knows when.\n"
+    + announced_times(view)
     + "Turns go {view.turns.map(player => player.title).join(", ")}. "
     + "Only you see the heats in your row.\n"
 }
