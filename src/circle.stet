@@ -10,6 +10,7 @@ import ./game {
 }
 import ./player { Player }
 import ./screen
+import ./token { Token }
 import ./verses { Verse }
 
 const max_outbox_size = 64 << 10  // A player who falls further behind than this is disconnected.
@@ -50,11 +51,14 @@ pub fn Circle.new(take luck: Luck) -> Circle {
 
 pub fn Circle.is_empty(self) -> Bool { @outboxes.is_empty() }
 
-pub fn Circle.join(edit self) -> Player {
+pub fn Circle.is_playing(self) -> Bool { @round is not none }
+
+pub fn Circle.join(edit self, token: Token) -> Player {
   player = Player.all.first_where(each => not @outboxes.has(each)) else fail JoinRefusal.full
   if @round is not none { fail JoinRefusal.playing }
   @tell_everyone("{player.title} arrives with a brush.\n")
   @outboxes[player] = Outbox { text: "You are {player.title}.\n" }
+  @tell(player, "If you're cut off, connect again and type: rejoin {token}\n")
   @tell_everyone(@roll_call())
   player
 }
@@ -140,7 +144,7 @@ pub fn Circle.hear(edit self, player: Player, line: [u8]) {
 
   heard = command.parse(line) catch mistake { return @tell(player, "{mistake.advice}\n") }
   match heard {
-    :join(_) => @tell(player, "You've joined already.\n")
+    :join(_) | :rejoin(_) => @tell(player, "You've joined already.\n")
     :start => @start(player)
     :brush(stone, drops) => @play(player, view => :brush(find_stone(view, stone), drops))
     :write(letters) => @play(player, _ => :write(letters))
@@ -322,7 +326,7 @@ fn Circle.tell_everyone(edit self, text: Str) {
   for _, edit outbox in @outboxes { outbox.add(text) }
 }
 
-fn Outbox.add(edit self, text: Str) {
+pub fn Outbox.add(edit self, text: Str) {
   if @is_last { return }
   @is_last = @text.size + text.size > max_outbox_size
   @text.add(if @is_last { "You fell too far behind.\n" } else { text })

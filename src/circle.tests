@@ -5,7 +5,7 @@ import ./examples { game_after, luck_from, small_deal }
 // Heron and Carp, at noon of the small example game, with nothing left to read.
 fn small_circle(deal: Deal = small_deal()) -> Circle {
   var circle = Circle.new(luck_from(0))
-  for _ in 0..2 { _ = circle.join() }
+  for _ in 0..2 { _ = circle.join("TOKEN") }
   verse = Verse { line: "COME FOR TEA", reply: "SHE COMES." }
   circle.round = Round { verse, game: game_after([], deal) }
   for player in circle.outboxes.keys() { _ = circle.news(player) }
@@ -61,13 +61,13 @@ test "the brush passes on when its holder leaves, and nobody joins until she has
   var circle = small_circle()
   circle.leave(:heron)
   expect circle.news(:carp).starts_with("Heron goes home.\nYour turn")
-  expect circle.join() fails :playing
+  expect circle.join("TOKEN") fails :playing
 
   circle.take_turns(["wait", "wait", "brush 10", "brush 5", "brush 7"])
   expect circle.news(:carp).ends_with("You win.\n\nHere: Carp. Waiting for a friend.\n")
   circle.hear(:carp, "start")
   expect circle.news(:carp) == "It takes at least two.\n"
-  expect circle.join() == :heron
+  expect circle.join("TOKEN") == :heron
 }
 
 test "a player who's cut off comes back to their secrets, but not to the brush" {
@@ -102,7 +102,7 @@ test "between verses, whoever takes a seat over is shown who is there" {
 
 test "whoever has gone home, those who start a verse are told all of its secrets" {
   var circle = Circle.new(luck_from(each(0..8)))
-  for _ in 0..3 { _ = circle.join() }
+  for _ in 0..3 { _ = circle.join("TOKEN") }
   circle.leave(each(Player.heron, :carp, :cricket))
   players = circle.outboxes.keys()
   circle.hear(players[0], "start")
@@ -187,13 +187,13 @@ test "whatever the others do, Heron never sees the bucket rise or anything but p
   deeds: List<(Player, Deed)>,
 ) {
   var circle = Circle.new(luck_from(seed)), seen = ""
-  for _ in 0..3 { _ = circle.join() }
+  for _ in 0..3 { _ = circle.join("TOKEN") }
   circle.hear(:heron, "start")
   for (player, deed) in deeds {
     mover = circle.round?.game.turns[0] else Player.heron
     is_here = circle.outboxes.has(player)
     match deed {
-      :join => _ = circle.join() catch _ { continue }
+      :join => _ = circle.join("TOKEN") catch _ { continue }
       :leave => if is_here and player != :heron { circle.leave(player) }
       :start => circle.hear(mover, "start")
       :wait => circle.hear(mover, "wait")
@@ -249,7 +249,7 @@ test "until her footsteps, nothing that Carp is sent depends on Heron's secrets"
         :brush_first(drops) => circle.hear(player, "brush 1 {min(drops, game.bucket - 1)}")
         :write(size) => circle.hear(player, "write {"AB".repeat(30)[..min(size, game.bucket - 1)]}")
         :other(i) => circle.hear(player, other_lines[i % other_lines.size])
-        :knock => expect circle.join() fails :playing
+        :knock => expect circle.join("TOKEN") fails :playing
         :leave => if player == :heron { circle.leave(player) }
         :come_back => circle.come_back(if is_heron { :heron } else { :carp })
       }

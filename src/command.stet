@@ -2,10 +2,12 @@
 import unicode
 import ./game { Drops }
 import ./hint { Letters }
+import ./token { Token }
 
 // `stone` is a word of the verse or a stone's number. Without it, the next word is meant.
 pub type Command =
   | join(place: Text)
+  | rejoin(Token)
   | start
   | brush(stone: Text?, drops: Drops)
   | write(Letters)
@@ -31,6 +33,7 @@ pub fn parse(line: [u8]) -> Command fails Mistake {
     ["JOIN"] => :join(default_place)
     ["JOIN", _] if line.utf8() is none => fail Mistake.bad_place
     ["JOIN", place] => :join(unicode.name_key(place))
+    ["REJOIN", ..] => :rejoin(words[1..].join(" "))
     ["START"] => :start
     ["BRUSH", drops] => :brush(none, parse_drops(drops))
     ["BRUSH", stone, drops] => :brush(stone, parse_drops(drops))
@@ -44,6 +47,10 @@ pub fn parse(line: [u8]) -> Command fails Mistake {
     ["QUIT"] => :quit
     else => fail Mistake.unknown
   }
+}
+
+pub fn is_quit(line: [u8]) -> Bool {
+  (parse(line) catch _ { return false }) is :quit
 }
 
 fn parse_drops(text: Str) -> Drops {

@@ -1,6 +1,8 @@
 // These tests run the real main on a simulated network and clock.
 import tasks
 import server/scenarios { checkpoint, close, send_sigterm, wait, write_bytes }
+import ./player { Player }
+import ./token { Token }
 
 fn with_server(scenario: fn()) {
   scenarios.run(main, settings: ["--listen", "127.0.0.1:8090"], scenario)
@@ -13,11 +15,18 @@ fn send(connection: Str, line: Str) -> Text {
 
 fn receive(connection: Str) -> Text { write_bytes(connection, "", 1s).bytes().utf8_lossy() }
 
+const token_offer = "If you're cut off, connect again and type: rejoin "
+
+fn token_in(welcome: Str) -> Text {
+  (welcome.cut_text(token_offer).1 else panic("no token in: {welcome}")).cut('\n').0
+}
+
 test "friends meet at a place, and don't see those at another" with scenarios {
   with_server(() => {
     expect receive("a").starts_with("BEFORE THE FIRST WORD DRIES\n")
     expect send("a", "join willow").starts_with("You are Heron.\n")
-    expect send("b", "JOIN Willow\r").contains("You are Carp.\nHere: Heron, Carp.")
+    welcome = send("b", "JOIN Willow\r")
+    expect welcome.contains("You are Carp.\n{token_offer}{token_in(welcome)}\nHere: Heron, Carp.")
     expect receive("a").starts_with("Carp arrives with a brush.\n")
 
     expect send("c", "join").contains("You are Heron.\n")
@@ -140,10 +149,20 @@ test "nothing that's typed reaches another player as it was typed" with scenario
     for name in ["stranger", "visitor"] { _ = receive(name) }
     _ = send("stranger", "join pond")
     (mover, partner) = start_verse()
-    for line in ["zqz", "join zqz", "brush zqz 5", "write \u{1b}zqz", "quit zqz", "write zqz"] {
+    for line in [
+      "zqz",
+      "rejoin zqz",
+      "join zqz",
+      "brush zqz 5",
+      "write \u{1b}zqz",
+      "quit zqz",
+      "write zqz",
+    ] {
       for name in ["visitor", "stranger", partner, mover] {
         // Only the mover's last line is a move, and its three letters dry at once.
-        expect not send(name, line).upper_ascii().contains("ZQ")
+        var reply = send(name, line)
+        if reply.contains(token_offer) { reply = reply.replace(token_in(reply), "") }
+        expect not reply.upper_ascii().contains("ZQ")
       }
     }
 
@@ -178,7 +197,7 @@ test "a place is free again once everyone has dropped out of its verse" with sce
   with_server(() => {
     (first, second) = start_verse()
     close(first)
-    expect receive(second).contains("goes home.\nYour turn")
+    expect receive(second).contains("is cut off.\nYour turn")
     close(second)
     wait(1s)
     expect send("c", "join").contains("Here: Heron. Waiting for a friend.")
@@ -193,5 +212,62 @@ test "the rules are shown on arrival, and again for help" with scenarios {
     _ = send("a", "join")
     expect send("a", "help").contains("On your turn:")
     expect send("a", "wait").starts_with("There's no verse yet.")
+  })
+}
+
+// `name` is that of the player's first connection, and `opening` is what it was sent at noon.
+data Friend { name: Text, title: Text, token: Token, opening: Text = "" }
+
+// Starts a verse at the gate, and returns its players in the order that was announced.
+fn gather(count: Int) -> List<Friend> {
+  var friends = List.filled_by(count, i => {
+    Friend {
+      name: "client-{i}",
+      title: Player.all[i].title,
+      token: token_in(send("client-{i}", "join")),
+    }
+  })
+
+  for i, edit friend in friends {
+    friend.opening = if i == 0 { send(friend.name, "start") } else { receive(friend.name) }
+  }
+
+  order = line_with("Turns go", friends[0].opening)
+  friends.sorted_by(friend => order.find_bytes(friend.title) else panic("no turn"))
+}
+
+fn line_with(label: Str, screen: Str) -> Text {
+  screen.lines().first_where(line => line.contains(label)) else panic("no '{label}' in: {screen}")
+}
+
+fn drops_at(time: Str, screen: Str) -> Int {
+  line_with("{time}   ", screen).words().list()[1].to_int() else panic("no bucket")
+}
+
+fn rejoin(connection: Str, token: Str) -> Text {
+  _ = receive(connection)
+  send(connection, "rejoin {token}")
+}
+
+const no_seat = "No seat is kept for that token. Type join to start afresh.\n"
+
+test "the one who knows her time is cut off, and comes back knowing it" with scenarios {
+  with_server(() => {
+    friends = gather(2)
+    [lookout] = friends.filter(friend => friend.opening.contains("Only you know")) else panic("who")
+    [partner] = friends.filter(friend => friend != lookout) else panic("who")
+    close(lookout.name)
+    expect receive(partner.name).starts_with("{lookout.title} is cut off.\nYour turn")
+    _ = send(partner.name, "wait")
+
+    seen = rejoin("new", lookout.token.lower_ascii())
+    expect seen.starts_with("You are {lookout.title}.\nShe will pass between 12:08 and 12:13.")
+    expect drops_at("12:01", seen) == drops_at("12:00", lookout.opening)
+    expect line_with("heat  ", seen) == line_with("heat  ", lookout.opening)
+    expect seen.contains(line_with("Only you know", lookout.opening).cut(',').0)
+    expect seen.ends_with(send("new", "look"))
+      and seen.ends_with("{partner.title} has the brush.\n")
+    expect receive(partner.name) == "{lookout.title} is back.\n"
+    expect send(partner.name, "wait").contains("12:02   ")
   })
 }

@@ -1,11 +1,11 @@
 // Returns all that two players are sent as they start a verse, if the system's random bytes are
 // these.
 fn opening(first: u64, second: u64) -> Text {
-  for seed in [first, second, 0, 0] { Random.bytes.answer_next(copy seed.le_bytes()[..]) }
+  for seed in [first, second] { Random.bytes.answer_next(copy seed.le_bytes()[..]) }
   with Shared = new() {
     heron = join("GATE")
     carp = join("GATE")
-    heron.act((circle, player) => circle.hear(player, "start"))
+    heron.say("start")
     heron.take_outbox().text + carp.take_outbox().text
   }
 }

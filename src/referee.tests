@@ -40,7 +40,7 @@ table rate_of(heat: Str) -> Int {
 
 fn Referee.new(seed: Int, player_count: Int) -> Referee {
   var circle = Circle.new(luck_from(seed))
-  players = List.filled_by(player_count, _ => circle.join() catch _ { panic("no seat") })
+  players = List.filled_by(player_count, _ => circle.join("TOKEN") catch _ { panic("no seat") })
   circle.hear(:heron, "start")
   screens = players.map(player => circle.take_outbox(player).text)
 

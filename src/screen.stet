@@ -24,6 +24,9 @@ pub const help = """
     wait            let the minute pass
   At any time: look, help, quit. Between verses: start.
 
+  If your connection drops during a verse, your seat is kept. Connect again, and
+  type rejoin and the token that you were given when you joined.
+
 
   """
 

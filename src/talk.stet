@@ -44,6 +44,10 @@ fn find_seat(edit connection: listener.Connection) -> Seat? {
         connection.send("{refusal.advice} Try another place, as in: join pond.\n")
         continue
       }
+      :rejoin(token) => return park.rejoin(token) catch _ {
+        connection.send("No seat is kept for that token. Type join to start afresh.\n")
+        continue
+      }
       :quit => return none
       :help => connection.send("{screen.help}{how_to_join}")
       else => connection.send(how_to_join)
@@ -61,7 +65,7 @@ fn stay_seated(edit connection: listener.Connection, seat: Seat) {
     line =
       connection.read_line_or(max_line_size, seat.changed(), () => seat.has_output()) else continue
 
-    seat.act((circle, player) => circle.hear(player, line))
+    seat.say(line)
   }
 }
 

@@ -1,0 +1,98 @@
+// A meeting place: its circle, the token that each seat is kept for, and the connection that's in
+// each. A connection can lose its seat at any time, so whatever it does starts by finding its seat.
+import ./circle { Circle, Departure, Outbox }
+import ./command
+import ./deal { Luck }
+import ./player { Player }
+import ./token { Token }
+
+// Each connection that takes a seat is given a number of its own.
+pub type Caller = distinct Int
+
+// `caller` is none while the player is away.
+data KeptSeat { token: Token, caller: Caller? }
+
+// The last text for a connection that has lost its seat.
+pub data Farewell { caller: Caller, text: Text }
+
+pub data NoSeat {}
+
+pub type Place { circle: Circle, seats: Map<Player, KeptSeat> = Map() }
+
+pub fn Place.new(take luck: Luck) -> Place { Place { circle: Circle.new(luck) } }
+
+// This is empty once nobody is connected.
+pub fn Place.tokens(self) -> List<Token> { @seats.map((_, seat) => seat.token) }
+
+fn Place.player_of(self, caller: Caller) -> Player? {
+  for player, seat in @seats {
+    if seat.caller == some(caller) { return player }
+  }
+
+  none
+}
+
+fn Place.player_with(self, token: Token) -> Player? {
+  for player, seat in @seats {
+    if seat.token == token { return player }
+  }
+
+  none
+}
+
+pub fn Place.join(edit self, caller: Caller, token: Token) {
+  player = @circle.join(token)
+  @seats[player] = KeptSeat { token, caller }
+}
+
+pub fn Place.rejoin(edit self, caller: Caller, token: Token) -> Farewell? {
+  player = @player_with(token) else fail NoSeat {}
+  farewell = @unplug(player, "You've come back on another line.\n")
+  @seats[player].caller = caller
+  @circle.come_back(player)
+  farewell
+}
+
+pub fn Place.hear(edit self, caller: Caller, line: [u8]) -> Farewell? {
+  player = try @player_of(caller)
+  @circle.hear(player, line)
+  if command.is_quit(line) { return @send_away(player, :goes_home, "") }
+  @give_up_seats()
+  none
+}
+
+// The caller's connection has ended.
+pub fn Place.hang_up(edit self, caller: Caller) {
+  player = @player_of(caller) else return
+  _ = @send_away(player, if @circle.is_playing() { :cut_off } else { :goes_home }, "")
+}
+
+fn Place.send_away(edit self, player: Player, how: Departure, last_words: Str) -> Farewell? {
+  farewell = @unplug(player, last_words)
+  @circle.leave(player, how)
+  if how is :goes_home { @seats.retain((each, _) => each != player) }
+  @give_up_seats()
+  farewell
+}
+
+// Takes the connection out of a seat, if it has one, along with what it has yet to be sent.
+fn Place.unplug(edit self, player: Player, last_words: Str) -> Farewell? {
+  caller = try @seats[player].caller.take()
+  var outbox = @circle.take_outbox(player)
+  outbox.add(last_words)
+  Farewell { caller, text: outbox.text }
+}
+
+// An empty seat is only kept while its verse goes on, and that needs somebody to play it.
+fn Place.give_up_seats(edit self) {
+  if @circle.is_playing() and not @circle.is_empty() { return }
+  @seats.retain((_, seat) => seat.caller is not none)
+}
+
+pub fn Place.has_output(self, caller: Caller) -> Bool {
+  @circle.has_output(@player_of(caller) else panic("the caller has no seat"))
+}
+
+pub fn Place.take_outbox(edit self, caller: Caller) -> Outbox {
+  @circle.take_outbox(@player_of(caller) else panic("the caller has no seat"))
+}
