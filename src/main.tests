@@ -271,3 +271,126 @@ test "the one who knows her time is cut off, and comes back knowing it" with sce
     expect send(partner.name, "wait").contains("12:02   ")
   })
 }
+
+test "whoever comes back sees only what's still wet, and has their old place in the turns"
+    with scenarios {
+  with_server(() => {
+    [a, b, c] = gather(3) else panic("not three")
+    close(b.name)
+    for friend in [a, c] {
+      expect receive(friend.name).starts_with("{b.title} is cut off.\n")
+    }
+
+    _ = send(a.name, "write THIRD IS HOT")
+    _ = send(c.name, "wait")
+
+    seen = rejoin("new", b.token)
+    expect seen.contains("between 12:10 and 12:15.")
+    expect drops_at("12:02", seen) == drops_at("12:00", b.opening) - 10
+    hint = line_with("spare stone", seen)
+    expect seen.count("spare stone") == 1
+    expect hint.cut(':').1.map(letters => letters.size - letters.count(" ")) == some(4)
+    for friend in [a, c] {
+      expect receive(friend.name).ends_with("{b.title} is back.\n")
+      expect line_with("spare stone", send(friend.name, "look")) == hint
+    }
+
+    expect seen.ends_with("{a.title} has the brush.\n")
+    expect send(a.name, "wait").ends_with("{b.title} has the brush.\n")
+    expect send("new", "wait").ends_with("{c.title} has the brush.\n")
+  })
+}
+
+fn is_closed_after(connection: Str, last_words: Str) -> Bool {
+  reply = write_bytes(connection, "", 1s)
+  reply.bytes().utf8_lossy() == last_words and reply.is_closed()
+}
+
+const taken_over = "You've come back on another line.\n"
+
+test "a seat that's still connected is taken over, and the partner hears nothing" with scenarios {
+  with_server(() => {
+    [a, b] = gather(2) else panic("not two")
+    seen = rejoin("new", a.token)
+    expect is_closed_after(a.name, taken_over)
+    expect receive(b.name) == ""
+    expect seen.contains("12:00   ") and seen.contains("Your turn")
+    expect send("new", "wait").contains("12:01   ")
+  })
+}
+
+test "between verses, a seat can be taken over again and again, until it hangs up" with scenarios {
+  with_server(() => {
+    token = token_in(send("first", "join"))
+    for (old_line, new_line) in [("first", "second"), ("second", "third")] {
+      expect rejoin(new_line, token) == "You are Heron.\nHere: Heron. Waiting for a friend.\n"
+      expect is_closed_after(old_line, taken_over)
+    }
+
+    _ = send("partner", "join")
+    close("third")
+    expect receive("partner").starts_with("Heron goes home.\n")
+    expect rejoin("fourth", token) == no_seat
+  })
+}
+
+test "a seat is given up by quitting, and by being away when she passes" with scenarios {
+  with_server(() => {
+    [a, b, c] = gather(3) else panic("not three")
+    expect send(b.name, "quit") == "You shake out your brush and go home.\n"
+    expect rejoin("new", b.token) == no_seat
+    close(c.name)
+    _ = receive(a.name)
+    while not send(a.name, "wait").contains("She reads") {}
+
+    for token in [b.token, c.token, "ABCDEF234567", "", "{a.token} {a.token}", a.token[..11]] {
+      expect send("new", "rejoin {token}") == no_seat
+    }
+
+    welcome = send("new", "join")
+    expect welcome.contains("Here: {a.title}, ")
+    expect not [a, b, c].any(friend => friend.token == token_in(welcome))
+    expect not receive(a.name).contains("rejoin")
+  })
+}
+
+test "a player who's seated can't take another seat, or their own" with scenarios {
+  with_server(() => {
+    [a, b] = gather(2) else panic("not two")
+    for token in [a.token, b.token, "wrong"] {
+      expect send(a.name, "rejoin {token}") == "You've joined already.\n"
+    }
+
+    expect receive(b.name) == ""
+  })
+}
+
+test "when the last player goes, the kept seats go too, and aren't those of the next friends"
+    with scenarios {
+  with_server(() => {
+    [a, b] = gather(2) else panic("not two")
+    close(a.name)
+    _ = receive(b.name)
+    if each(true, false) { close(b.name) } else { _ = send(b.name, "quit") }
+    wait(1s)
+    for name in ["c", "d"] { _ = send(name, "join") }
+    expect send("c", "start").contains("Turns go")
+    for friend in [a, b] { expect rejoin("new", friend.token) == no_seat }
+  })
+}
+
+test "of three who come back at once with one token, just one keeps the seat" with scenarios {
+  with_server(() => {
+    [a, b] = gather(2) else panic("not two")
+    close(a.name)
+    names = ["x", "y", "z"]
+    for name in ["x", "y", "z", b.name] { _ = receive(name) }
+    replies = simulate(only: [], () => tasks.map(names, name => send(name, "rejoin {a.token}")))
+    expect replies.count(reply => reply.ends_with(taken_over)) == 2
+    expect receive(b.name) == "{a.title} is back.\n"
+
+    _ = send(b.name, "wait")
+    keeper = replies.find_where(reply => not reply.ends_with(taken_over)) else panic("nobody")
+    expect send(names[keeper], "wait").contains("12:02   ")
+  })
+}
