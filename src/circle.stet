@@ -3,7 +3,7 @@ part circle_proofs
 
 import random { Rng }
 import ./command { Command }
-import ./deal { Deal, Luck, Players }
+import ./deal { Deal, Luck, Minute, Players }
 import ./game {
   Game, Move, Refusal, View, follows_by, goes_on_from, have_same_secrets, in_step, is_fair,
   is_freshly_dealt, is_last_move,
@@ -17,6 +17,8 @@ const max_outbox_size = 64 << 10  // A player who falls further behind than this
 
 // If `is_last` is set, the player's connection ends once the text has been sent.
 pub data Outbox { text: Text = "", is_last: Bool = false }
+
+pub data Turn { player: Player, minute: Minute }
 
 data Round { verse: Verse, game: Game }
 
@@ -52,6 +54,12 @@ pub fn Circle.new(take luck: Luck) -> Circle {
 pub fn Circle.is_empty(self) -> Bool { @outboxes.is_empty() }
 
 pub fn Circle.is_playing(self) -> Bool { @round is not none }
+
+// Who has the brush, and in which minute. It changes with each move, even for a player who's alone.
+pub fn Circle.turn(self) -> Turn? {
+  round = try @round
+  Turn { player: try round.game.turns.first(), minute: round.game.minute }
+}
 
 pub fn Circle.join(edit self, token: Token) -> Player {
   player = Player.all.first_where(each => not @outboxes.has(each)) else fail JoinRefusal.full

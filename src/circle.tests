@@ -1,4 +1,3 @@
-import ./deal { Minute }
 import ./stone { Heat, Stone }
 import ./examples { game_after, luck_from, small_deal }
 

@@ -1,6 +1,8 @@
 // These tests run the real main on a simulated network and clock.
 import tasks
-import server/scenarios { checkpoint, close, send_sigterm, wait, write_bytes }
+import server/scenarios {
+  checkpoint, close, run_command, send_sigterm, wait, write_bytes, write_bytes_until,
+}
 import ./player { Player }
 import ./token { Token }
 
@@ -215,8 +217,9 @@ test "the rules are shown on arrival, and again for help" with scenarios {
   })
 }
 
-// `name` is that of the player's first connection, and `opening` is what it was sent at noon.
-data Friend { name: Text, title: Text, token: Token, opening: Text = "" }
+// `name` is that of the player's first connection, and `opening` is what it was sent at `noon`,
+// which is in milliseconds on the scene's clock.
+data Friend { name: Text, title: Text, token: Token, opening: Text = "", noon: Int = 0 }
 
 // Starts a verse at the gate, and returns its players in the order that was announced.
 fn gather(count: Int) -> List<Friend> {
@@ -228,7 +231,9 @@ fn gather(count: Int) -> List<Friend> {
     }
   })
 
+  noon = checkpoint().at
   for i, edit friend in friends {
+    friend.noon = noon
     friend.opening = if i == 0 { send(friend.name, "start") } else { receive(friend.name) }
   }
 
@@ -393,4 +398,134 @@ test "of three who come back at once with one token, just one keeps the seat" wi
     keeper = replies.find_where(reply => not reply.ends_with(taken_over)) else panic("nobody")
     expect send(names[keeper], "wait").contains("12:02   ")
   })
+}
+
+fn with_turn_limit(seconds: Int, scenario: fn()) {
+  scenarios.run(
+    main,
+    settings: ["--listen", "127.0.0.1:8090", "--turn-limit", "{seconds}"],
+    scenario,
+  )
+}
+
+const dozed = "You doze off on a bench.\n"
+
+// Like `send`, but it only waits a tenth of a second.
+fn send_briefly(connection: Str, line: Str) -> Text {
+  write_bytes(connection, "{line}\n", 100ms).bytes().utf8_lossy()
+}
+
+// Listens until the connection is told that it has dozed off and is closed, and returns when.
+fn time_of_doze(connection: Str) -> Int {
+  reply = write_bytes_until(connection, "", 1h, each => each.is_closed())
+  expect reply.bytes().utf8_lossy() == dozed and reply.is_closed()
+  checkpoint().at
+}
+
+// It can't be early, but a scene only reports it some 52 ms later.
+fn is_about(elapsed_ms: Int, expected: Duration) -> Bool { 0 <= elapsed_ms - expected.ms() <= 60 }
+
+test "looking and being refused don't keep the brush, and the last to doze frees the place"
+    with scenarios {
+  with_turn_limit(2, () => {
+    [a, b] = gather(2) else panic("not two")
+    var seen = ""
+    for i in 0..30 {
+      seen = send_briefly(a.name, ["look", "brush 999", "help"][i % 3])
+      if seen.ends_with(dozed) { break }
+    }
+
+    expect seen.ends_with(dozed) and is_about(checkpoint().at - a.noon, 2s)
+    expect receive(b.name).starts_with("{a.title} is cut off.\nYour turn")
+    expect drops_at("12:00", send(b.name, "look")) == drops_at("12:00", b.opening)
+
+    expect is_about(time_of_doze(b.name) - a.noon, 4s)
+    for friend in [a, b] { expect rejoin("new", friend.token) == no_seat }
+    expect send("new", "join").ends_with("Here: Heron. Waiting for a friend.\n")
+  })
+}
+
+test "the time doesn't run between verses, and starts afresh with each move" with scenarios {
+  with_turn_limit(2, () => {
+    for name in ["a", "b"] { _ = send(name, "join") }
+    wait(3s)
+    turns = if send("a", "start").contains("Your turn") { ["a", "b"] } else { ["b", "a"] }
+    for minute in 0..4 {
+      wait(1s)
+      expect send(turns[minute % 2], "wait").contains("12:0{minute + 1}   ")
+    }
+
+    // A player who's left alone has the time afresh for each move, too.
+    close(turns[1])
+    loop {
+      wait(1s)
+      seen = send(turns[0], "wait")
+      expect not seen.contains(dozed)
+      if seen.contains("She reads") { break }
+    }
+
+    wait(1m)
+    expect send(turns[0], "look").starts_with("Here: ")
+  })
+}
+
+test "a turn lasts five minutes, and whoever dozes off can come back" with scenarios {
+  with_server(() => {
+    [a, b] = gather(2) else panic("not two")
+    expect is_about(time_of_doze(a.name) - a.noon, 5m)
+    expect rejoin("new", a.token).ends_with("{b.title} has the brush.\n")
+    _ = send(b.name, "wait")
+    expect send("new", "wait").contains("12:02   ")
+  })
+}
+
+test "nothing but a move or a new holder restarts the time" with scenarios {
+  with_turn_limit(10, () => {
+    [a, b, c] = gather(3) else panic("not three")
+    wait(3s)
+    _ = send(b.name, "quit")
+    close(c.name)
+    _ = rejoin("partner", c.token)
+    _ = rejoin("new", a.token)
+    _ = write_bytes("new", "half a li", 1s)
+    expect is_about(time_of_doze("new") - a.noon, 10s)
+  })
+}
+
+test "a player who stops reading dozes off on time" with scenarios {
+  with_turn_limit(2, () => {
+    [a, b] = gather(2) else panic("not two")
+    _ = write_bytes(a.name, "help\n".repeat(500), 0s)
+    news = write_bytes(b.name, "", 10s).bytes().utf8_lossy()
+    expect news.starts_with("{a.title} is cut off.")
+    expect is_about(checkpoint().at - a.noon, 2s + 100ms)  // The read waits 100 ms for more.
+  })
+}
+
+test "each place keeps its own time" with scenarios {
+  with_turn_limit(10, () => {
+    var holders = List<(Text, Int)>()
+    for place in 0..3 {
+      for name in ["a", "b"] { _ = send("{name}{place}", "join {place}") }
+      noon = checkpoint().at
+      holder = if send("a{place}", "start").contains("Your turn") { "a" } else { "b" }
+      _ = receive("b{place}")
+      holders.push(("{holder}{place}", noon))
+      wait(1s)
+    }
+
+    for (name, started) in holders { expect is_about(time_of_doze(name) - started, 10s) }
+  })
+}
+
+test "a turn limit is a whole number of seconds, from 1 to 86,400" with scenarios {
+  scenarios.run(main, autostart: false, () => {
+    for limit in ["0", "86401", "soon", "-1", "1.5", "2s", ""] {
+      expect run_command("--listen 127.0.0.1:8090 --turn-limit '{limit}'").exit_code == 2
+    }
+  })
+
+  for limit in [1, 86_400] {
+    with_turn_limit(limit, () => { expect send("a", "help").contains("time limit") })
+  }
 }

@@ -82,16 +82,52 @@ fn hang_up(name: Str, caller: Caller) {
   shared_state.change(Shared, (park, tx) => {
     park.farewells.remove(caller)
     park.act(edit tx, name, place => {
-      place.hang_up(caller)
+      place.hang_up(caller, Clock.monotonic())
       none
     })
   })
 }
 
+// Cuts off each player whose turn runs out, until it's canceled. A connection can't time its own
+// turn, since it may be stuck sending to a client that doesn't read.
+pub fn keep_time(limit: Duration) {
+  loop {
+    now = Clock.monotonic()
+
+    // A turn that begins after this won't run out any sooner, so nothing has to wake this task.
+    (late, next_deadline) = shared_state.read(Shared, park => park.deadlines(limit, now))
+    for name in late {
+      tasks.isolated(() => doze_if_late(name, limit)) catch why {
+        Log.line("a turn couldn't be ended: {why}")
+      }
+    }
+
+    if tasks.sleep(next_deadline - Clock.monotonic()) is not :woke { return }
+  }
+}
+
+// Returns the places whose turn has run out, and the soonest that another can.
+fn Park.deadlines(self, limit: Duration, now: MonotonicTime) -> (List<Text>, MonotonicTime) {
+  var late = List<Text>(), soonest = now + limit
+  @places.each((name, place) => {
+    deadline = place.deadline(limit) else return
+    if deadline <= now { late.push(name) } else { soonest = min(soonest, deadline) }
+  })
+
+  (late, soonest)
+}
+
+fn doze_if_late(name: Str, limit: Duration) {
+  shared_state.change(
+    Shared,
+    (park, tx) => park.act(edit tx, name, place => place.doze_if_late(limit, Clock.monotonic())),
+  )
+}
+
 pub fn Seat.say(self, line: [u8]) {
   shared_state.change(
     Shared,
-    (park, tx) => park.act(edit tx, @name, place => place.hear(@caller, line)),
+    (park, tx) => park.act(edit tx, @name, place => place.hear(@caller, line, Clock.monotonic())),
   )
 }
 

@@ -1,9 +1,11 @@
-// A meeting place: its circle, the token that each seat is kept for, and the connection that's in
-// each. A connection can lose its seat at any time, so whatever it does starts by finding its seat.
-import ./circle { Circle, Departure, Outbox }
+// A meeting place: its circle, the token that each seat is kept for, the connection that's in each,
+// and how long the turn has lasted. A connection can lose its seat at any time, so whatever it does
+// starts by finding its seat.
+import ./circle { Circle, Departure, Outbox, Turn }
 import ./command
 import ./deal { Luck }
 import ./player { Player }
+import ./screen
 import ./token { Token }
 
 // Each connection that takes a seat is given a number of its own.
@@ -17,7 +19,11 @@ pub data Farewell { caller: Caller, text: Text }
 
 pub data NoSeat {}
 
-pub type Place { circle: Circle, seats: Map<Player, KeptSeat> = Map() }
+pub type Place {
+  circle: Circle,
+  seats: Map<Player, KeptSeat> = Map(),
+  turn_began: MonotonicTime = MonotonicTime.distant_past(),
+}
 
 pub fn Place.new(take luck: Luck) -> Place { Place { circle: Circle.new(luck) } }
 
@@ -53,25 +59,44 @@ pub fn Place.rejoin(edit self, caller: Caller, token: Token) -> Farewell? {
   farewell
 }
 
-pub fn Place.hear(edit self, caller: Caller, line: [u8]) -> Farewell? {
+pub fn Place.hear(edit self, caller: Caller, line: [u8], now: MonotonicTime) -> Farewell? {
   player = try @player_of(caller)
+  turn = @circle.turn()
   @circle.hear(player, line)
-  if command.is_quit(line) { return @send_away(player, :goes_home, "") }
-  @give_up_seats()
+  if command.is_quit(line) { return @send_away(player, :goes_home, "", now) }
+  @settle(turn, now)
   none
 }
 
 // The caller's connection has ended.
-pub fn Place.hang_up(edit self, caller: Caller) {
+pub fn Place.hang_up(edit self, caller: Caller, now: MonotonicTime) {
   player = @player_of(caller) else return
-  _ = @send_away(player, if @circle.is_playing() { :cut_off } else { :goes_home }, "")
+  _ = @send_away(player, if @circle.is_playing() { :cut_off } else { :goes_home }, "", now)
 }
 
-fn Place.send_away(edit self, player: Player, how: Departure, last_words: Str) -> Farewell? {
+// When the turn runs out. This is none between verses.
+pub fn Place.deadline(self, limit: Duration) -> MonotonicTime? {
+  if @circle.turn() is none { none } else { @turn_began + limit }
+}
+
+pub fn Place.doze_if_late(edit self, limit: Duration, now: MonotonicTime) -> Farewell? {
+  turn = try @circle.turn()
+  if now - @turn_began < limit { return none }
+  @send_away(turn.player, :cut_off, screen.doze, now)
+}
+
+fn Place.send_away(
+  edit self,
+  player: Player,
+  how: Departure,
+  last_words: Str,
+  now: MonotonicTime,
+) -> Farewell? {
+  turn = @circle.turn()
   farewell = @unplug(player, last_words)
   @circle.leave(player, how)
   if how is :goes_home { @seats.retain((each, _) => each != player) }
-  @give_up_seats()
+  @settle(turn, now)
   farewell
 }
 
@@ -83,10 +108,12 @@ fn Place.unplug(edit self, player: Player, last_words: Str) -> Farewell? {
   Farewell { caller, text: outbox.text }
 }
 
-// An empty seat is only kept while its verse goes on, and that needs somebody to play it.
-fn Place.give_up_seats(edit self) {
-  if @circle.is_playing() and not @circle.is_empty() { return }
-  @seats.retain((_, seat) => seat.caller is not none)
+// Starts the time afresh for a new turn. With no turn to take, the verse is over or has nobody left
+// to play it, so the empty seats are given up.
+fn Place.settle(edit self, turn_before: Turn?, now: MonotonicTime) {
+  turn = @circle.turn()
+  if turn != turn_before { @turn_began = now }
+  if turn is none { @seats.retain((_, seat) => seat.caller is not none) }
 }
 
 pub fn Place.has_output(self, caller: Caller) -> Bool {

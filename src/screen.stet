@@ -26,9 +26,13 @@ pub const help = """
 
   If your connection drops during a verse, your seat is kept. Connect again, and
   type rejoin and the token that you were given when you joined.
+  Each turn has a time limit, of five minutes unless your host chose another.
+  If it runs out, you doze and are disconnected, and can rejoin in the same way.
 
 
   """
+
+pub const doze = "You doze off on a bench.\n"
 
 // A silent film's title card.
 fn caption(text: Str) -> Text { "        ~ {text} ~\n" }

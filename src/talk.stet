@@ -74,7 +74,7 @@ pub fn send_goodbye(socket: net.Conn, reason: listener.EndReason) {
   goodbye = match reason {
     :full => "The park is full. Come back later.\n"
     :draining => "The park is closing.\n"
-    :idle => "You doze off on a bench.\n"
+    :idle => screen.doze
     :too_long => "That line is too long. Goodbye.\n"
     :stopped(_) | :closed | :aborted => return
   }
