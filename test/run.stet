@@ -1,5 +1,6 @@
 // Plays the built server over real sockets: 120 circles of two to four at once, each of which pools
-// its secrets and has to win, using only what its players were sent.
+// its secrets and has to win, using only what its players were sent. Before each move, the player
+// with the brush comes back on a new connection.
 //
 // It's run with the program's path in PROGRAM and a free port in PORT.
 import exec
@@ -38,11 +39,13 @@ table rate(heat: Str) -> Int {
 }
 
 fn play(port: net.Port, place: Int, player_count: Int) {
-  var clients = List<net.Conn>()
+  var clients = List<net.Conn>(), tokens = List<Text>()
   for joined in 0..player_count {
     clients.push(net.connect("127.0.0.1", port))
     clients[joined].add("join {place}\n".bytes)
-    for client in clients { _ = read_screen(client) }
+    for client in clients {
+      if words_after(read_screen(client), "type: rejoin ") is some([token]) { tokens.push(token) }
+    }
   }
 
   clients[0].add("start\n".bytes)
@@ -63,6 +66,12 @@ fn play(port: net.Port, place: Int, player_count: Int) {
     }
 
     mover = screens.find_where(screen => screen.contains("Your turn")) else panic("nobody's turn")
+    new_line = net.connect("127.0.0.1", port)
+    new_line.add("rejoin {tokens[mover]}\n".bytes)
+    _ = read_screen(new_line)
+    _ = read_until(clients[mover], ["You've come back on another line."])
+    clients[mover] = new_line
+
     clients[mover].add(line.bytes)
     screens = clients.map(client => read_screen(client))
   }
