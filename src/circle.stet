@@ -5,8 +5,8 @@ import random { Rng }
 import ./command { Command }
 import ./deal { Deal, Luck, Minute, Players }
 import ./game {
-  Game, Move, Refusal, View, follows_by, goes_on_from, have_same_secrets, in_step, is_fair,
-  is_freshly_dealt, is_last_move,
+  Game, Move, Refusal, View, differs_only_in_turns, follows_by, goes_on_from, have_same_secrets,
+  in_step, is_fair, is_freshly_dealt, is_last_move,
 }
 import ./player { Player }
 import ./screen
@@ -65,11 +65,13 @@ pub fn Circle.join(edit self, token: Token) -> Player {
   player = Player.all.first_where(each => not @outboxes.has(each)) else fail JoinRefusal.full
   if @round is not none { fail JoinRefusal.playing }
   @tell_everyone("{player.title} arrives with a brush.\n")
-  @outboxes[player] = Outbox { text: "You are {player.title}.\n" }
+  @outboxes[player] = Outbox { text: greeting(player) }
   @tell(player, "If you're cut off, connect again and type: rejoin {token}\n")
   @tell_everyone(@roll_call())
   player
 }
+
+fn greeting(player: Player) -> Text { "You are {player.title}.\n" }
 
 pub table Departure | news: Str {
   goes_home         | "goes home"
@@ -78,7 +80,11 @@ pub table Departure | news: Str {
 
 pub fn Circle.leave(edit self, player: Player, how: Departure = :goes_home) {
   // It takes no time, and the others keep their turns.
-  claim @minute() == (old self).minute()
+  claim @minute() == (old self).minute() and is_undisturbed(old self, self)
+  claim if (old self).turn() is some(turn) {
+    if turn.player == player { @turn()?.player != some(player) } else { @turn() == some(turn) }
+  }
+
   claim if old @round is some(before) and @round is some(after) {
     after.game.turns == before.game.turns.filter(each => each != player)
   }
@@ -92,6 +98,16 @@ pub fn Circle.leave(edit self, player: Player, how: Departure = :goes_home) {
 
 // Seats a player again. If they never left, the partners hear nothing of it.
 pub fn Circle.come_back(edit self, player: Player) {
+  claim is_undisturbed(old self, self) and @turn() == (old self).turn()
+  claim is_shown_own_view(self, player)
+  claim if (old @outboxes).has(player) {
+    identical(@round, old @round) and is_unheard_by_partners(old self, self, player)
+  } else {
+    every partner, _ in old @outboxes {
+      is_told(old self, self, partner, "{player.title} is back.\n")
+    }
+  }
+
   if not @outboxes.has(player) {
     edit round = @round else panic("a seat was kept between verses")
     round.game.come_back(player)
@@ -99,7 +115,7 @@ pub fn Circle.come_back(edit self, player: Player) {
   }
 
   // What was waiting to be sent is dropped, since it may show letters that have dried.
-  @outboxes[player] = Outbox { text: "You are {player.title}.\n" }
+  @outboxes[player] = Outbox { text: greeting(player) }
   round = @round else return @tell(player, @roll_call())
   @tell(player, screen.reminder(round.game.view(player), player))
 }

@@ -90,3 +90,20 @@ spec fn is_unheard_by_partners(before: Circle, after: Circle, player: Player) ->
     partner == player or after.outboxes.get(partner) == before.outboxes.get(partner)
   }
 }
+
+// Whether the verse stands just as it did, with the same minute, stones, hints, bucket and secrets.
+pub spec fn is_undisturbed(before: Circle, after: Circle) -> Bool {
+  was = before.round else return after.round is none
+  after.round is some(now) and now.verse == was.verse and differs_only_in_turns(now.game, was.game)
+}
+
+// Whether all that's waiting for a player is their name, and their own view as it is now.
+pub spec fn is_shown_own_view(circle: Circle, player: Player) -> Bool {
+  outbox = circle.outboxes.get(player) else return false
+  round = circle.round else return true
+  holds_just(outbox, greeting(player), screen.reminder(round.game.view(player), player))
+}
+
+spec fn holds_just(outbox: Outbox, first: [u8], second: [u8]) -> Bool {
+  first.size + second.size > max_outbox_size or outbox.text.bytes == first + second
+}

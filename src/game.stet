@@ -33,6 +33,7 @@ pub type Game {
 }
   claim @minute <= @arrival and @words_begun <= @stones.size
   claim @moves.size == @minute
+  claim every player in @turns { @order.has(player) }
 
   // A stone holds what was brushed on it, less its own rate for each minute, whatever else is done.
   claim every i, stone in @stones { stone.water == water_after(@moves, i, stone.heat) }
@@ -179,6 +180,10 @@ pub spec fn goes_on_from(later: Game, earlier: Game) -> Bool {
     }
 }
 
+pub spec fn differs_only_in_turns(later: Game, earlier: Game) -> Bool {
+  identical(later, Game { ..earlier, turns: later.turns })
+}
+
 // Whether `later` has had just one more move than `earlier`, and it was `move`.
 pub spec fn follows_by(later: Game, earlier: Game, move: Move) -> Bool {
   later.moves == earlier.moves + [move]
@@ -230,6 +235,14 @@ pub fn Game.leave(edit self, player: Player) {
 
 // Whoever has the brush keeps it, and from there the turns go round as they did at noon.
 pub fn Game.come_back(edit self, player: Player) {
+  // The brush stays where it is, nobody loses their turns, and nothing else changes.
+  claim @turns.first() == (old @turns).first()
+  claim every each in @order {
+    @turns.has(each) == (each == player or (old @turns).has(each))
+  }
+
+  claim differs_only_in_turns(self, old self)
+
   holder = @order.find(@turns[0]) else panic("a stranger has the brush")
   from_holder = @order[holder..] + @order[..holder]
   @turns = from_holder.filter(each => each == player or @turns.has(each))

@@ -1,7 +1,7 @@
 // A meeting place: its circle, the token that each seat is kept for, the connection that's in each,
 // and how long the turn has lasted. A connection can lose its seat at any time, so whatever it does
 // starts by finding its seat.
-import ./circle { Circle, Departure, Outbox, Turn }
+import ./circle { Circle, Departure, Outbox, Turn, is_shown_own_view, is_undisturbed }
 import ./command
 import ./deal { Luck }
 import ./player { Player }
@@ -52,6 +52,26 @@ pub fn Place.join(edit self, caller: Caller, token: Token) {
 }
 
 pub fn Place.rejoin(edit self, caller: Caller, token: Token) -> Farewell? {
+  // A token is accepted exactly if a seat is kept for it, and a wrong one changes nothing.
+  claim succeeds == any _, seat in old @seats { seat.token == token }
+  claim if fails { identical(self, old self) }
+
+  // It gets that seat and no other, and is shown just that player's view.
+  claim if succeeds {
+    any player, seat in old @seats {
+      seat.token == token
+        and @seats.get(player) == some(KeptSeat { token, caller })
+        and is_shown_own_view(@circle, player)
+        and every other: Player {
+          other == player or @seats.get(other) == (old @seats).get(other)
+        }
+    }
+  }
+
+  // The verse, the brush and the turn's time stay as they were.
+  claim is_undisturbed(old @circle, @circle) and @circle.turn() == (old @circle).turn()
+  claim @turn_began == old @turn_began
+
   player = @player_with(token) else fail NoSeat {}
   farewell = @unplug(player, "You've come back on another line.\n")
   @seats[player].caller = caller
@@ -60,6 +80,9 @@ pub fn Place.rejoin(edit self, caller: Caller, token: Token) -> Farewell? {
 }
 
 pub fn Place.hear(edit self, caller: Caller, line: [u8], now: MonotonicTime) -> Farewell? {
+  claim if not (old self).is_seated(caller) { identical(self, old self) }
+  claim seats_nobody(old self, self) and keeps_time(old self, self, now)
+
   player = try @player_of(caller)
   turn = @circle.turn()
   @circle.hear(player, line)
@@ -70,6 +93,15 @@ pub fn Place.hear(edit self, caller: Caller, line: [u8], now: MonotonicTime) -> 
 
 // The caller's connection has ended.
 pub fn Place.hang_up(edit self, caller: Caller, now: MonotonicTime) {
+  claim if not (old self).is_seated(caller) { identical(self, old self) }
+  claim seats_nobody(old self, self) and keeps_time(old self, self, now)
+
+  // The verse stands as it did, and only the one who hung up can lose the brush.
+  claim is_undisturbed(old @circle, @circle)
+  claim if (old @circle).turn() is some(turn) {
+    @circle.turn() == some(turn) or (old @seats).get(turn.player)?.caller == some(caller)
+  }
+
   player = @player_of(caller) else return
   _ = @send_away(player, if @circle.is_playing() { :cut_off } else { :goes_home }, "", now)
 }
@@ -80,6 +112,16 @@ pub fn Place.deadline(self, limit: Duration) -> MonotonicTime? {
 }
 
 pub fn Place.doze_if_late(edit self, limit: Duration, now: MonotonicTime) -> Farewell? {
+  // Whoever has had the brush for the limit loses it, and until then nothing happens.
+  claim if (old @circle).turn() is some(turn) and now - old @turn_began >= limit {
+    @circle.turn()?.player != some(turn.player)
+  } else {
+    identical(self, old self)
+  }
+
+  claim seats_nobody(old self, self) and keeps_time(old self, self, now)
+  claim is_undisturbed(old @circle, @circle)
+
   turn = try @circle.turn()
   if now - @turn_began < limit { return none }
   @send_away(turn.player, :cut_off, screen.doze, now)
@@ -122,4 +164,23 @@ pub fn Place.has_output(self, caller: Caller) -> Bool {
 
 pub fn Place.take_outbox(edit self, caller: Caller) -> Outbox {
   @circle.take_outbox(@player_of(caller) else panic("the caller has no seat"))
+}
+
+spec fn Place.is_seated(self, caller: Caller) -> Bool {
+  any _, seat in @seats { seat.caller == some(caller) }
+}
+
+// Whether each seat that's left has its old token, and its old connection or none.
+spec fn seats_nobody(before: Place, after: Place) -> Bool {
+  every player, seat in after.seats {
+    before.seats.get(player) is some(was)
+      and seat.token == was.token
+      and (seat.caller is none or seat.caller == was.caller)
+  }
+}
+
+// Whether the time started afresh if the brush changed hands or a minute passed, and only then.
+spec fn keeps_time(before: Place, after: Place, now: MonotonicTime) -> Bool {
+  after.turn_began
+    == if after.circle.turn() == before.circle.turn() { before.turn_began } else { now }
 }

@@ -42,6 +42,23 @@ inline fn refusal_of(edit game: Game, player: Player, move: Move) -> Refusal? {
   none
 }
 
+// Returns whether the two games gave the same refusal, or none.
+fn play_both(edit a: Game, edit b: Game, player: Player, move: Move) -> Bool {
+  proved require in_step(a, b), not a.is_over(), not b.is_over()
+  proved require (price(move) > a.bucket) == (price(move) > b.bucket)
+  claim result and in_step(a, b)
+
+  prove a.refusal(player, move) == b.refusal(player, move)
+  prove identical(
+    spare_stones_after(a.hints, a.rng, player, move),
+    spare_stones_after(b.hints, b.rng, player, move),
+  )
+  is_alike = refusal_of(edit a, player, move) == refusal_of(edit b, player, move)
+  prove identical(a.hints, b.hints)
+  prove identical(a.rng, b.rng)
+  is_alike
+}
+
 // Whatever happens to two such games, they stay in step and give the same refusals, until she has
 // come in one of them, or a move costs more than the smaller bucket holds.
 pub fn secrets_stay_out(edit a: Game, edit b: Game, events: [Event]) -> ProofOnly<Bool>
@@ -56,17 +73,7 @@ pub fn secrets_stay_out(edit a: Game, edit b: Game, events: [Event]) -> ProofOnl
     match event {
       :plays(player, move) => {
         if (move.cost() > a.bucket) != (move.cost() > b.bucket) { break }
-        prove a.refusal(player, move) == b.refusal(player, move)
-        prove identical(
-          spare_stones_after(a.hints, a.rng, player, move),
-          spare_stones_after(b.hints, b.rng, player, move),
-        )
-        if refusal_of(edit a, player, move) != refusal_of(edit b, player, move) {
-          return proof_only(false)
-        }
-
-        prove identical(a.hints, b.hints)
-        prove identical(a.rng, b.rng)
+        if not play_both(edit a, edit b, player, move) { return proof_only(false) }
       }
       :leaves(player) => {
         a.leave(player)
