@@ -168,7 +168,6 @@ pub fn Circle.hear(edit self, player: Player, line: [u8]) {
 
   heard = command.parse(line) catch mistake { return @tell(player, "{mistake.advice}\n") }
   match heard {
-    :join(_) | :rejoin(_) => @tell(player, "You've joined already.\n")
     :start => @start(player)
     :brush(stone, drops) => @play(player, view => :brush(find_stone(view, stone), drops))
     :write(letters) => @play(player, _ => :write(letters))
@@ -177,6 +176,7 @@ pub fn Circle.hear(edit self, player: Player, line: [u8]) {
       round = @round else return @tell(player, @roll_call())
       @tell(player, screen.frame(round.game.view(player), player))
     }
+    :join(_) | :rejoin(_) => @tell(player, "You've joined already.\n")
     :help => @tell(player, screen.help)
     :quit => {
       @tell(player, "You shake out your brush and go home.\n")
