@@ -67,6 +67,7 @@ pub fn secrets_stay_out(edit a: Game, edit b: Game, events: [Event]) -> ProofOnl
   claim result
 
   for event in events {
+    // No event puts them out of step.
     invariant in_step(a, b)
 
     if a.is_over() or b.is_over() { break }
