@@ -10,6 +10,8 @@ stone, from the same bucket, and those letters evaporate too.
 
 Each player connects with any line-by-line client, such as `nc 127.0.0.1 7000`, and types
 `join willow`, or any other word that you've agreed on. When everyone is there, one types `start`.
+A bare `join` meets at the gate, which is open to anyone. Someone determined can still hold it, by
+moving slowly or by coming back again and again, so use a word of your own.
 
     12:10   41 drops in the bucket
 
@@ -26,8 +28,8 @@ Each player connects with any line-by-line client, such as `nc 127.0.0.1 7000`, 
     Your turn: brush DROPS for WITHOUT (7 letters), write TEXT or wait.
 
 ## Playing
-Each turn is a minute in the park, however long you think. In a minute, a cool stone loses 1 drop, a
-warm one 2 and a hot one 4. When she comes, each word must still have a drop for each of its letters.
+Each turn is a minute in the park. In a minute, a cool stone loses 1 drop, a warm one 2 and a hot
+one 4. When she comes, each word must still have a drop for each of its letters.
 So WITHOUT, above, needs 7 + 2 × 3 = 13.
 
 | Type | To |
@@ -39,6 +41,15 @@ So WITHOUT, above, needs 7 + 2 × 3 = 13.
 | `look`, `help`, `quit` | see the paving, see the rules, or go home. These take no turn |
 
 `PLUM` is soaked, `plum` is just wet, `p.u.` is too dry, and `////` is hidden by a passing shadow.
+
+### If you're cut off
+You're given a token when you join. If your connection drops during a verse, your partners take over
+the turns, and your seat and secrets are kept. Connect again and type `rejoin TOKEN`. That works
+even if the server hasn't noticed the drop, so keep the token to yourself. You lose the seat if you
+quit, if you hang up between verses, if you're away when she passes, or if nobody is left connected.
+
+You have five minutes for each move, or else you doze off and are cut off in the same way. To change
+that, start the server with `--turn-limit SECONDS`, from 1 to 86,400.
 
 ## What's proved
 The numbers are those of the rules in NOTES.md.
@@ -61,7 +72,7 @@ The numbers are those of the rules in NOTES.md.
    settles the turns, the shadows and the hints has no say in the secrets either.
    Each player's opening, minutes, `look`, refused moves and ending are drawn from their own view. A
    line that neither starts a verse nor takes a minute sends the partners nothing, except that
-   they're told when a player quits.
+   they're told when a player quits or rejoins.
 5. **Every deal can be won** with at least 18 drops left, by players who know all of its secrets. No
    secret is dealt to an empty seat.
 6. **The verdict** is a win exactly when every letter in the final view is legible, and that view shows
@@ -69,14 +80,26 @@ The numbers are those of the rules in NOTES.md.
 7. **A move** is accepted exactly when she hasn't come, it's that player's turn, the bucket can pay for
    it, and any word that it brushes is the next or one that's begun. It ends the verse exactly when it
    empties the bucket or she comes. Otherwise it's played as it was read, and takes one minute. A
-   refused move changes nothing in the game, and nor does any other line but `quit`.
+   refused move changes nothing in the game, and nor does any other line but `quit` and `rejoin`.
+8. **A token** is accepted at a place exactly when a seat is kept for it there, and gets just that seat.
+   A wrong one changes nothing. In a verse, whoever comes back is sent only their name and a drawing
+   of their own view as it is now. Their partners are told that they're back, or nothing if they never
+   left. No line, hang-up or doze seats anyone or changes a token, and a connection that has lost its
+   seat can't change the place.
+9. **Hanging up, dozing off and coming back** change nothing in the game but the turns. Coming back
+   leaves the brush where it is, and takes nobody out of the turns. A hang-up can only take the brush
+   from the one who hung up, and a doze from one whose time has run out.
+10. **A turn's time** starts afresh when a line, a hang-up or a doze passes the brush or a minute. None
+    of them restarts it otherwise, and nor does coming back. When it's checked at or after the limit,
+    the holder loses the brush. That it's checked on time is only tested.
 
 ### Where the proofs stop
 They go as far as the text that a circle queues for each player, and take the drawing of a view as
 given. They cover calls that return, though `Game.play` and the winning play of rule 5 are also proved
-never to panic. They say nothing of timing, or of what players signal by how much they spend. The
-secrets come from a fast generator with a 64-bit seed for each circle, which isn't made to withstand
-cryptanalysis.
+never to panic. They say nothing of timing, or of what players signal by how much they spend, or by
+coming and going. The secrets come from a fast generator with a 64-bit seed for each circle, which
+isn't made to withstand cryptanalysis. A token is 60 random bits from the system. Like all else, it's
+sent unencrypted.
 
 These are only tested:
 - Reading a line as a move, finding the stone that it names, drawing a view as text, and the rates 1,
@@ -87,6 +110,9 @@ These are only tested:
   minutes and the ending.
 - That a verse is dealt to just those who are there, and that a circle's two seeds are drawn
   separately. The one in seven is counted by a test, over every deal for two.
+- When a seat is kept or given up, and the order of turns after someone comes back. src/place.tests
+  checks those and the turn's time against a plain model.
+- Making a token, telling it to just its owner, and finding its place.
 - Shadows, joining, carrying text to and from the right connection, many players acting at once, and
   that the rest of the server doesn't panic.
 
@@ -95,6 +121,7 @@ word, and that a hint holds only printable ASCII.
 
 ## The code
 src/game.stet has the rules, and src/view.stet what a player may know, which src/screen.stet draws.
-src/circle.stet runs one group's games, src/park.stet holds the groups, and src/talk.stet handles a
-connection. src/secrecy.stet and src/circle_proofs.stet prove that secrets are kept, by comparing two
-games. The verses are in src/verses.stet. NOTES.md has the smaller rules.
+src/circle.stet runs one group's games, and src/place.stet keeps its seats and times its turns.
+src/park.stet holds the places and watches the clock, and src/talk.stet handles a connection.
+src/secrecy.stet and src/circle_proofs.stet prove that secrets are kept, by comparing two games. The
+verses are in src/verses.stet. NOTES.md has the smaller rules.
