@@ -99,6 +99,10 @@ pub fn Circle.leave(edit self, player: Player, how: Departure = :goes_home) {
 // Seats a player again. If they never left, the partners hear nothing of it.
 pub fn Circle.come_back(edit self, player: Player) {
   claim is_undisturbed(old self, self) and @turn() == (old self).turn()
+  claim if old @round is some(before) and @round is some(after) {
+    every partner in before.game.turns { after.game.turns.has(partner) }
+  }
+
   claim is_shown_own_view(self, player)
   claim if (old @outboxes).has(player) {
     identical(@round, old @round) and is_unheard_by_partners(old self, self, player)
