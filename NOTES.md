@@ -1,38 +1,39 @@
 # Notes
 
 ## Open questions
-- **May friends use coming back to cheat?** Hanging up and rejoining costs no water and no minute, and
-  partners are told of both. So it can signal a secret for free, or hand the brush to whoever knows
-  the next stone. Two who take it in turns can also keep a verse at one minute for ever, since each
-  gets the brush afresh. Nothing limits how often a player comes back.
+None.
 
 ## Rules that must always hold
 1. Water never returns to the bucket. Every word and every hint is paid for from it, and nobody can
    spend more than it holds.
 2. Each stone dries at its own steady rate, whatever anyone does.
 3. No word that I type reaches my partners, except for the letters that are still wet.
-4. My secrets are mine: only I am told how hot my stones are, and only one of us is told when she
-   will come. Nothing else that my partners are sent depends on those secrets, except:
+4. Until she has passed, my secrets are mine: only I am told how hot my stones are, and only one of us
+   is told when she will come. Nothing else that my partners are sent depends on those secrets, except:
    - the bucket at noon, which tells a weighted total of the row's heats to within ten drops. That
      can be enough to be certain of a stone. It says nothing of when she comes.
    - how a stone looks once it's been brushed, which shows how fast it dries.
    - her footsteps in the last three minutes, and the silence before them.
    - what I choose to write and spend, and when I choose to move, go or come back.
-5. Every verse could be finished with water to spare.
+5. Every verse could be finished with its whole allowance to spare, at every stage.
 6. We win exactly when every letter is wet as she passes, and we're shown exactly what she read.
 7. Nobody can take my turn while I'm there, and a move that's refused costs nothing.
 8. Only my token gets my seat back, and I then see no partner's secret and no letter that has dried.
 9. Being cut off or coming back takes no minute, changes no stone, hint or drop, and never takes the
    brush from a partner.
 10. Nobody keeps the brush beyond the limit without moving.
+11. The reckoning gives nothing away before she passes, and it's true: a word was whole exactly when
+    its last brushing had at least what it needed, and the drops add up.
+12. Every verse that she reads in an afternoon counts exactly once, as a win or a miss, whoever comes
+    or goes. The score is exactly the drops left in its wins.
 
 ## Other rules
 - A verse has four more words than there are players. Each stone is known to exactly one player, and
   every row has a stone of each heat.
 - She comes at one of six minutes, the earliest of which leaves each player a turn to spare.
-- The bucket holds what it takes to brush each word once, in the last minutes, plus 6 drops for each
-  player and 6 more, rounded up to tens. That takes a drop for each letter, and each stone's rate once
-  for itself and once for each word after it.
+- The bucket holds what it takes to brush each word once, in the last minutes, plus the allowance for
+  each player and once more, rounded up to tens. That takes a drop for each letter, and each stone's
+  rate once for itself and once for each word after it. A single verse's allowance is 6 drops.
 - The bucket stands in plain sight. Everyone sees its level, and whatever a player can work out from
   it is fair, even a partner's heat.
 - Words are begun in order, and one drop begins a word. A word that's been begun can be gone over.
@@ -41,7 +42,14 @@
   which are free. It may only hold printable ASCII.
 - Once the bucket is empty, the remaining minutes pass by themselves.
 - A shadow only hides a stone, and doesn't cool it. None hides a spare stone, or what she reads.
-- Secrets aren't revealed at the end.
+- After every verdict, everyone who's connected gets the same reckoning. It names players who have
+  left, and never shows what a hint said. Its last line is one line, though it's over 80 columns.
+- An afternoon's standing is shown in each opening, after each reckoning, to whoever joins or comes
+  back, and by `look` between verses. The others aren't shown it again when someone comes or goes.
+- During any verse, `start afternoon` is refused as `start` is. Between an afternoon's verses it's told
+  that one is under way, even if that player is alone. A refused one begins nothing.
+- An afternoon can't be called off, except by everyone's leaving. A win with an empty bucket moves up a
+  stage, and scores 0.
 - The park names the players. A bare `join` meets at the place called gate.
 - A place's name can be in any alphabet. Its case doesn't matter, but its accents do. One that isn't
   UTF-8 is refused.
@@ -51,12 +59,14 @@
 - If a player quits or is cut off, the others take over the turns, even if only one is left.
 - A connection that ends during a verse without `quit` is cut off, and its seat and secrets are kept.
 - Whoever comes back is told their name, the two times that were announced at noon (during a verse),
-  and what `look` shows. Whoever has the brush keeps it, and turns go on in the order announced at
-  noon, skipping anyone who's away.
+  any afternoon's standing, and the paving or who's there. Whoever has the brush keeps it, and turns
+  go on in the order announced at noon, skipping anyone who's away.
+- Coming back is free and unlimited, even though friends could signal by it, hand the brush on, or
+  keep a verse at one minute. Friends who want to cheat could simply speak.
 - If the seat is still connected, the new connection takes it over as it stands, and the partners are
   told nothing. The old one is closed. What it had yet to be sent doesn't go to the new one.
 - A seat is given up by `quit`, by a connection that ends between verses, and by being away when she
-  passes. If nobody is left connected, the verse is dropped with all of its seats.
+  passes. If nobody is left connected, the verse is dropped with all of its seats and any afternoon.
 - A `rejoin` with a wrong token, or with none, is refused, and the visitor stays connected.
 - A turn lasts at most `--turn-limit` seconds (1 to 86,400, or 300 if it's left out). The time runs
   from getting the brush, and afresh after each move. Nothing else restarts it, and it doesn't run
