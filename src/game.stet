@@ -1,5 +1,5 @@
 // The rules of one verse, from noon until she comes.
-part view, secrecy
+part view, reckoning, secrecy
 
 import random { Rng }
 import ./deal { Deal, Minute, is_noon_bucket }
@@ -15,7 +15,8 @@ pub type Move = brush(stone: Size, drops: Drops) | write(Letters) | wait
 
 pub type Refusal = game_over | not_your_turn | no_such_stone | out_of_order | not_enough_water
 
-// The private fields hold the secrets, which other modules can only see through `view`.
+// The private fields hold the secrets, which other modules can only see through `view`, or through
+// `reckoning` once she has passed.
 pub type Game {
   pub readonly order: List<Player>,  // the turns as they were announced at noon
   pub readonly turns: List<Player>,  // The first has the brush. Those who are away are left out.
@@ -28,11 +29,13 @@ pub type Game {
   arrival: Minute,
   shadows: List<Shadow>,
   rng: Rng,
-  bucket_at_noon: ProofOnly<Size>,
+  bucket_at_noon: Size,
+  spent_on_hints: Size = 0,
+  last_brushings: List<Brushing?>,                // one for each stone
   moves: ProofOnly<List<Move>> = proof_only([]),  // the move that was made in each minute so far
 }
   claim @minute <= @arrival and @words_begun <= @stones.size
-  claim @moves.size == @minute
+  claim @moves.size == @minute and @last_brushings.size == @stones.size
   claim every player in @turns { @order.has(player) }
 
   // A stone holds what was brushed on it, less its own rate for each minute, whatever else is done.
@@ -70,7 +73,8 @@ pub fn Game.new(deal: Deal, take rng: Rng) -> Game {
     order: deal.players,
     turns: deal.players,
     bucket,
-    bucket_at_noon: proof_only(bucket),
+    bucket_at_noon: bucket,
+    last_brushings: List.filled(deal.stones.size, none),
     stones: deal.stones,
     lookout: deal.lookout,
     arrival: deal.arrival,
@@ -149,10 +153,15 @@ pub fn Game.play(edit self, player: Player, move: Move) fails Refusal {
   @bucket -= move.cost()
   match move {
     :brush(stone, drops) => {
+      needed = @stones[stone].drops_to_last(@arrival - @minute)
+      @last_brushings[stone] = Brushing { minute: @minute, drops, needed }
       @stones[stone].water += drops
       @words_begun = max(@words_begun, stone + 1)
     }
-    :write(letters) => @hints.push(Hint { author: player, letters })
+    :write(letters) => {
+      @spent_on_hints += move.cost()
+      @hints.push(Hint { author: player, letters })
+    }
     :wait => {}
   }
 

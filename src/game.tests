@@ -113,3 +113,46 @@ test "partners see the same paving, but different secrets" {
   expect heron.stones.map(stone => stone.heat) == [some(:warm), none, none]
   expect carp.stones.map(stone => stone.heat) == [none, some(:cool), some(:hot)]
 }
+
+test "the reckoning has every secret, each word's last brushing, and where the water went" {
+  game = game_after([:brush(0, 9), write("THIRD IS HOT"), :brush(1, 2), :brush(0, 4), :wait])
+  expect game.reckoning() == Reckoning {
+    stones: [
+      StoneReckoning {
+        word: "COME",
+        heat: :warm,
+        known_to: :heron,
+        last_brushing: Brushing { minute: 3, drops: 4, needed: 5 },
+      },
+      StoneReckoning {
+        word: "FOR",
+        heat: :cool,
+        known_to: :carp,
+        last_brushing: Brushing { minute: 2, drops: 2, needed: 6 },
+      },
+      StoneReckoning { word: "TEA", heat: :hot, known_to: :carp, last_brushing: none },
+    ],
+    lookout: :heron,
+    at_noon: 40,
+    on_words: 15,
+    on_hints: 10,
+    left: 15,
+  }
+}
+
+// Brushes the first word at noon, and goes over it at `minute` unless `drops` is 0.
+fn game_gone_over(at_noon: Drops, minute: Int, drops: Size) -> Game {
+  var moves = List.filled(5, Move.wait)
+  moves[0] = :brush(0, at_noon)
+  if drops > 0 { moves[minute] = :brush(0, drops) }
+  game_after(moves)
+}
+
+test "what a word needed is the fewest drops that work, whether its stone was dry, damp or soaked" {
+  (at_noon, minute) = (each(1..=20), each(1..5))
+  fewest = List
+    .filled_by(20, drops => game_gone_over(at_noon, minute, drops))
+    .find_where(game => game.stones[0].is_whole())
+  reckoning = game_gone_over(at_noon, minute, 3).reckoning()
+  expect reckoning.stones[0].last_brushing?.needed == fewest
+}

@@ -18,6 +18,11 @@ pub fn Stone.is_whole(self) -> Bool { @water >= @word.size }
 
 pub fn Stone.dry(edit self) { @water = max(@water - @heat.rate, 0) }
 
+// The fewest drops to add now, for the word to be whole in so many minutes.
+pub fn Stone.drops_to_last(self, minutes: Int) -> Size {
+  max(@word.size + @heat.rate * minutes - @water, 0)
+}
+
 // Returns what anyone would see on the stone. A letter with two drops is a capital, and one with a
 // single drop is small. Without any it's a dot, until the whole stone is dry.
 pub fn Stone.face(self) -> List<u8> {
