@@ -279,7 +279,7 @@ fn Circle.watch_if_dry(edit self) {
 
 // Shows the minute that has just begun, and ends the round if she has come.
 fn Circle.show_minute(edit self) {
-  // Each player is shown their own view, and in the end the game's own verdict.
+  // Each player is shown their own view, and in the end the game's own verdict and reckoning.
   claim (@round is none) == (old @round is some(round) and round.game.is_over())
   claim if old @round is some(round) {
     every viewer, _ in old @outboxes {
@@ -289,7 +289,7 @@ fn Circle.show_minute(edit self) {
           self,
           viewer,
           screen.ending(round.game.view(viewer), round.verse, round.game.is_won())
-            + "\n{@roll_call()}",
+            + afterword(round.game, @roll_call()),
         )
       } else {
         is_told(old self, self, viewer, screen.frame(round.game.view(viewer), viewer))
@@ -302,11 +302,16 @@ fn Circle.show_minute(edit self) {
     return @show_everyone((view, viewer) => screen.frame(view, viewer))
   }
 
-  roll_call = @roll_call()
-  @show_everyone(
-    (view, _) => screen.ending(view, round.verse, round.game.is_won()) + "\n{roll_call}"
-  )
+  rest = afterword(round.game, @roll_call())
+  @show_everyone((view, _) => screen.ending(view, round.verse, round.game.is_won()) + rest)
   @round = none
+}
+
+// What follows the verdict, which is the same for everyone.
+fn afterword(game: Game, roll_call: Str) -> Text {
+  proved require game.is_over()
+
+  screen.reckoning(game.reckoning()) + "\n{roll_call}"
 }
 
 // Sends each player a drawing of that player's own view.

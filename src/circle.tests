@@ -23,9 +23,17 @@ test "a stone is named by its word or its number, or else is the next" {
   var circle = small_circle()
   circle.take_turns(["wait", "brush 1", "brush come 10", "brush 2 5", "brush 7"])
   for player in [Player.heron, :carp] {
-    expect circle.news(player).ends_with(
-      "17 drops to spare. You win.\n\nHere: Heron, Carp. Type start when you're ready.\n"
-    )
+    expect circle.news(player).ends_with("""
+      17 drops to spare. You win.
+
+      1 COME, warm, known to Heron: 10 drops at 12:02, needed 10.
+      2 FOR, cool, known to Carp: 5 drops at 12:03, needed 5.
+      3 TEA, hot, known to Carp: 7 drops at 12:04, needed 7.
+      Heron knew her time. Of 40 drops, 23 went on words, 0 on hints, and 17 stayed in the bucket.
+
+      Here: Heron, Carp. Type start when you're ready.
+
+      """)
   }
 }
 
@@ -63,7 +71,9 @@ test "the brush passes on when its holder leaves, and nobody joins until she has
   expect circle.join("TOKEN") fails :playing
 
   circle.take_turns(["wait", "wait", "brush 10", "brush 5", "brush 7"])
-  expect circle.news(:carp).ends_with("You win.\n\nHere: Carp. Waiting for a friend.\n")
+  news = circle.news(:carp)
+  expect news.contains("You win.\n\n1 COME, warm, known to Heron: ")
+  expect news.ends_with("stayed in the bucket.\n\nHere: Carp. Waiting for a friend.\n")
   circle.hear(:carp, "start")
   expect circle.news(:carp) == "It takes at least two.\n"
   expect circle.join("TOKEN") == :heron

@@ -529,3 +529,89 @@ test "a turn limit is a whole number of seconds, from 1 to 86,400" with scenario
     with_turn_limit(limit, () => { expect send("a", "help").contains("time limit") })
   }
 }
+
+data KnownStone { word: Text, heat: Text, rate: Int, knower: Text }
+
+// What the players know between them at noon.
+data Secrets { stones: List<KnownStone>, lookout: Text, arrival: Int }
+
+fn words_after(label: Str, screen: Str) -> List<Text> {
+  line_with(label, screen).trim_prefix(label).words().map(word => "{word}")
+}
+
+fn pool_secrets(friends: [Friend]) -> Secrets {
+  var stones = List<KnownStone>()
+  for i, word in words_after("The verse: ", friends[0].opening) {
+    [knower] = friends.filter(friend => words_after("heat  ", friend.opening)[i] != "?")
+      else panic("a stone isn't known just once")
+    heat = words_after("heat  ", knower.opening)[i]
+    rate = if heat == "cool" { 1 } else if heat == "warm" { 2 } else { 4 }
+    stones.push(KnownStone { word, heat, rate, knower: knower.title })
+  }
+
+  [lookout] = friends.filter(friend => friend.opening.contains("Only you know")) else panic("who")
+  time = words_after("Only you know that she comes at 12:", lookout.opening)[0].trim_suffix(",")
+  Secrets { stones, lookout: lookout.title, arrival: time.to_int() else panic("no time") }
+}
+
+// The drops that a dry stone needs at `minute`.
+fn Secrets.need(self, stone: Int, minute: Int) -> Int {
+  @stones[stone].word.size + @stones[stone].rate * (@arrival - minute)
+}
+
+// The reckoning's line for a stone.
+fn Secrets.line(self, stone: Int, outcome: Str) -> Text {
+  known = @stones[stone]
+  "{stone + 1} {known.word}, {known.heat}, known to {known.knower}: {outcome}.\n"
+}
+
+// The reckoning of a verse in which no word but the first was brushed.
+fn Secrets.reckoning(self, first_outcome: Str, bucket: Int, on_words: Int, on_hints: Int) -> Text {
+  List
+      .filled_by(@stones.size, i => @line(i, if i == 0 { first_outcome } else { "never brushed" }))
+      .join("")
+    + "{@lookout} knew her time. Of {bucket} drops, {on_words} went on words, {on_hints} on hints, "
+    + "and {bucket - on_words - on_hints} stayed in the bucket.\n"
+}
+
+// Types the lines in turn from noon, and then waits until she has passed. Returns what each player
+// was sent from her coming on.
+fn play_out(friends: [Friend], lines: [Text]) -> List<Text> {
+  var seen: List<Text> = friends.map(_ => ""), minute = 0
+  while not seen.any(text => text.contains("SHE IS HERE")) {
+    mover = minute % friends.size
+    seen[mover].add(send(friends[mover].name, lines.get(minute) else "wait"))
+    minute += 1
+  }
+
+  List.filled_by(friends.size, i => {
+    all = seen[i] + receive(friends[i].name)
+    "{all.cut_text("SHE IS HERE").1 else panic("she didn't come in: {all}")}"
+  })
+}
+
+test "the reckoning tells both players every secret, and what the first word needed"
+    with scenarios {
+  with_server(() => {
+    friends = gather(2)
+    secrets = pool_secrets(friends)
+    bucket = drops_at("12:00", friends[0].opening)
+    [one, other] = play_out(friends, ["brush 1"]) else panic("not two")
+    reckoning = secrets.reckoning("1 drop at 12:00, needed {secrets.need(0, 0)}", bucket, 1, 0)
+    expect one.ends_with("\n\n{reckoning}\nHere: Heron, Carp. Type start when you're ready.\n")
+    expect one == other and not one.contains("Afternoon")
+  })
+}
+
+test "the reckoning counts the water already on a stone, and doesn't show a hint" with scenarios {
+  with_server(() => {
+    friends = gather(2)
+    secrets = pool_secrets(friends)
+    bucket = drops_at("12:00", friends[0].opening)
+    outcome = "5 drops at 12:01, needed {max(secrets.need(0, 0) - 20, 0)}"
+    for ending in play_out(friends, ["brush 20", "brush 1 5", "write THIRD IS HOT"]) {
+      expect ending.contains("\n\n{secrets.reckoning(outcome, bucket, 25, 10)}")
+      expect not ending.contains("THIRD") and not ending.contains("spare stone")
+    }
+  })
+}

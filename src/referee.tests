@@ -4,7 +4,17 @@ import ./circle { Circle, Departure }
 import ./examples { luck_from }
 import ./player { Player }
 
-data ModelStone { word: Text, rate: Int, knower: Player, water: Int = 0 }
+// `found` is the water that was on the stone already.
+data ModelBrushing { minute: Int, drops: Int, found: Int }
+
+data ModelStone {
+  word: Text,
+  rate: Int,
+  knower: Player,
+  water: Int = 0,
+  last: ModelBrushing? = none,
+}
+
 data ModelHint { author: Player, text: Text, wet: Int }
 
 type Referee {
@@ -18,6 +28,8 @@ type Referee {
   bucket: Int,
   minute: Int = 0,
   begun: Int = 0,
+  on_words: Int = 0,
+  on_hints: Int = 0,
   hints: List<ModelHint> = [],
 }
 
@@ -73,6 +85,8 @@ fn Referee.brush(edit self, player: Player, stone: Int, drops: Int) {
   is_fair = stone < @stones.size and stone <= @begun and 1 <= drops <= @bucket
   if not @submit(player, line, is_fair) { return }
   @bucket -= drops
+  @on_words += drops
+  @stones[stone].last = ModelBrushing { minute: @minute, drops, found: @stones[stone].water }
   @stones[stone].water += drops
   @begun = max(@begun, stone + 1)
   @pass_time()
@@ -84,6 +98,7 @@ fn Referee.write(edit self, player: Player, size: Int) {
   wet = text.size - text.count(" ")
   if not @submit(player, "write {text}", 1 <= wet <= @bucket) { return }
   @bucket -= wet
+  @on_hints += wet
   @hints.push(ModelHint { author: player, text, wet })
   @pass_time()
 }
@@ -170,6 +185,7 @@ fn Referee.check_frame(self, screen: Str, viewer: Player) {
   expect words_after("heat ", screen).map(heat => rate_of(heat))
     == @stones.map(stone => if stone.knower == viewer { stone.rate } else { 0 })
   expect screen.contains("she comes at") == (viewer == @lookout)
+  expect not screen.contains("known to") and not screen.contains("knew her time")
   expect screen.contains(" MINUTE") == (@arrival - @minute <= 3)
   expect screen.contains("Your turn") == (viewer == @turns[0] and @bucket > 0)
 
@@ -196,6 +212,36 @@ fn Referee.check_ending(self, screen: Str) {
   expect after("She reads: ", screen) == ["\"{reading.join(" ")}\""]
   expect screen.contains("You win.") == @is_all_wet()
   expect screen.contains("It should have read") != @is_all_wet()
+  expect screen.contains("\n\n{@reckoning()}") and not screen.contains("spare stone")
+}
+
+fn Referee.reckoning(self) -> Text {
+  var text = ""
+  for i, stone in @stones {
+    heat =
+      ["cool", "warm", "hot"].first_where(name => rate_of(name) == stone.rate) else panic("heat")
+    text.add("{i + 1} {stone.word}, {heat}, known to {stone.knower.title}: {@outcome(stone)}.\n")
+  }
+
+  text
+    + "{@lookout.title} knew her time. Of {@on_words + @on_hints + @bucket} drops, {@on_words} went "
+    + "on words, {@on_hints} on hints, and {@bucket} stayed in the bucket.\n"
+}
+
+// Finds what a word needed by trying each amount in turn.
+fn Referee.outcome(self, stone: ModelStone) -> Text {
+  last = stone.last else return "never brushed"
+  var needed = 0
+  loop {
+    var water = last.found + needed
+    for _ in last.minute..@arrival { water = max(water - stone.rate, 0) }
+    if water >= stone.word.size { break }
+    needed += 1
+  }
+
+  expect (last.drops >= needed) == (stone.water >= stone.word.size)
+  drops = if last.drops == 1 { "1 drop" } else { "{last.drops} drops" }
+  "{drops} at 12:{last.minute.zero_pad(2)}, needed {needed}"
 }
 
 fn Referee.is_all_wet(self) -> Bool { @stones.all(stone => stone.water >= stone.word.size) }

@@ -1,6 +1,7 @@
-// Draws the game as text. It's only ever given a View, so it has no secret to let slip.
+// Draws the game as text. Until she has passed it's only given a View, so it has no secret to let
+// slip.
 import ./deal { Minute, arrival_window }
-import ./game { Refusal, StoneView, View }
+import ./game { Brushing, Reckoning, Refusal, StoneView, View }
 import ./player { Player }
 import ./verses { Verse }
 
@@ -137,6 +138,25 @@ table reaction(percent_read: Int) -> Str {
   1..=39  => "SHE LOOKS UP FOR RAIN."
   40..=79 => "SHE ADMIRES THE PENMANSHIP, AND WALKS ON."
   else    => "SHE ALMOST SMILES. IT WILL NAG HER ALL DAY."
+}
+
+// What everyone is shown after the verdict.
+pub fn reckoning(tally: Reckoning) -> Text {
+  var text = "\n"
+  for i, stone in tally.stones {
+    text.add("{i + 1} {stone.word}, {stone.heat.name}, known to {stone.known_to.title}: ")
+    text.add("{last_brushing(stone.last_brushing)}.\n")
+  }
+
+  text
+    + "{tally.lookout.title} knew her time. Of {tally.at_noon} drops, "
+    + "{tally.on_words} went on words, {tally.on_hints} on hints, "
+    + "and {tally.left} stayed in the bucket.\n"
+}
+
+fn last_brushing(brushing: Brushing?) -> Text {
+  last = brushing else return "never brushed"
+  "{last.drops.with_noun("drop", "drops")} at {clock(last.minute)}, needed {last.needed}"
 }
 
 // A stone has room for its word, or for the name of its heat.

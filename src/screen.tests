@@ -71,6 +71,18 @@ test "she only replies to a whole verse" {
   expect ending_after([:wait, :wait, :wait, :wait, :wait]).contains("ONLY PAVING")
 }
 
+test "the reckoning has a line for each stone, and one for her time and the water" {
+  game = game_after([:brush(0, 30), write("SOON"), :brush(1, 1), :brush(0, 2), :wait])
+  expect reckoning(game.reckoning()) == """
+
+    1 COME, warm, known to Heron: 2 drops at 12:03, needed 0.
+    2 FOR, cool, known to Carp: 1 drop at 12:02, needed 6.
+    3 TEA, hot, known to Carp: never brushed.
+    Heron knew her time. Of 40 drops, 33 went on words, 4 on hints, and 3 stayed in the bucket.
+
+    """
+}
+
 test "every verse fits in 80 columns" {
   count = each(2, 3, 4)
   for each_verse in verses.for_circle(count) {
