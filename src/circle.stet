@@ -190,7 +190,7 @@ pub fn Circle.hear(edit self, player: Player, line: [u8]) {
 }
 
 fn Circle.start(edit self, player: Player) {
-  claim if old @round is none and @round is some(round) { is_freshly_dealt(round.game) }
+  claim if old @round is none and @round is some(round) { is_freshly_dealt(round.game, 6) }
   claim if old @round is none and @round is some(round) {
     every viewer, _ in old @outboxes {
       is_told(old self, self, viewer, screen.opening(round.game.view(viewer), viewer))

@@ -10,12 +10,18 @@ pub type Minute = Int where 0 <= it < 60
 
 pub type Players = List<Player> where 2 <= it.size <= 4
 
+// The drops for hints and guesses. The bucket has this for each player, and once more.
+pub type Allowance = Int where 2 <= it <= 10
+
+pub const single_verse_allowance: Allowance = 6
+
 pub data Deal {
   players: Players,  // in the order of their turns
   stones: List<Stone>,
   lookout: Player,  // the one who knows `arrival`
   arrival: Minute,
   shadows: List<Shadow> = [],
+  allowance: Allowance = single_verse_allowance,
 } where 1 <= stones.size <= 8, stones.size <= arrival, stones.all(stone => stone.water == 0)
 
 // Whatever everyone sees is drawn from one generator and the secrets from another, since a
@@ -26,7 +32,12 @@ pub fn Luck.new(open_seed: u64, secret_seed: u64) -> Luck {
   Luck { open: random.new(open_seed), secret: random.new(secret_seed) }
 }
 
-pub fn Deal.new(take players: Players, verse: Verse, edit luck: Luck) -> Deal {
+pub fn Deal.new(
+  take players: Players,
+  verse: Verse,
+  edit luck: Luck,
+  allowance: Allowance = single_verse_allowance,
+) -> Deal {
   // No secret is dealt to an empty seat.
   claim players.has(result.lookout)
   claim every stone in result.stones { players.has(stone.known_to) }
@@ -54,6 +65,7 @@ pub fn Deal.new(take players: Players, verse: Verse, edit luck: Luck) -> Deal {
     lookout: players[luck.secret.below(players.size)],
     arrival: luck.secret.between(earliest, latest),
     shadows: shadow.schedule(words.size, edit luck.open),
+    allowance,
   }
 }
 
@@ -74,14 +86,15 @@ pub fn Deal.needs(self) -> List<Int> {
 // The bucket holds what the verse needs, and some more for hints and guesses. It's rounded up to
 // tens, which blurs what it says about the heats, but doesn't always hide it (see NOTES.md).
 pub fn Deal.bucket(self) -> Size {
-  claim is_noon_bucket(result, @stones, @players.size)
+  claim is_noon_bucket(result, @stones, @players.size, @allowance)
 
-  (@needs().sum() + 6 * (@players.size + 1)).round_up(10)
+  (@needs().sum() + @allowance * (@players.size + 1)).round_up(10)
 }
 
 // Of the secrets, the bucket only depends on one weighted total of the heats.
-pub spec fn is_noon_bucket(drops: Int, stones: [Stone], player_count: Int) -> Bool {
+pub spec fn is_noon_bucket(drops: Int, stones: [Stone], player_count: Int, allowance: Int) -> Bool {
   letters = range_list(0, stones.size).sum(i => stones[i].word.size)
   heat_total = range_list(0, stones.size).sum(i => stones[i].heat.rate * (stones.size - i))
-  drops % 10 == 0 and 0 <= drops - (letters + heat_total + 6 * player_count + 6) < 10
+  drops % 10 == 0
+    and 0 <= drops - (letters + heat_total + allowance * player_count + allowance) < 10
 }

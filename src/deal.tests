@@ -43,6 +43,8 @@ test "the bucket has more than the verse needs, rounded up to tens" {
 
   expect deal.needs() == [11, 8]
   expect deal.bucket() == 40
+  expect Deal { ..deal, allowance: 10 }.bucket() == 50
+  expect Deal { ..deal, allowance: 2 }.bucket() == 30
 }
 
 // Returns how many rows could be dealt for a player who knows the stones at `known`, and in how
@@ -69,21 +71,23 @@ fn odds_of_certainty(rows: [(List<Heat>, Size)], known: [Int]) -> (Int, Int) {
 }
 
 // Every row of heats that the verse could be dealt for two players, with its bucket.
-fn rows_for_two(verse: Verse) -> List<(List<Heat>, Size)> {
+fn rows_for_two(verse: Verse, allowance: Allowance) -> List<(List<Heat>, Size)> {
   words = verse.line.words().list()
   List
     .filled_by(3.pow(6), number => List.filled_by(6, i => Heat.all[number / 3.pow(i) % 3]))
     .filter(heats => Heat.all.all(heat => heats.has(heat)))
     .map(heats => {
       stones = List.filled_by(6, i => Stone { word: words[i], heat: heats[i], known_to: :heron })
-      (copy heats, Deal { players: [:heron, :carp], stones, lookout: :heron, arrival: 8 }.bucket())
+      deal = Deal { players: [:heron, :carp], stones, lookout: :heron, arrival: 8, allowance }
+      (copy heats, deal.bucket())
     })
 }
 
-test "in a game for two, the bucket settles a partner's stone for one player in seven" {
+test "in a game for two, the bucket settles a partner's stone for about one player in seven" {
+  (allowance, per_thousand) = each((10, 146), (8, 147), (6, 146), (4, 149), (2, 146))
   var dealt = 0, certain = 0
   for verse in verses.for_circle(2) {
-    rows = rows_for_two(verse)
+    rows = rows_for_two(verse, allowance)
     for first in 0..6 {
       for second in first + 1..6 {
         for third in second + 1..6 {
@@ -95,5 +99,5 @@ test "in a game for two, the bucket settles a partner's stone for one player in 
     }
   }
 
-  expect 1000 * certain / dealt == 146
+  expect 1000 * certain / dealt == per_thousand
 }

@@ -260,8 +260,8 @@ pub fn Game.come_back(edit self, player: Player) {
 // Plays a deal as friends would if they knew every secret: they wait until the last minutes, and
 // then give each word just what it needs. The server never calls this. It's here for its claim.
 pub fn rehearse(deal: Deal, take rng: Rng) -> Game {
-  // Every verse could be finished with water to spare.
-  claim succeeds and result.is_won() and result.bucket >= 18
+  // Every verse could be finished with its whole allowance to spare.
+  claim succeeds and result.is_won() and result.bucket >= deal.allowance * (deal.players.size + 1)
   claim never panics
 
   var game = Game.new(deal, rng)

@@ -90,12 +90,13 @@ test "whoever comes back follows the same player as at noon, and the brush stays
   expect game.turns == [:sparrow, :carp, :cricket, :heron]
 }
 
-test "every verse can be won as it's really dealt" (seed: Int) {
+test "every verse can be won as it's really dealt, with its allowance to spare" (seed: Int) {
   var luck = luck_from(seed)
+  allowance = each(10, 8, 6, 4, 2)
   for count in 2..=4 {
     for verse in verses.for_circle(count) {
-      game = rehearse(Deal.new(Player.all[..count], verse, edit luck), luck.open)
-      expect game.is_won() and 6 * (count + 1) <= game.bucket < 6 * (count + 1) + 10
+      game = rehearse(Deal.new(Player.all[..count], verse, edit luck, allowance), luck.open)
+      expect game.is_won() and 0 <= game.bucket - allowance * (count + 1) < 10
     }
   }
 }

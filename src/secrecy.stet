@@ -22,8 +22,8 @@ pub spec fn have_same_secrets(a: Game, b: Game) -> Bool {
 }
 
 // Whether nothing has been played, and the bucket says no more than `is_noon_bucket` lets it.
-pub spec fn is_freshly_dealt(game: Game) -> Bool {
-  game.minute == 0 and is_noon_bucket(game.bucket, game.stones, game.turns.size)
+pub spec fn is_freshly_dealt(game: Game, allowance: Int) -> Bool {
+  game.minute == 0 and is_noon_bucket(game.bucket, game.stones, game.turns.size, allowance)
 }
 
 // What a move does to the hints and the luck, worked out with no sight of the rest of the game.
