@@ -1,5 +1,6 @@
 // Draws the game as text. Until she has passed it's only given a View, so it has no secret to let
 // slip.
+import ./afternoon { Afternoon, miss_limit, stage_count }
 import ./deal { Minute, arrival_window }
 import ./game { Brushing, Reckoning, Refusal, StoneView, View }
 import ./player { Player }
@@ -157,6 +158,25 @@ pub fn reckoning(tally: Reckoning) -> Text {
 fn last_brushing(brushing: Brushing?) -> Text {
   last = brushing else return "never brushed"
   "{last.drops.with_noun("drop", "drops")} at {clock(last.minute)}, needed {last.needed}"
+}
+
+// How an afternoon stands, or how it ended. Outside one, this is empty.
+pub fn standing(afternoon: Afternoon?) -> Text {
+  run = afternoon else return ""
+  if run.is_over() { return closing(run) }
+  "Afternoon: stage {run.stage()} of {stage_count}, misses {run.misses} of {miss_limit}, "
+    + "score {run.score}.\n"
+}
+
+fn closing(run: Afternoon) -> Text {
+  last_card = if run.is_won() {
+    "EVENING. SHE ASKS TO BORROW A BRUSH."
+  } else {
+    "THE SHADOWS LENGTHEN. SHE TAKES ANOTHER PATH."
+  }
+
+  "\n{caption(last_card)}\n"
+    + "The afternoon is over: won {run.wins}, missed {run.misses}, score {run.score}.\n"
 }
 
 // A stone has room for its word, or for the name of its heat.

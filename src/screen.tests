@@ -1,5 +1,5 @@
 import ./deal { Deal }
-import ./examples { game_after, luck_from, small_deal, write }
+import ./examples { afternoon_after, game_after, luck_from, small_deal, write }
 import ./game { Game, Move }
 import ./shadow { Shadow }
 import ./verses
@@ -79,6 +79,26 @@ test "the reckoning has a line for each stone, and one for her time and the wate
     2 FOR, cool, known to Carp: 1 drop at 12:02, needed 6.
     3 TEA, hot, known to Carp: never brushed.
     Heron knew her time. Of 40 drops, 33 went on words, 4 on hints, and 3 stayed in the bucket.
+
+    """
+}
+
+expect standing(none) == ""
+expect standing(afternoon_after("MW")) == "Afternoon: stage 2 of 5, misses 1 of 3, score 18.\n"
+
+test "an afternoon's two endings have different captions, in place of the standing" {
+  expect standing(afternoon_after("WWMWWW")) == """
+
+            ~ EVENING. SHE ASKS TO BORROW A BRUSH. ~
+
+    The afternoon is over: won 5, missed 1, score 90.
+
+    """
+  expect standing(afternoon_after("MWMM")) == """
+
+            ~ THE SHADOWS LENGTHEN. SHE TAKES ANOTHER PATH. ~
+
+    The afternoon is over: won 1, missed 3, score 18.
 
     """
 }

@@ -1,0 +1,34 @@
+// A run of verses that gets harder with each win, and keeps score.
+import ./deal { Allowance }
+import ./game { Game }
+
+const allowances: [Allowance; 5] = [10, 8, 6, 4, 2]
+
+pub const stage_count = allowances.size
+pub const miss_limit = 3
+
+pub type Afternoon {
+  pub readonly wins: Size = 0,
+  pub readonly misses: Size = 0,
+  pub readonly score: Size = 0,
+}
+
+pub fn Afternoon.new() -> Afternoon { Afternoon {} }
+
+pub fn Afternoon.stage(self) -> Int { @wins + 1 }
+
+pub fn Afternoon.allowance(self) -> Allowance { allowances[@wins] }
+
+pub fn Afternoon.is_won(self) -> Bool { @wins == stage_count }
+
+pub fn Afternoon.is_over(self) -> Bool { @is_won() or @misses == miss_limit }
+
+// Counts a verse that she has read.
+pub fn Afternoon.count(edit self, game: Game) {
+  if game.is_won() {
+    @wins += 1
+    @score += game.bucket
+  } else {
+    @misses += 1
+  }
+}
