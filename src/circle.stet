@@ -2,8 +2,9 @@
 part circle_proofs
 
 import random { Rng }
+import ./afternoon { Afternoon }
 import ./command { Command }
-import ./deal { Deal, Luck, Minute, Players }
+import ./deal { Allowance, Deal, Luck, Minute, Players, single_verse_allowance }
 import ./game {
   Game, Move, Refusal, View, differs_only_in_turns, follows_by, goes_on_from, have_same_secrets,
   in_step, is_fair, is_freshly_dealt, is_last_move,
@@ -24,8 +25,12 @@ data Round { verse: Verse, game: Game }
 
 pub type Circle {
   outboxes: Map<Player, Outbox> = Map(),  // A player who's away has none.
-  round: Round? = none,  // This is none between verses.
-  verse_number: Size,  // Verses are taken in order, so that none comes twice running.
+  round: Round? = none,                   // This is none between verses.
+  afternoon: Afternoon? = none,           // This is none again as soon as one is over.
+
+  // Verses are taken in order from eight, so none comes twice in an afternoon, which has up to
+  // seven.
+  verse_number: Size,
   luck: Luck,
 }
   // A verse that's under way is only ever played on. It's never dealt again, refilled or rewound.
@@ -67,6 +72,7 @@ pub fn Circle.join(edit self, token: Token) -> Player {
   @tell_everyone("{player.title} arrives with a brush.\n")
   @outboxes[player] = Outbox { text: greeting(player) }
   @tell(player, "If you're cut off, connect again and type: rejoin {token}\n")
+  @tell(player, screen.standing(@afternoon))
   @tell_everyone(@roll_call())
   player
 }
@@ -120,8 +126,13 @@ pub fn Circle.come_back(edit self, player: Player) {
 
   // What was waiting to be sent is dropped, since it may show letters that have dried.
   @outboxes[player] = Outbox { text: greeting(player) }
-  round = @round else return @tell(player, @roll_call())
-  @tell(player, screen.reminder(round.game.view(player), player))
+  round = @round else return @show_interval(player)
+  @tell(player, screen.reminder(round.game.view(player), player, @afternoon))
+}
+
+// Shows a player all that there is to see between verses.
+fn Circle.show_interval(edit self, player: Player) {
+  @tell(player, screen.standing(@afternoon) + @roll_call())
 }
 
 fn Circle.roll_call(self) -> Text {
@@ -155,7 +166,7 @@ pub fn Circle.hear(edit self, player: Player, line: [u8]) {
   // If it does, they're only sent a drawing of their own view. For the ending, see `show_minute`.
   claim if old @round is none and @round is some(round) {
     every viewer, _ in old @outboxes {
-      is_told(old self, self, viewer, screen.opening(round.game.view(viewer), viewer))
+      is_told(old self, self, viewer, screen.opening(round.game.view(viewer), viewer, @afternoon))
     }
   }
 
@@ -172,12 +183,12 @@ pub fn Circle.hear(edit self, player: Player, line: [u8]) {
 
   heard = command.parse(line) catch mistake { return @tell(player, "{mistake.advice}\n") }
   match heard {
-    :start => @start(player)
+    :start(begins_afternoon) => @start(player, begins_afternoon)
     :brush(stone, drops) => @play(player, view => :brush(find_stone(view, stone), drops))
     :write(letters) => @play(player, _ => :write(letters))
     :wait => @play(player, _ => :wait)
     :look => {
-      round = @round else return @tell(player, @roll_call())
+      round = @round else return @show_interval(player)
       @tell(player, screen.frame(round.game.view(player), player))
     }
     :join(_) | :rejoin(_) => @tell(player, "You've joined already.\n")
@@ -189,26 +200,37 @@ pub fn Circle.hear(edit self, player: Player, line: [u8]) {
   }
 }
 
-fn Circle.start(edit self, player: Player) {
-  claim if old @round is none and @round is some(round) { is_freshly_dealt(round.game, 6) }
+fn Circle.start(edit self, player: Player, begins_afternoon: Bool) {
+  claim if old @round is none and @round is some(round) {
+    is_freshly_dealt(round.game, @allowance())
+  }
+
   claim if old @round is none and @round is some(round) {
     every viewer, _ in old @outboxes {
-      is_told(old self, self, viewer, screen.opening(round.game.view(viewer), viewer))
+      is_told(old self, self, viewer, screen.opening(round.game.view(viewer), viewer, @afternoon))
     }
   } else {
     identical(@round, old @round) and is_unheard_by_partners(old self, self, player)
   }
 
   if @round is not none { return @tell(player, "You've started already.\n") }
+  if begins_afternoon and @afternoon is not none {
+    return @tell(player, "An afternoon is under way. Type start to go on.\n")
+  }
+
   players = Players.of(@outboxes.keys()) else return @tell(player, "It takes at least two.\n")
+  if begins_afternoon { @afternoon = Afternoon.new() }
 
   choices = verses.for_circle(players.size)
   verse = choices[@verse_number % choices.size]
   @verse_number += 1
-  deal = Deal.new(players, verse, edit @luck)
+  deal = Deal.new(players, verse, edit @luck, @allowance())
   @round = Round { verse, game: Game.new(deal, random.new(@luck.open.next())) }
-  @show_everyone((view, viewer) => screen.opening(view, viewer))
+  afternoon = @afternoon
+  @show_everyone((view, viewer) => screen.opening(view, viewer, afternoon))
 }
+
+fn Circle.allowance(self) -> Allowance { @afternoon?.allowance() else single_verse_allowance }
 
 // If there's no such stone, this returns a position past the row's end, which the game refuses.
 fn find_stone(view: View, name: Text?) -> Size {
@@ -289,7 +311,7 @@ fn Circle.show_minute(edit self) {
           self,
           viewer,
           screen.ending(round.game.view(viewer), round.verse, round.game.is_won())
-            + afterword(round.game, @roll_call()),
+            + afterword(round.game, counted(old @afternoon, round.game), @roll_call()),
         )
       } else {
         is_told(old self, self, viewer, screen.frame(round.game.view(viewer), viewer))
@@ -302,16 +324,23 @@ fn Circle.show_minute(edit self) {
     return @show_everyone((view, viewer) => screen.frame(view, viewer))
   }
 
-  rest = afterword(round.game, @roll_call())
+  standing = counted(@afternoon, round.game)
+  rest = afterword(round.game, standing, @roll_call())
   @show_everyone((view, _) => screen.ending(view, round.verse, round.game.is_won()) + rest)
   @round = none
+  @afternoon = if standing is some(run) and run.is_over() { none } else { standing }
+}
+
+fn counted(take afternoon: Afternoon?, game: Game) -> Afternoon? {
+  if edit afternoon is some(run) { run.count(game) }
+  afternoon
 }
 
 // What follows the verdict, which is the same for everyone.
-fn afterword(game: Game, roll_call: Str) -> Text {
+fn afterword(game: Game, afternoon: Afternoon?, roll_call: Str) -> Text {
   proved require game.is_over()
 
-  screen.reckoning(game.reckoning()) + "\n{roll_call}"
+  screen.reckoning(game.reckoning()) + screen.standing(afternoon) + "\n{roll_call}"
 }
 
 // Sends each player a drawing of that player's own view.

@@ -1,5 +1,5 @@
 import ./stone { Heat, Stone }
-import ./examples { game_after, luck_from, small_deal }
+import ./examples { afternoon_after, game_after, luck_from, small_deal }
 
 // Heron and Carp, at noon of the small example game, with nothing left to read.
 fn small_circle(deal: Deal = small_deal()) -> Circle {
@@ -45,6 +45,7 @@ test "a refused line costs nothing, and the partner hears nothing of it" {
     (Player.heron, "brush tea 5", "The verse is written in order: COME is next."),
     (Player.heron, "brush 0 5", "Name a word of the verse, as in: brush COME 5."),
     (Player.heron, "start", "You've started already."),
+    (Player.heron, "start afternoon", "You've started already."),
     (Player.heron, "she comes at five", command.Mistake.unknown.advice),
   )
   var circle = small_circle()
@@ -235,8 +236,8 @@ fn circle_with_secrets(heats: (Heat, Heat), arrival: Minute) -> Circle {
 }
 
 const other_lines: List<Text> = [
-  "look", "help", "start", "join", "quit", "hello", "write", "brush 0", "brush tea 5", "brush 9 5",
-  "brush 1 99",
+  "look", "help", "start", "start afternoon", "join", "quit", "hello", "write", "brush 0",
+  "brush tea 5", "brush 9 5", "brush 1 99",
 ]
 
 // Heron's stones are never brushed, since how they dry would show their heat.
@@ -274,4 +275,70 @@ test "between verses, a look shows who is there" {
   _ = circle.news(:carp)
   circle.hear(:carp, "look")
   expect circle.news(:carp) == "Here: Heron, Carp. Type start when you're ready.\n"
+}
+
+// The small example game, as a verse of an afternoon that has had these verdicts.
+fn circle_in_afternoon(verdicts: Str) -> Circle {
+  Circle { ..small_circle(), afternoon: afternoon_after(verdicts) }
+}
+
+const winning_lines: [Str] = ["wait", "wait", "brush 10", "brush 5", "brush 9"]
+
+test "the reckoning is followed by the standing, with that verse counted" {
+  (is_won, standing) = each(
+    (true, "Afternoon: stage 3 of 5, misses 1 of 3, score 34.\n"),
+    (false, "Afternoon: stage 2 of 5, misses 2 of 3, score 18.\n"),
+  )
+  var circle = circle_in_afternoon("WM")
+  if is_won { circle.take_turns(winning_lines) } else { circle.take_turns(["brush 40"]) }
+  for player in [Player.heron, :carp] {
+    news = circle.news(player)
+    expect news.ends_with("in the bucket.\n{standing}\n{circle.roll_call()}")
+    expect news.count("Afternoon") == 1
+  }
+}
+
+test "the standing is shown to whoever joins, comes back, or looks between verses" {
+  var circle = circle_in_afternoon("W")
+  circle.hear(:carp, "look")
+  circle.leave(:carp, :cut_off)
+  circle.come_back(:carp)
+  expect circle.news(:carp).contains("when.\nAfternoon: stage 2 of 5, misses 0 of 3, score 18.\n")
+  expect not circle.news(:heron).contains("Afternoon")
+
+  circle.take_turns(["brush 40"])
+  _ = circle.news(:heron)
+  standing = "Afternoon: stage 2 of 5, misses 1 of 3, score 18.\n"
+  expect circle.news(circle.join("TOKEN")).ends_with("TOKEN\n{standing}{circle.roll_call()}")
+  circle.come_back(:carp)
+  expect circle.news(:carp) == "You are Carp.\n{standing}{circle.roll_call()}"
+  circle.hear(:carp, "look")
+  expect circle.news(:carp) == standing + circle.roll_call()
+  expect not circle.news(:heron).contains("Afternoon")
+}
+
+test "an afternoon waits while only one is left, and goes on when a friend comes" {
+  var circle = circle_in_afternoon("WW")
+  circle.leave(:heron)
+  circle.take_turns(winning_lines)
+  _ = circle.news(:carp)
+  for line in ["start", "start afternoon"] { circle.hear(:carp, line) }
+  expect circle.news(:carp)
+    == "It takes at least two.\nAn afternoon is under way. Type start to go on.\n"
+
+  circle.hear(circle.join("TOKEN"), "start")
+  expect circle.news(:carp).contains("\nAfternoon: stage 4 of 5, misses 0 of 3, score 52.\n")
+}
+
+test "once an afternoon is over, its standing isn't shown, and another can begin" {
+  var circle = circle_in_afternoon(each("WWWW", "MM"))
+  circle.take_turns(
+    winning_lines[..4] + [if circle.afternoon?.wins == 4 { "brush 7" } else { "wait" }]
+  )
+  circle.hear(:carp, "look")
+  news = circle.news(:carp)
+  expect news.count("The afternoon is over: ") == 1 and not news.contains("Afternoon")
+
+  circle.hear(:carp, "start afternoon")
+  expect circle.news(:carp).contains("\nAfternoon: stage 1 of 5, misses 0 of 3, score 0.\n")
 }

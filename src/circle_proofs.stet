@@ -101,7 +101,11 @@ pub spec fn is_undisturbed(before: Circle, after: Circle) -> Bool {
 pub spec fn is_shown_own_view(circle: Circle, player: Player) -> Bool {
   outbox = circle.outboxes.get(player) else return false
   round = circle.round else return true
-  holds_just(outbox, greeting(player), screen.reminder(round.game.view(player), player))
+  holds_just(
+    outbox,
+    greeting(player),
+    screen.reminder(round.game.view(player), player, circle.afternoon),
+  )
 }
 
 spec fn holds_just(outbox: Outbox, first: [u8], second: [u8]) -> Bool {

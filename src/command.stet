@@ -8,7 +8,7 @@ import ./token { Token }
 pub type Command =
   | join(place: Text)
   | rejoin(Token)
-  | start
+  | start(begins_afternoon: Bool)
   | brush(stone: Text?, drops: Drops)
   | write(Letters)
   | wait
@@ -34,7 +34,8 @@ pub fn parse(line: [u8]) -> Command fails Mistake {
     ["JOIN", _] if line.utf8() is none => fail Mistake.bad_place
     ["JOIN", place] => :join(unicode.name_key(place))
     ["REJOIN", ..] => :rejoin(words[1..].join(" "))
-    ["START"] => :start
+    ["START"] => :start(false)
+    ["START", "AFTERNOON"] => :start(true)
     ["BRUSH", drops] => :brush(none, parse_drops(drops))
     ["BRUSH", stone, drops] => :brush(stone, parse_drops(drops))
     ["BRUSH", ..] => fail Mistake.bad_brush

@@ -1,6 +1,9 @@
 expect parse("join") == :join("gate")
 expect parse("  JOIN  Willow ") == :join("willow")
 expect parse(" Rejoin  abcDEF234567") == :rejoin("ABCDEF234567")
+expect parse("start") == :start(false)
+expect parse("Start  afternoon") == :start(true)
+expect parse("start evening") fails :unknown
 expect parse("brush 12") == :brush(none, 12)
 expect parse("brush plum 3") == :brush("PLUM", 3)
 expect parse("write  third \t is   hot ") == :write(copy "THIRD IS HOT".bytes)

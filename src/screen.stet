@@ -42,10 +42,14 @@ fn caption(text: Str) -> Text { "        ~ {text} ~\n" }
 fn clock(minute: Minute) -> Text { "12:{minute.zero_pad(2)}" }
 
 // What a player is shown as a verse begins.
-pub fn opening(view: View, viewer: Player) -> Text { briefing(view) + frame(view, viewer) }
+pub fn opening(view: View, viewer: Player, afternoon: Afternoon?) -> Text {
+  briefing(view) + standing(afternoon) + frame(view, viewer)
+}
 
 // What a player is shown on coming back to a verse.
-pub fn reminder(view: View, viewer: Player) -> Text { announced_times(view) + frame(view, viewer) }
+pub fn reminder(view: View, viewer: Player, afternoon: Afternoon?) -> Text {
+  announced_times(view) + standing(afternoon) + frame(view, viewer)
+}
 
 fn announced_times(view: View) -> Text {
   (earliest, latest) = arrival_window(view.stones.size, view.order.size)
