@@ -1,10 +1,14 @@
-// Checks who has which seat, and who has the brush until when, against a plain model of the rules.
+// Checks who has which seat, who has the brush until when, and how an afternoon stands, against a
+// plain model of the rules.
 import ./examples { luck_from }
 
 const limit = 5s
 
 // Each join makes a Guest, whose token is their position in `guests`.
 data Guest { title: Text, caller: Caller?, has_seat: Bool = true }
+
+// `wins` has the drops that were left in each.
+data Scorecard { wins: List<Int> = [], misses: Int = 0, verses: Set<Text> = Set() }
 
 type Usher {
   place: Place,
@@ -14,6 +18,8 @@ type Usher {
   since: MonotonicTime = MonotonicTime.distant_past(),
   now: MonotonicTime = MonotonicTime.distant_past(),
   caller_count: Int = 0,
+  afternoon: Scorecard? = none,
+  perfect_lines: List<Text> = [],  // one for each minute that's left, or all waits after a slip
 }
 
 fn Usher.new_caller(edit self) -> Caller {
@@ -38,7 +44,9 @@ fn Usher.join(edit self) {
     return
   }
 
-  title = @place.take_outbox(caller).text.trim_prefix("You are ").cut('.').0
+  welcome = @place.take_outbox(caller).text
+  @check_standing(welcome)
+  title = welcome.trim_prefix("You are ").cut('.').0
   expect has_room and not @guests.any(guest => guest.has_seat and guest.title == title)
   @guests.push(Guest { title, caller })
 }
@@ -52,31 +60,123 @@ fn Usher.rejoin(edit self, guest: Size) {
   }
 
   expect is_kept and farewell?.caller == @guests[guest].caller
-  expect @place.take_outbox(caller).text.starts_with("You are {@guests[guest].title}.\n")
+  welcome = @place.take_outbox(caller).text
+  expect welcome.starts_with("You are {@guests[guest].title}.\n")
+  @check_standing(welcome)
   @guests[guest].caller = caller
 }
 
-fn Usher.start(edit self, caller: Caller) {
-  announced = @reply_to(caller, "start").cut_text("Turns go ").1 else return
+fn Usher.start(edit self, caller: Caller, begins_afternoon: Bool) {
+  reply = @reply_to(caller, if begins_afternoon { "start afternoon" } else { "start" })
+  is_under_way = @order.is_empty() and begins_afternoon and @afternoon is not none
+  expect reply.contains("under way") == is_under_way
+  expect reply.contains("Turns go ")
+    == (@order.is_empty() and not is_under_way and @guests.count(guest => guest.has_seat) >= 2)
+
+  announced = reply.cut_text("Turns go ").1 else return
   @order = announced.cut('.').0.split_text(", ").map(title => {
     @guests.find_where(guest => guest.has_seat and guest.title == title) else panic("who's {title}")
   })
 
   @holder = 0
   @since = @now
+  if begins_afternoon { @afternoon = Scorecard {} }
+  @check_standing(reply)
+  if edit @afternoon is some(card) {
+    expect card.verses.add(words_after("verse: ", reply).join(" "))
+  }
+
+  allowance = if @afternoon is some(card) { 10 - 2 * card.wins.size } else { 6 }
+  spare = number_after("12:00   ", reply) - @plan_perfect_play()
+  expect 0 <= spare - allowance * (@order.size + 1) <= 9
+}
+
+fn words_after(label: Str, screen: Str) -> List<Text> {
+  rest = screen.cut_text(label).1 else panic("no '{label}' in: {screen}")
+  rest.cut('\n').0.words().map(word => "{word.trim_chars(",")}")
+}
+
+fn number_after(label: Str, screen: Str) -> Int {
+  words_after(label, screen)[0].to_int() else panic("no number after '{label}' in: {screen}")
+}
+
+// Pools the secrets at noon, and returns how many drops perfect play takes.
+fn Usher.plan_perfect_play(edit self) -> Int {
+  var screens = List<Text>()
+  for caller in @guests.filter_map(guest => guest.caller) {
+    screens.push(@reply_to(caller, "look"))
+  }
+
+  words = words_after("\nverse ", screens[0])
+  needs = List.filled_by(words.size, i => {
+    heats = screens.map(screen => words_after("\nheat ", screen)[i])
+    rate = if heats.has("hot") { 4 } else if heats.has("warm") { 2 } else { 1 }
+    words[i].size + rate * (words.size - i)
+  })
+
+  arrival = number_after("she comes at 12:", screens.join(""))
+  @perfect_lines =
+    List.filled(arrival - words.size, Text("wait")) + needs.map(drops => "brush {drops}")
+  needs.sum()
+}
+
+fn Usher.check_standing(self, screen: Str) {
+  shown = screen.lines().filter(line => line.starts_with("Afternoon")).join("\n")
+  expect shown
+    == if @afternoon is some(card) {
+      "Afternoon: stage {card.wins.size + 1} of 5, misses {card.misses} of 3, score {card.wins.sum()}."
+    } else {
+      ""
+    }
+}
+
+fn Usher.count_verse(edit self, ending: Str) {
+  edit card = @afternoon else return
+  if ending.contains("You win.") {
+    card.wins.push(number_after("was wet, with ", ending))
+  } else {
+    card.misses += 1
+  }
+
+  is_over = card.wins.size == 5 or card.misses == 3
+  expect is_over == ending.contains(
+    "The afternoon is over: won {card.wins.size}, missed {card.misses}, score {card.wins.sum()}."
+  )
+  if is_over { @afternoon = none }
+}
+
+// Plays on to the end of the verse, which is dealt first if need be. From noon, `is_perfect` wins
+// it.
+fn Usher.play_verse(edit self, is_perfect: Bool) {
+  caller = @guests.filter_map(guest => guest.caller).first() else return
+  @start(caller, begins_afternoon: false)
+  while not @order.is_empty() {
+    @move(if is_perfect { copy @perfect_lines[0] } else { "wait" })
+  }
 }
 
 fn Usher.move(edit self, line: Str) {
   guest = @order.get(@holder) else return
   caller = @guests[guest].caller else panic("the holder is away")
   reply = @reply_to(caller, line)
-  if reply.contains("She reads") { @end_verse() } else if reply.contains("12:") { @pass_brush() }
+  if reply.contains("She reads") {
+    @count_verse(reply)
+    @check_standing(reply)
+    @end_verse()
+  } else if reply.contains("12:") {
+    @pass_brush()
+    if @perfect_lines.remove(0) != line { @perfect_lines = @perfect_lines.map(_ => "wait") }
+  }
 }
 
 fn Usher.disconnect(edit self, guest: Size, is_quit: Bool) {
   @guests[guest].caller = none
   if is_quit or @order.is_empty() { @guests[guest].has_seat = false }
-  if @guests.all(each => each.caller is none) { @end_verse() }
+  if @guests.all(each => each.caller is none) {
+    @end_verse()
+    @afternoon = none
+  }
+
   if @order.get(@holder) == some(guest) { @pass_brush() }
 }
 
@@ -111,7 +211,13 @@ fn Usher.check(edit self) {
   for i, guest in copy @guests {
     caller = guest.caller else continue
     _ = @place.take_outbox(caller)
-    expect @reply_to(caller, "look").contains("Your turn") == (@order.get(@holder) == some(i))
+    screen = @reply_to(caller, "look")
+    expect screen.contains("Your turn") == (@order.get(@holder) == some(i))
+    if @order.is_empty() {
+      @check_standing(screen)
+    } else {
+      expect not screen.contains("Afternoon")
+    }
   }
 }
 
@@ -122,31 +228,34 @@ type Seconds = Int where 0 <= it <= 6
 type Step =
   | join
   | rejoin(Recent)
-  | start(Recent)
+  | start(Recent, begins_afternoon: Bool)
   | wait
   | overspend
   | wait_for_her
+  | play_verse(is_perfect: Bool)
   | quit(Recent)
   | hang_up(Recent)
   | idle(Seconds)
 
-test "the seats, the brush and the time follow the rules, whoever comes and goes" (
+test "the seats, the brush, the time and the score follow the rules, whoever comes and goes" (
   seed: Int,
+  is_afternoon: Bool,
   steps: List<Step>,
 ) {
   var usher = Usher { place: Place.new(luck_from(seed)) }
-  opening: List<Step> = [:join, :join, :join, :start(0)]
+  opening: List<Step> = [:join, :join, :join, :start(0, is_afternoon)]
   for step in opening + steps {
     match step {
       :join => usher.join()
       :rejoin(back) => usher.rejoin((usher.guests.size - back).abs())
-      :start(back) => {
+      :start(back, begins_afternoon) => {
         caller = Caller(usher.caller_count - back)
-        if usher.guest_on(caller) is not none { usher.start(caller) }
+        if usher.guest_on(caller) is not none { usher.start(caller, begins_afternoon) }
       }
       :wait => usher.move("wait")
       :overspend => usher.move("brush 999")
       :wait_for_her => while not usher.order.is_empty() { usher.move("wait") }
+      :play_verse(is_perfect) => usher.play_verse(is_perfect)
       :quit(back) => {
         caller = Caller(usher.caller_count - back)
         farewell = usher.place.hear(caller, "quit", usher.now)
@@ -166,4 +275,25 @@ test "the seats, the brush and the time follow the rules, whoever comes and goes
     // The park replaces a place that has emptied.
     if usher.place.tokens().is_empty() { usher.place = Place.new(luck_from(seed)) }
   }
+}
+
+test "no verse comes twice in the longest afternoon, even if its company changes" {
+  var usher = Usher { place: Place.new(luck_from(each(0..4))) }
+  has_visitor = each(false, true)
+  for _ in 0..each(2, 3) { usher.join() }
+  usher.start(Caller(1), begins_afternoon: true)
+  for i, is_won in [true, false, true, true, false, true, each(true, false)] {
+    expect usher.afternoon is not none
+    usher.play_verse(is_perfect: is_won)
+    if has_visitor and i % 2 == 0 {
+      usher.join()
+    } else if has_visitor {
+      usher.place.hang_up(Caller(usher.caller_count), usher.now)
+      usher.disconnect(usher.guests.size - 1, is_quit: false)
+    }
+
+    usher.check()
+  }
+
+  expect usher.afternoon is none
 }
