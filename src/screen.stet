@@ -24,7 +24,13 @@ pub const help = """
     write 1 IS HOT  write on a spare stone, for a drop a letter. It loses 3
                     letters a minute, and the first 3 before anyone can read it
     wait            let the minute pass
-  At any time: look, help, quit. Between verses: start.
+  At any time: look, help, quit. Between verses: start, start afternoon.
+
+  Once she has passed, a reckoning tells everyone each stone's secret, and how
+  many drops its word had and needed.
+  An afternoon is a run of five stages, each with less water to spare. A win
+  scores the drops left and moves up a stage, and a loss is a miss. Type start
+  for each next verse. The fifth win or the third miss ends it.
 
   If your connection drops during a verse, your seat is kept. Connect again, and
   type rejoin and the token that you were given when you joined.

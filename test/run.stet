@@ -1,6 +1,6 @@
 // Plays the built server over real sockets: 120 circles of two to four at once, each of which pools
-// its secrets and has to win, using only what its players were sent. Before each move, the player
-// with the brush comes back on a new connection.
+// its secrets and has to win a single verse and then a whole afternoon, using only what its players
+// were sent. Before each move, the player with the brush comes back on a new connection.
 //
 // It's run with the program's path in PROGRAM and a free port in PORT.
 import exec
@@ -48,7 +48,21 @@ fn play(port: net.Port, place: Int, player_count: Int) {
     }
   }
 
-  clients[0].add("start\n".bytes)
+  _ = win_verse(port, edit clients, tokens, "start")
+  var score = 0
+  for stage in 1..=5 {
+    ending =
+      win_verse(port, edit clients, tokens, if stage == 1 { "start afternoon" } else { "start" })
+    score += words_after(ending, "was wet, with ")?.first()?.to_int()
+      else panic("no drops to spare")
+    standing = if stage < 5 { "stage {stage + 1} of 5, misses 0 of 3" } else { "won 5, missed 0" }
+    if not ending.contains("{standing}, score {score}.\n") { panic("the score is wrong: {ending}") }
+  }
+}
+
+// Returns the ending, which everyone has to be sent alike.
+fn win_verse(port: net.Port, edit clients: List<net.Conn>, tokens: [Text], start: Str) -> Text {
+  clients[0].add("{start}\n".bytes)
   var screens = clients.map(client => read_screen(client))
   words = words_after(screens[0], "The verse: ") else panic("no verse")
   heats = screens.map(screen => words_after(screen, "\nheat ") else panic("no heats"))
@@ -80,7 +94,11 @@ fn play(port: net.Port, place: Int, player_count: Int) {
     if not screen.contains("She reads: \"{words.join(" ")}\"") or not screen.contains("You win.") {
       panic("a perfect game was lost: {screen}")
     }
+
+    if screen != screens[0] { panic("the endings differ: {screens}") }
   }
+
+  screens[0]
 }
 
 fn main() {
