@@ -52,6 +52,12 @@ pub type Game {
   claim @bucket == @bucket_at_noon - @moves.sum(move => price(move))
   claim every stone in @stones { stone.water <= @bucket_at_noon - @bucket }
 
+  // What's kept for the reckoning agrees with the moves.
+  claim @spent_on_hints == @moves.sum(move => price_of_hint(move))
+  claim every i, stone in @stones {
+    is_last_brushing(@last_brushings[i], @moves, i, stone, @arrival)
+  }
+
   // Water never returns to the bucket.
   claim every method { @bucket <= old @bucket }
 
