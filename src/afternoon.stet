@@ -25,10 +25,25 @@ pub fn Afternoon.is_over(self) -> Bool { @is_won() or @misses == miss_limit }
 
 // Counts a verse that she has read.
 pub fn Afternoon.count(edit self, game: Game) {
+  proved require game.is_over()
+  claim is_one_verse_on(old self, self, game)
+
   if game.is_won() {
     @wins += 1
     @score += game.bucket
   } else {
     @misses += 1
+  }
+}
+
+// Whether `game` was counted once: as a win that scores the drops left, or as a miss that scores
+// none.
+pub spec fn is_one_verse_on(before: Afternoon, after: Afternoon, game: Game) -> Bool {
+  if game.is_won() {
+    after.wins == before.wins + 1
+      and after.misses == before.misses
+      and after.score == before.score + game.bucket
+  } else {
+    after.wins == before.wins and after.misses == before.misses + 1 and after.score == before.score
   }
 }

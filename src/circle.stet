@@ -2,7 +2,7 @@
 part circle_proofs
 
 import random { Rng }
-import ./afternoon { Afternoon }
+import ./afternoon { Afternoon, is_one_verse_on }
 import ./command { Command }
 import ./deal { Allowance, Deal, Luck, Minute, Players, single_verse_allowance }
 import ./game {
@@ -32,6 +32,7 @@ pub type Circle {
   // seven.
   verse_number: Size,
   luck: Luck,
+  last_read: ProofOnly<Game?> = proof_only(none),  // the latest game, as it was when she came
 }
   // A verse that's under way is only ever played on. It's never dealt again, refilled or rewound.
   claim every method {
@@ -46,6 +47,21 @@ pub type Circle {
       identical(@luck, old @luck) and @verse_number == old @verse_number
     }
   }
+
+  // A verse only ends when she reads it, and then it's counted once. Nothing else changes an
+  // afternoon, except that a new one can begin from nothing as a verse is dealt.
+  claim every method {
+    if old @round is some(before) and @round is none {
+      @last_read is some(read)
+        and read.is_over()
+        and goes_on_from(read, before.game)
+        and is_counted(old @afternoon, @afternoon, read)
+    } else {
+      @afternoon == old @afternoon or is_afternoon_begun(old self, self)
+    }
+  }
+
+  claim if @afternoon is some(run) { run.wins < 5 and run.misses < 3 }
 
 pub table JoinRefusal | advice: Str {
   full                | "Four are there already."
@@ -202,7 +218,7 @@ pub fn Circle.hear(edit self, player: Player, line: [u8]) {
 
 fn Circle.start(edit self, player: Player, begins_afternoon: Bool) {
   claim if old @round is none and @round is some(round) {
-    is_freshly_dealt(round.game, @allowance())
+    is_freshly_dealt(round.game, allowance_due(@afternoon))
   }
 
   claim if old @round is none and @round is some(round) {
@@ -303,6 +319,10 @@ fn Circle.watch_if_dry(edit self) {
 fn Circle.show_minute(edit self) {
   // Each player is shown their own view, and in the end the game's own verdict and reckoning.
   claim (@round is none) == (old @round is some(round) and round.game.is_over())
+  claim if old @round is some(round) and round.game.is_over() {
+    identical(@last_read, some(round.game))
+  }
+
   claim if old @round is some(round) {
     every viewer, _ in old @outboxes {
       if round.game.is_over() {
@@ -327,11 +347,19 @@ fn Circle.show_minute(edit self) {
   standing = counted(@afternoon, round.game)
   rest = afterword(round.game, standing, @roll_call())
   @show_everyone((view, _) => screen.ending(view, round.verse, round.game.is_won()) + rest)
+  @last_read = proof_only(some(round.game))
   @round = none
   @afternoon = if standing is some(run) and run.is_over() { none } else { standing }
 }
 
 fn counted(take afternoon: Afternoon?, game: Game) -> Afternoon? {
+  proved require game.is_over()
+  claim if old afternoon is some(was) {
+    result is some(now) and is_one_verse_on(was, now, game)
+  } else {
+    result is none
+  }
+
   if edit afternoon is some(run) { run.count(game) }
   afternoon
 }

@@ -72,6 +72,27 @@ spec fn is_played_if_fair(before: Circle, after: Circle, player: Player, move: M
   follows_by(now.game, was.game, move) and not is_last_move(was.game, move)
 }
 
+spec fn allowance_due(afternoon: Afternoon?) -> Int {
+  if afternoon is some(run) { 10 - 2 * run.wins } else { 6 }
+}
+
+spec fn is_afternoon_begun(before: Circle, after: Circle) -> Bool {
+  before.round is none
+    and before.afternoon is none
+    and after.round is not none
+    and after.afternoon is some(run)
+    and run.wins == 0
+    and run.misses == 0
+    and run.score == 0
+}
+
+// The fifth win or the third miss ends an afternoon, and any other verse takes it one verse on.
+spec fn is_counted(before: Afternoon?, after: Afternoon?, game: Game) -> Bool {
+  was = before else return after is none
+  is_last = if game.is_won() { was.wins == 4 } else { was.misses == 2 }
+  if is_last { after is none } else { after is some(now) and is_one_verse_on(was, now, game) }
+}
+
 // Whether a player was sent just `text`, unless they've quit or fallen too far behind.
 spec fn is_told(before: Circle, after: Circle, player: Player, text: [u8]) -> Bool {
   was = before.outboxes.get(player) else return false
@@ -91,8 +112,10 @@ spec fn is_unheard_by_partners(before: Circle, after: Circle, player: Player) ->
   }
 }
 
-// Whether the verse stands just as it did, with the same minute, stones, hints, bucket and secrets.
+// Whether the verse stands just as it did, with the same minute, stones, hints, bucket and secrets,
+// and so does any afternoon.
 pub spec fn is_undisturbed(before: Circle, after: Circle) -> Bool {
+  if after.afternoon != before.afternoon { return false }
   was = before.round else return after.round is none
   after.round is some(now) and now.verse == was.verse and differs_only_in_turns(now.game, was.game)
 }
