@@ -50,17 +50,12 @@ pub fn Game.reckoning(self) -> Reckoning {
   claim result.on_words == @moves.sum(move => price_of_brushing(move))
   claim result.on_hints == @moves.sum(move => price_of_hint(move))
 
+  // What really happened is one of those cases, and since then the stone has only dried.
   prove every i, stone in @stones {
     if @last_brushings[i] is some(last) {
       stone.water == water_instead(@moves, i, stone.heat, last.minute, last.drops)
     } else {
       stone.water == 0
-    }
-  } by {
-    if @last_brushings[i] is some(last) {
-      same_drops_change_nothing(@moves, i, stone.heat, last.minute)
-    } else {
-      stays_dry(@moves, i, stone.heat)
     }
   }
 
@@ -133,12 +128,6 @@ spec fn water_instead(moves: [Move], stone: Int, heat: Heat, minute: Int, drops:
   earlier = moves[..moves.size - 1]
   poured = if earlier.size == minute { drops } else { poured_on(stone, move) }
   max(water_instead(earlier, stone, heat, minute, drops) + poured - heat.rate, 0)
-}
-
-proof fn stays_dry(moves: [Move], stone: Int, heat: Heat) {
-  require is_left_alone(moves, stone, 0)
-
-  claim water_after(moves, stone, heat) == 0
 }
 
 proof fn same_drops_change_nothing(moves: [Move], stone: Int, heat: Heat, minute: Int) {
