@@ -43,7 +43,7 @@ None.
 - Once the bucket is empty, the remaining minutes pass by themselves.
 - A shadow only hides a stone, and doesn't cool it. None hides a spare stone, or what she reads.
 - After every verdict, everyone who's connected gets the same reckoning. It names players who have
-  left, and never shows what a hint said. Its last line is one line, though it's over 80 columns.
+  left, and never shows what a hint said. Its last line isn't wrapped, though it's over 80 columns.
 - An afternoon's standing is shown in each opening, after each reckoning, to whoever joins or comes
   back, and by `look` between verses. The others aren't shown it again when someone comes or goes.
 - During any verse, `start afternoon` is refused as `start` is. Between an afternoon's verses it's told

@@ -42,6 +42,32 @@ So WITHOUT, above, needs 7 + 2 × 3 = 13.
 
 `PLUM` is soaked, `plum` is just wet, `p.u.` is too dry, and `////` is hidden by a passing shadow.
 
+### The reckoning
+Once she has passed, the secrets are out. After the verdict everyone gets a line for each stone, and
+one for her time and the water:
+
+    3 AND, warm, known to Carp: 9 drops at 12:06, needed 11.
+    6 HAT, hot, known to Heron: never brushed.
+    Carp knew her time. Of 80 drops, 62 went on words, 9 on hints, and 9 stayed in the bucket.
+
+A line gives that word's last brushing. `needed` is the fewest drops that would have done then,
+counting the water that was on the stone already.
+
+### An afternoon
+`start` plays a single verse. `start afternoon` begins a run of five stages, and from then on `start`
+deals its next verse. None comes twice.
+
+    Afternoon: stage 2 of 5, misses 1 of 3, score 14.
+
+A win scores the drops left, and moves up a stage. A loss is a miss, and you play that stage again with
+a new deal. The fifth win or the third miss ends the afternoon.
+
+A bucket holds what perfect play takes, plus an allowance for each player and once more, rounded up to
+tens. The allowance is 10, 8, 6, 4 and 2 drops at stages 1 to 5, and 6 in a single verse.
+
+The afternoon belongs to the place, so friends can come and go. It waits while only one is there, and
+is gone when nobody is left connected.
+
 ### If you're cut off
 You're given a token when you join. If your connection drops during a verse, your partners take over
 the turns, and your seat and secrets are kept. Connect again and type `rejoin TOKEN`. That works
@@ -63,18 +89,19 @@ The numbers are those of the rules in NOTES.md.
 4. **Secrets.** A player's view has the true bucket, turns and hints, each stone that's not in a
    shadow, and their own secrets. It depends on the others' secrets in just three ways:
    - The bucket at noon tells a weighted total of the heats, to within ten drops. **That can give a
-     stone away:** in a game for two, one player in seven could be certain of a partner's.
+     stone away:** in a game for two, about one player in seven could be certain of a partner's.
    - A stone that's been brushed shows how it dries.
    - Her footsteps give the time away, in the last three minutes only.
 
    From the deal on, the secrets have no say in the verse, the turns, the shadows, which letters of a
    hint dry, or which moves are refused, except through the bucket and her coming. The luck that
    settles the turns, the shadows and the hints has no say in the secrets either.
-   Each player's opening, minutes, `look`, refused moves and ending are drawn from their own view. A
-   line that neither starts a verse nor takes a minute sends the partners nothing, except that
-   they're told when a player quits or rejoins.
-5. **Every deal can be won** with at least 18 drops left, by players who know all of its secrets. No
-   secret is dealt to an empty seat.
+   Each player's opening, minutes, `look`, refused moves and verdict are drawn from their own view, and
+   the opening from any afternoon's standing too. A line that neither starts a verse nor takes a minute
+   sends the partners nothing, except that they're told when a player quits or rejoins.
+5. **Every deal can be won** with its whole allowance left, by players who know all of its secrets. A
+   circle fills each bucket by its stage's allowance, or by 6 outside an afternoon. No secret is dealt
+   to an empty seat.
 6. **The verdict** is a win exactly when every letter in the final view is legible, and that view shows
    what's on the stones.
 7. **A move** is accepted exactly when she hasn't come, it's that player's turn, the bucket can pay for
@@ -83,23 +110,32 @@ The numbers are those of the rules in NOTES.md.
    refused move changes nothing in the game, and nor does any other line but `quit` and `rejoin`.
 8. **A token** is accepted at a place exactly when a seat is kept for it there, and gets just that seat.
    A wrong one changes nothing. In a verse, whoever comes back is sent only their name and a drawing
-   of their own view as it is now. Their partners are told that they're back, or nothing if they never
-   left. No line, hang-up or doze seats anyone or changes a token, and a connection that has lost its
-   seat can't change the place.
+   of their own view as it is now, with any afternoon's standing. Their partners are told that they're
+   back, or nothing if they never left. No line, hang-up or doze seats anyone or changes a token, and a
+   connection that has lost its seat can't change the place.
 9. **Hanging up, dozing off and coming back** change nothing in the game but the turns. Coming back
    leaves the brush where it is, and takes nobody out of the turns. A hang-up can only take the brush
    from the one who hung up, and a doze from one whose time has run out.
 10. **A turn's time** starts afresh when a line, a hang-up or a doze passes the brush or a minute. None
     of them restarts it otherwise, and nor does coming back. When it's checked at or after the limit,
     the holder loses the brush. That it's checked on time is only tested.
+11. **The reckoning** can only be had from a game in which she has come, and what follows the verdict is
+    the same for everyone. It has the true secrets, and each word's last brushing as it was made. A word
+    was whole exactly when that had at least what it needed, and the same goes for any other number of
+    drops brushed then instead. The drops on words and on hints are what the moves spent, and with those
+    left they add up to the bucket at noon.
+12. **An afternoon** begins from nothing, and only changes as she reads a verse. That verse counts once:
+    as a win that scores the drops left, or as a miss that scores none. The fifth win or the third miss
+    ends it, and no other verse does. Joining, leaving, dozing off and coming back don't change it. That
+    it goes with its place, when nobody is left connected, is only tested.
 
 ### Where the proofs stop
-They go as far as the text that a circle queues for each player, and take the drawing of a view as
-given. They cover calls that return, though `Game.play` and the winning play of rule 5 are also proved
-never to panic. They say nothing of timing, or of what players signal by how much they spend, or by
-coming and going. The secrets come from a fast generator with a 64-bit seed for each circle, which
-isn't made to withstand cryptanalysis. A token is 60 random bits from the system. Like all else, it's
-sent unencrypted.
+They go as far as the text that a circle queues for each player, and take the drawing of a view, a
+reckoning or a standing as given. They cover calls that return, though `Game.play` and the winning play
+of rule 5 are also proved never to panic. They say nothing of timing, or of what players signal by how
+much they spend, or by coming and going. The secrets come from a fast generator with a 64-bit seed for
+each circle, which isn't made to withstand cryptanalysis, and each reckoning shows what it drew. A token
+is 60 random bits from the system. Like all else, it's sent unencrypted.
 
 These are only tested:
 - Reading a line as a move, finding the stone that it names, drawing a view as text, and the rates 1,
@@ -108,8 +144,11 @@ These are only tested:
 - That the other replies, and the news of who comes and goes, hold no secret.
 - That the move which ends a verse is played as it was read, and sends nothing but its last
   minutes and the ending.
+- Drawing the reckoning, and putting it after the verdict. src/referee.tests checks those too.
+- When `start afternoon` is accepted, drawing the standing, where it's shown, and that no verse comes
+  twice in an afternoon. src/place.tests checks those against a plain model.
 - That a verse is dealt to just those who are there, and that a circle's two seeds are drawn
-  separately. The one in seven is counted by a test, over every deal for two.
+  separately. The one in seven is counted by a test, over every deal for two at each stage.
 - When a seat is kept or given up, and the order of turns after someone comes back. src/place.tests
   checks those and the turn's time against a plain model.
 - Making a token, telling it to just its owner, and finding its place.
@@ -120,8 +159,9 @@ These are checked as it runs: that a deal has two to four players, dry stones an
 word, and that a hint holds only printable ASCII.
 
 ## The code
-src/game.stet has the rules, and src/view.stet what a player may know, which src/screen.stet draws.
-src/circle.stet runs one group's games, and src/place.stet keeps its seats and times its turns.
+src/game.stet has the rules, src/view.stet what a player may know, and src/reckoning.stet what all may
+know once she has passed. src/screen.stet draws those. src/circle.stet runs one group's games,
+src/afternoon.stet keeps their score, and src/place.stet keeps its seats and times its turns.
 src/park.stet holds the places and watches the clock, and src/talk.stet handles a connection.
 src/secrecy.stet and src/circle_proofs.stet prove that secrets are kept, by comparing two games. The
 verses are in src/verses.stet. NOTES.md has the smaller rules.
