@@ -1,8 +1,8 @@
 // The rules of one verse, from noon until she comes.
-part view, reckoning, secrecy
+part view, need, reckoning, secrecy
 
 import random { Rng }
-import ./deal { Deal, Minute, is_noon_bucket }
+import ./deal { Deal, Minute, arrival_window, is_noon_bucket }
 import ./hint { Hint, Letters, a_minute_drier, is_left_of, water_in, wet_letters, wetness }
 import ./player { Player }
 import ./shadow { Caster, Shadow }
@@ -15,8 +15,8 @@ pub type Move = brush(stone: Size, drops: Drops) | write(Letters) | wait
 
 pub type Refusal = game_over | not_your_turn | no_such_stone | out_of_order | not_enough_water
 
-// The private fields hold the secrets, which other modules can only see through `view`, or through
-// `reckoning` once she has passed.
+// The private fields hold the secrets, which other modules can only see through `view` and `need`,
+// or through `reckoning` once she has passed.
 pub type Game {
   pub readonly order: List<Player>,  // the turns as they were announced at noon
   pub readonly turns: List<Player>,  // The first has the brush. Those who are away are left out.
@@ -31,8 +31,8 @@ pub type Game {
   rng: Rng,
   bucket_at_noon: Size,
   spent_on_hints: Size = 0,
-  last_brushings: List<Brushing?>,                // one for each stone
-  moves: ProofOnly<List<Move>> = proof_only([]),  // the move that was made in each minute so far
+  last_brushings: List<Brushing?>,  // one for each stone
+  moves: List<Move> = [],           // the move that was made in each minute so far
 }
   claim @minute <= @arrival and @words_begun <= @stones.size
   claim @moves.size == @minute and @last_brushings.size == @stones.size
@@ -174,7 +174,7 @@ pub fn Game.play(edit self, player: Player, move: Move) fails Refusal {
   for edit stone in @stones { stone.dry() }
   hint.dry_all(edit @hints, edit @rng)
 
-  @moves = proof_only(@moves + [move])
+  @moves.push(move)
   @minute += 1
   _ = @turns.remove(0)
   @turns.push(player)

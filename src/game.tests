@@ -157,3 +157,47 @@ test "what a word needed is the fewest drops that work, whether its stone was dr
   reckoning = game_gone_over(at_noon, minute, 3).reckoning()
   expect reckoning.stones[0].last_brushing?.needed == fewest
 }
+
+test "a word needs its letters and what will dry, less the water that's on its stone" {
+  expect game_after([]).need(:heron, 0, WhatIf {}) == :needs("COME", 14)
+  for (brushed, drops) in [(1, 12), (9, 5), (13, 1), (14, 0), (40, 0)] {
+    expect game_after([:brush(0, brushed)]).need(:heron, 0, WhatIf {}) == :needs("COME", drops)
+  }
+}
+
+test "a what-if dries the stone by that heat from noon, even if it has really run dry" {
+  game = game_after([:brush(0, 5), :brush(1, 9), :wait, :brush(0, 6)])
+  (heat, drops) = each((Heat.cool, 23), (Heat.warm, 52), (Heat.hot, 106))
+  expect game.need(each(Player.heron, :carp), 0, WhatIf { heat, arrival: 30 })
+    == :needs("COME", drops)
+}
+
+test "a question names a stone in the row, and a time that's still to come" {
+  game = game_after([:wait])
+  expect game.need(:carp, 3, WhatIf {}) == :bad_question
+  expect game.need(:carp, 0, WhatIf { arrival: each(0, 1) }) == :bad_question
+  expect game.need(:carp, 1, WhatIf { arrival: 2 }) == :needs("FOR", 4)
+}
+
+test "a number that would give away a partner's secret is withheld" {
+  game = game_after([:brush(0, 12)])
+  expect game.need(:heron, 1, WhatIf {}) == :withheld(:heat)
+  expect game.need(:carp, 1, WhatIf {}) == :withheld(:time)
+  expect game.need(:carp, 0, WhatIf {}) == :withheld(:both)
+  expect game.need(:carp, 0, WhatIf { heat: :warm }) == :withheld(:time)
+  expect game.need(:carp, 0, WhatIf { arrival: 5 }) == :withheld(:heat)
+}
+
+test "her time is used once her footsteps tell it, or the silence leaves just her latest" {
+  (arrival, minute, drops) = each((5, 2, 6), (9, 6, 6), (10, 6, 7))
+  deal = Deal { ..small_deal(), arrival }
+  waits = List.filled(minute, Move.wait)
+  expect game_after(waits[1..], deal).need(:carp, 1, WhatIf {}) == :withheld(:time)
+  expect game_after(waits, deal).need(:carp, 1, WhatIf {}) == :needs("FOR", drops)
+}
+
+test "anyone is told that a word needs nothing, if that's so whatever the secrets are" {
+  deal = Deal { ..small_deal(), allowance: 10 }
+  expect game_after([:brush(0, 44)], deal).need(:carp, 0, WhatIf {}) == :needs("COME", 0)
+  expect game_after([:brush(0, 43)], deal).need(:carp, 0, WhatIf {}) == :withheld(:both)
+}
