@@ -6,8 +6,8 @@ import ./afternoon { Afternoon, is_one_verse_on }
 import ./command { Command }
 import ./deal { Allowance, Deal, Luck, Minute, Players, single_verse_allowance }
 import ./game {
-  Game, Move, Refusal, View, differs_only_in_turns, follows_by, goes_on_from, have_same_secrets,
-  in_step, is_fair, is_freshly_dealt, is_last_move,
+  Game, Move, Refusal, View, WhatIf, differs_only_in_turns, follows_by, goes_on_from,
+  have_same_secrets, in_step, is_fair, is_freshly_dealt, is_last_move,
 }
 import ./player { Player }
 import ./screen
@@ -203,6 +203,7 @@ pub fn Circle.hear(edit self, player: Player, line: [u8]) {
     :brush(stone, drops) => @play(player, view => :brush(find_stone(view, stone), drops))
     :write(letters) => @play(player, _ => :write(letters))
     :wait => @play(player, _ => :wait)
+    :need(stone, what_if) => @answer(player, stone, what_if)
     :look => {
       round = @round else return @show_interval(player)
       @tell(player, screen.frame(round.game.view(player), player))
@@ -258,6 +259,14 @@ fn find_stone(view: View, name: Text?) -> Size {
   view.stones.size
 }
 
+fn Circle.no_verse(self) -> Text { "There's no verse yet. {@roll_call()}" }
+
+fn Circle.answer(edit self, player: Player, stone: Text?, what_if: WhatIf) {
+  round = @round else return @tell(player, @no_verse())
+  at = find_stone(round.game.view(player), stone)
+  @tell(player, screen.answer(round.game.need(player, at, what_if)))
+}
+
 fn Circle.play(edit self, player: Player, choose_move: fn(View) -> Move) {
   claim if old @round is some(round) {
     is_played_if_fair(old self, self, player, choose_move(round.game.view(player)))
@@ -281,7 +290,7 @@ fn Circle.play(edit self, player: Player, choose_move: fn(View) -> Move) {
     }
   }
 
-  edit round = @round else return @tell(player, "There's no verse yet. {@roll_call()}")
+  edit round = @round else return @tell(player, @no_verse())
   view = round.game.view(player)
   round.game.play(player, choose_move(view)) catch refusal {
     return @tell(player, screen.refusal(refusal, view))

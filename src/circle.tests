@@ -57,6 +57,27 @@ test "a refused line costs nothing, and the partner hears nothing of it" {
   }
 }
 
+test "only the asker is answered, in one line, and it costs nothing" {
+  guess = "Guess, as in: need 2 hot 12:09."
+  (player, line, reply) = each(
+    (Player.heron, "need", "COME needs 14 drops now."),
+    (Player.heron, "need tea hot", "TEA needs 23 drops now."),
+    (Player.carp, "need 3 12:59", "TEA needs 239 drops now."),
+    (Player.heron, "need 2", "You haven't been told its heat. {guess}"),
+    (Player.carp, "need 2", "You haven't been told her time. {guess}"),
+    (Player.carp, "need", "You haven't been told its heat or her time. {guess}"),
+    (Player.carp, "need 4", "Ask like this: need 2, or need 2 hot 12:09."),
+    (Player.carp, "need 1 12:00", "Ask like this: need 2, or need 2 hot 12:09."),
+  )
+  var circle = small_circle()
+  circle.hear(player, line)
+  expect circle.news(player) == "{reply}\n"
+  for viewer in [Player.heron, :carp] {
+    expect circle.news(viewer) == ""
+    expect circle.game().view(viewer) == game_after([]).view(viewer)
+  }
+}
+
 test "once the bucket is empty, the minutes pass by themselves" {
   var circle = small_circle()
   circle.take_turns(["brush 40"])
@@ -237,7 +258,7 @@ fn circle_with_secrets(heats: (Heat, Heat), arrival: Minute) -> Circle {
 
 const other_lines: List<Text> = [
   "look", "help", "start", "start afternoon", "join", "quit", "hello", "write", "brush 0",
-  "brush tea 5", "brush 9 5", "brush 1 99",
+  "brush tea 5", "brush 9 5", "brush 1 99", "need 2 12:30", "need 3 hot 12:30",
 ]
 
 // Heron's stones are never brushed, since how they dry would show their heat.

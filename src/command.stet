@@ -1,7 +1,9 @@
 // Reads the lines that players type.
 import unicode
-import ./game { Drops }
+import ./deal { Minute }
+import ./game { Drops, WhatIf }
 import ./hint { Letters }
+import ./stone { Heat }
 import ./token { Token }
 
 // `stone` is a word of the verse or a stone's number. Without it, the next word is meant.
@@ -12,6 +14,7 @@ pub type Command =
   | brush(stone: Text?, drops: Drops)
   | write(Letters)
   | wait
+  | need(stone: Text?, what_if: WhatIf)
   | look
   | help
   | quit
@@ -21,6 +24,7 @@ pub table Mistake | advice: Str {
   bad_place       | "That name didn't arrive as UTF-8. Try plain letters: join pond."
   bad_brush       | "Say how many drops, from 1 up: brush 12, or brush WORD 12."
   bad_hint        | "Write something in plain letters, digits and marks: write THIRD IS HOT."
+  bad_need        | "Ask like this: need 2, or need 2 hot 12:09."
 }
 
 const default_place = "gate"
@@ -43,6 +47,9 @@ pub fn parse(line: [u8]) -> Command fails Mistake {
     ["WRITE", ..] =>
       :write(Letters.of(words[1..].join(" ").into_bytes()) else fail Mistake.bad_hint)
     ["WAIT"] => :wait
+    ["NEED"] => :need(none, WhatIf {})
+    ["NEED", stone, ..] if is_word_or_number(stone) => :need(stone, parse_what_if(words[2..]))
+    ["NEED", ..] => fail Mistake.bad_need
     [] | ["LOOK"] => :look
     ["HELP"] => :help
     ["QUIT"] => :quit
@@ -56,4 +63,23 @@ pub fn is_quit(line: [u8]) -> Bool {
 
 fn parse_drops(text: Str) -> Drops {
   Drops.of(text.to_int() else fail Mistake.bad_brush) else fail Mistake.bad_brush
+}
+
+fn is_word_or_number(text: Str) -> Bool {
+  text.bytes.all(byte => byte.is_letter()) or text.bytes.all(byte => byte.is_digit())
+}
+
+fn parse_what_if(words: [Str]) -> WhatIf {
+  heat = Heat.from_name((words.first() else return WhatIf {}).lower_ascii())
+  match words[if heat is none { 0 } else { 1 }..] {
+    [] => WhatIf { heat }
+    [time] => WhatIf { heat, arrival: parse_time(time) else fail Mistake.bad_need }
+    else => fail Mistake.bad_need
+  }
+}
+
+// A time is written as the clock shows it.
+fn parse_time(text: Str) -> Minute? {
+  digits = try text.strip_prefix("12:")
+  if digits.size == 2 { Minute.of(try digits.parse_digits(10)) } else { none }
 }

@@ -7,6 +7,11 @@ expect parse("start evening") fails :unknown
 expect parse("brush 12") == :brush(none, 12)
 expect parse("brush plum 3") == :brush("PLUM", 3)
 expect parse("write  third \t is   hot ") == :write(copy "THIRD IS HOT".bytes)
+expect parse("need") == :need(none, WhatIf {})
+expect parse("need bench") == :need("BENCH", WhatIf {})
+expect parse("need 2 warm") == :need("2", WhatIf { heat: :warm })
+expect parse("need 2 12:09") == :need("2", WhatIf { arrival: 9 })
+expect parse(" NEED  6  Hot  12:59 ") == :need("6", WhatIf { heat: :hot, arrival: 59 })
 expect parse("") == :look
 expect parse("quit") == :quit
 expect parse("hello") fails :unknown
@@ -16,6 +21,16 @@ test "drops are a whole number from 1 up" {
   expect parse(
     "brush {each("", "0", "-5", "1.5", "plum", "1 2 3", "9".repeat(30))}"
   ) fails :bad_brush
+}
+
+test "a what-if follows a word, and has a heat, a time or both, in that order" {
+  rest = each("12:09", "-1", "1 2", "1 tepid", "1 hot hot", "1 12:09 hot", "1 hot 12:09 12:10")
+  expect parse("need {rest}") fails :bad_need
+}
+
+test "a time is written as the clock shows it" {
+  time = each("9", "12:", "12:9", "12:009", "12:+9", "12:-0", "12:60", "12.09", "1:09", "13:00")
+  expect parse("need 1 {each("", "hot")} {time}") fails :bad_need
 }
 
 test "a hint can't be empty, or hold anything but plain characters" {

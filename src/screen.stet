@@ -1,8 +1,9 @@
-// Draws the game as text. Until she has passed it's only given a View, so it has no secret to let
-// slip.
+// Draws the game as text. Until she has passed it's only given a View or an Answer, so it has no
+// secret to let slip.
 import ./afternoon { Afternoon, miss_limit, stage_count }
+import ./command { Mistake }
 import ./deal { Minute, arrival_window }
-import ./game { Brushing, Reckoning, Refusal, StoneView, View }
+import ./game { Answer, Brushing, Reckoning, Refusal, StoneView, Untold, View }
 import ./player { Player }
 import ./verses { Verse }
 
@@ -119,6 +120,21 @@ pub fn refusal(reason: Refusal, view: View) -> Text {
       "The verse is written in order: {view.stones[view.words_begun].word} is next.\n"
     :not_enough_water => "The bucket only holds {view.bucket.with_noun("drop", "drops")}.\n"
   }
+}
+
+// What a player is told for asking what a word needs.
+pub fn answer(given: Answer) -> Text {
+  match given {
+    :needs(word, drops) => "{word} needs {drops.with_noun("drop", "drops")} now.\n"
+    :withheld(untold) => "You haven't been told {secret(untold)}. Guess, as in: need 2 hot 12:09.\n"
+    :bad_question => "{Mistake.bad_need.advice}\n"
+  }
+}
+
+table secret(untold: Untold) -> Str {
+  :heat => "its heat"
+  :time => "her time"
+  :both => "its heat or her time"
 }
 
 // What everyone is shown when she has come.
