@@ -290,6 +290,28 @@ test "until her footsteps, nothing that Carp is sent depends on Heron's secrets"
   }
 }
 
+test "until her footsteps, no answer to Carp depends on Heron's secrets, whatever is brushed" (
+  brushings: [(Few, Few); 5],
+) {
+  var circles = [circle_with_secrets((:cool, :warm), 9), circle_with_secrets((:warm, :hot), 10)]
+  for (stone, drops) in brushings {
+    game = circles[0].game()
+    line = "brush {min(stone % 3, game.words_begun) + 1} {min(drops, game.bucket - 1)}"
+    for edit circle in circles {
+      circle.take_turns([line])
+      _ = circle.news(:carp)
+      circle.hear(:carp, "need")
+      for word in ["come", "for", "tea"] {
+        for what_if in ["", "cool", "hot", "12:06", "12:59", "warm 12:09"] {
+          circle.hear(:carp, "need {word} {what_if}")
+        }
+      }
+    }
+
+    expect circles[0].news(:carp) == circles[1].news(:carp)
+  }
+}
+
 test "between verses, a look shows who is there" {
   var circle = small_circle()
   circle.take_turns(["brush 40"])

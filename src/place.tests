@@ -231,6 +231,7 @@ type Step =
   | start(Recent, begins_afternoon: Bool)
   | wait
   | overspend
+  | ask(Recent)
   | wait_for_her
   | play_verse(is_perfect: Bool)
   | quit(Recent)
@@ -254,6 +255,13 @@ test "the seats, the brush, the time and the score follow the rules, whoever com
       }
       :wait => usher.move("wait")
       :overspend => usher.move("brush 999")
+      :ask(back) => {
+        caller = Caller(usher.caller_count - back)
+        if usher.guest_on(caller) is not none {
+          reply = usher.reply_to(caller, "need 1 hot 12:59")
+          expect reply.contains(if usher.order.is_empty() { "no verse yet" } else { " needs " })
+        }
+      }
       :wait_for_her => while not usher.order.is_empty() { usher.move("wait") }
       :play_verse(is_perfect) => usher.play_verse(is_perfect)
       :quit(back) => {

@@ -4,8 +4,8 @@ import ./circle { Circle, Departure }
 import ./examples { luck_from }
 import ./player { Player }
 
-// `found` is the water that was on the stone already.
-data ModelBrushing { minute: Int, drops: Int, found: Int }
+// `found` is the water that was on the stone already, and `told` is what `need` said just before.
+data ModelBrushing { minute: Int, drops: Int, found: Int, told: Int? }
 
 data ModelStone {
   word: Text,
@@ -13,6 +13,7 @@ data ModelStone {
   knower: Player,
   water: Int = 0,
   last: ModelBrushing? = none,
+  poured: Map<Int, Int> = Map(),  // the drops that were brushed on it in each minute
 }
 
 data ModelHint { author: Player, text: Text, wet: Int }
@@ -83,10 +84,12 @@ fn Referee.new(seed: Int, player_count: Int) -> Referee {
 fn Referee.brush(edit self, player: Player, stone: Int, drops: Int) {
   line = if stone == @begun { "brush {drops}" } else { "brush {stone + 1} {drops}" }
   is_fair = stone < @stones.size and stone <= @begun and 1 <= drops <= @bucket
+  told = @ask(player, if stone == @begun { none } else { stone })
   if not @submit(player, line, is_fair) { return }
   @bucket -= drops
   @on_words += drops
-  @stones[stone].last = ModelBrushing { minute: @minute, drops, found: @stones[stone].water }
+  @stones[stone].last = ModelBrushing { minute: @minute, drops, found: @stones[stone].water, told }
+  @stones[stone].poured[@minute] = drops
   @stones[stone].water += drops
   @begun = max(@begun, stone + 1)
   @pass_time()
@@ -105,6 +108,59 @@ fn Referee.write(edit self, player: Player, size: Int) {
 
 fn Referee.wait(edit self, player: Player) {
   if @submit(player, "wait", true) { @pass_time() }
+}
+
+// Checks the answer to a `need`, and returns any number that was told. Without a stone, it's bare.
+fn Referee.ask(edit self, player: Player, stone: Int?, heat: Str = "", time: Int? = none) -> Int? {
+  clock = time.map(minute => "12:{minute.zero_pad(2)}") else ""
+  @circle.hear(player, if stone is some(at) { "need {at + 1} {heat} {clock}" } else { "need" })
+  reply = @circle.take_outbox(player).text
+  for viewer in @turns { expect @circle.take_outbox(viewer).text == "" }
+
+  at = stone else @begun
+  if at >= @stones.size or (time is some(minute) and not @minute < minute <= 59) {
+    expect reply == "Ask like this: need 2, or need 2 hot 12:09.\n"
+    return none
+  }
+
+  // The number is told if no secret that's being kept from the player could change it.
+  asked = @stones[at]
+  rate = if heat == "" { asked.rate } else { rate_of(heat) }
+  arrival = time else @arrival
+  rates: List<Int> = if heat != "" or asked.knower == player { [rate] } else { [1, 2, 4] }
+  is_time_known = time is not none or player == @lookout or @arrival - @minute <= 3
+  arrivals: List<Int> = if is_time_known { [arrival] } else { @unheard_times() }
+  drops = @fewest_drops(asked, rate, arrival)
+  if rates.any(each => arrivals.any(other => @fewest_drops(asked, each, other) != drops)) {
+    expect reply.starts_with("You haven't been told ") and reply.count("\n") == 1
+    expect reply.contains("its heat") == (rates.size > 1)
+    expect reply.contains("her time") == (arrivals.size > 1)
+    return none
+  }
+
+  expect reply == "{asked.word} needs {drops} {if drops == 1 { "drop" } else { "drops" }} now.\n"
+  drops
+}
+
+// The announced times at which she wouldn't be heard yet.
+fn Referee.unheard_times(self) -> List<Int> {
+  earliest = @times[0].trim_prefix("12:").to_int() else panic("no time")
+  List.filled_by(6, i => earliest + i).filter(time => time - @minute > 3)
+}
+
+// Tries each amount in turn, on a stone that has lost `rate` drops a minute since noon.
+fn Referee.fewest_drops(self, stone: ModelStone, rate: Int, arrival: Int) -> Int {
+  var drops = 0
+  loop {
+    var water = 0
+    for minute in 0..arrival {
+      water += if minute == @minute { drops } else { stone.poured.get(minute) else 0 }
+      water = max(water - rate, 0)
+    }
+
+    if water >= stone.word.size { return drops }
+    drops += 1
+  }
 }
 
 // Returns whether the move should have been made. If not, only its sender hears of it.
@@ -239,6 +295,7 @@ fn Referee.outcome(self, stone: ModelStone) -> Text {
     needed += 1
   }
 
+  if last.told is some(told) { expect told == needed }
   expect (last.drops >= needed) == (stone.water >= stone.word.size)
   drops = if last.drops == 1 { "1 drop" } else { "{last.drops} drops" }
   "{drops} at 12:{last.minute.zero_pad(2)}, needed {needed}"
@@ -277,6 +334,9 @@ fn Referee.finish(edit self, short_word: Int? = none) {
 
 type PlayerCount = Int where 2 <= it <= 4
 type Few = Int where 0 <= it <= 40
+type ClockMinute = Int where 0 <= it <= 61
+
+const heat_guesses: [Str] = ["", "cool", "warm", "hot"]
 
 type Deed =
   | wait
@@ -284,6 +344,7 @@ type Deed =
   | go_over(Few, Few)
   | pour_it_all
   | write(Few)
+  | ask(stone: Few, heat: Few, time: ClockMinute?)
   | leave(Departure)
   | come_back(Player)
 
@@ -309,6 +370,7 @@ test "every screen agrees with the rules, whatever the players do" (
       :go_over(stone, drops) => referee.brush(player, stone % 9, drops)
       :pour_it_all => referee.brush(player, 0, referee.bucket)
       :write(size) => referee.write(player, size)
+      :ask(stone, heat, time) => _ = referee.ask(player, stone % 9, heat_guesses[heat % 4], time)
       :leave(how) => if referee.turns.size > 1 { referee.leave(player, how) }
       :come_back(who) => referee.come_back(referee.order[Int(who) % player_count])
     }
@@ -327,6 +389,22 @@ test "pooled secrets win with water to spare, and a drop less on any word loses"
     var short = Referee.new(seed, player_count)
     short.finish(short_word: word)
     expect not short.is_all_wet()
+  }
+}
+
+test "in every minute, each player is told of each stone just what they may know" {
+  var referee = Referee.new(each(0..4), each(2, 3))
+  drops_at_noon = each(3, 20, 60)
+  while referee.minute < referee.arrival {
+    for player in copy referee.turns {
+      for stone in 0..referee.stones.size {
+        for heat in heat_guesses { _ = referee.ask(player, stone, heat) }
+        _ = referee.ask(player, stone, time: referee.minute + 2)
+      }
+    }
+
+    drops = if referee.minute == 0 { drops_at_noon } else { 2 }
+    referee.brush(referee.turns[0], referee.minute % 3, min(drops, referee.bucket))
   }
 }
 
