@@ -38,9 +38,25 @@ So WITHOUT, above, needs 7 + 2 × 3 = 13.
 | `brush bench 5` or `brush 2 5` | go over a word again |
 | `write THIRD IS HOT` | write a hint, for a drop a letter. It loses 3 letters a minute, the first 3 before it's read |
 | `wait` | let the minute pass |
+| `need`, `need 2` or `need 2 hot 12:09` | have the sum done for you. This is free, and takes no turn |
 | `look`, `help`, `quit` | see the paving, see the rules, or go home. These take no turn |
 
 `PLUM` is soaked, `plum` is just wet, `p.u.` is too dry, and `////` is hidden by a passing shadow.
+
+### Having the sum done
+At any time in a verse, `need` tells you the fewest drops that, brushed in this minute, would leave the
+next word whole for her. It counts the water that's on the stone, and your partners hear nothing.
+
+    BENCH needs 13 drops now.
+
+`need bench` or `need 2` asks about any word, begun or not. To ask what if, add a heat, a time or both:
+`need 2 hot`, `need 2 12:09` or `need 2 hot 12:09`. The heat is taken as the stone's since noon. The time
+is taken as hers, and can be any that's later than the clock, up to 12:59.
+
+What you leave out is taken as it really is, but `need` won't give away a partner's secret. If the number
+turns on a heat that you haven't been told, or on her time before you can tell it, you have to guess:
+
+    You haven't been told her time. Guess, as in: need 2 hot 12:09.
 
 ### The reckoning
 Once she has passed, the secrets are out. After the verdict everyone gets a line for each stone, and

@@ -213,7 +213,10 @@ test "the rules are shown on arrival, and again for help" with scenarios {
     for line in ["wait", "hello", "brush"] { expect send("a", line).starts_with("Type join") }
     _ = send("a", "join")
     expect send("a", "help").contains("On your turn:")
-    for topic in ["reckoning", "start afternoon"] { expect send("a", "help").contains(topic) }
+    for topic in ["reckoning", "start afternoon", "need 3 hot 12:09"] {
+      expect send("a", "help").contains(topic)
+    }
+
     expect send("a", "wait").starts_with("There's no verse yet.")
   })
 }

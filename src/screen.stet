@@ -25,6 +25,11 @@ pub const help = """
     write 1 IS HOT  write on a spare stone, for a drop a letter. It loses 3
                     letters a minute, and the first 3 before anyone can read it
     wait            let the minute pass
+  To have the sum done for you, for free and in anyone's turn:
+    need            the drops that the next word needs now (or: need plum)
+    need 3 hot      the same for stone 3, if it were hot
+    need 3 12:09    or if she came at 12:09 (or both: need 3 hot 12:09). You
+                    have to guess any heat or time that only a partner knows
   At any time: look, help, quit. Between verses: start, start afternoon.
 
   Once she has passed, a reckoning tells everyone each stone's secret, and how

@@ -1,6 +1,7 @@
 // Plays the built server over real sockets: 120 circles of two to four at once, each of which pools
 // its secrets and has to win a single verse and then a whole afternoon, using only what its players
-// were sent. Before each move, the player with the brush comes back on a new connection.
+// were sent. Before each move, the player with the brush comes back on a new connection, and before
+// each word they ask the server to do the sum.
 //
 // It's run with the program's path in PROGRAM and a free port in PORT.
 import exec
@@ -72,19 +73,23 @@ fn win_verse(port: net.Port, edit clients: List<net.Conn>, tokens: [Text], start
 
   for minute in 0..arrival {
     next = words.size - (arrival - minute)
-    line = if next < 0 {
-      "wait\n"
-    } else {
-      [heat] = heats.filter(row => row[next] != "?") else panic("a stone isn't known just once")
-      "brush {words[next].size + rate(heat[next]) * (arrival - minute)}\n"
-    }
-
     mover = screens.find_where(screen => screen.contains("Your turn")) else panic("nobody's turn")
     new_line = net.connect("127.0.0.1", port)
     new_line.add("rejoin {tokens[mover]}\n".bytes)
     _ = read_screen(new_line)
     _ = read_until(clients[mover], ["You've come back on another line."])
     clients[mover] = new_line
+
+    line = if next < 0 {
+      "wait\n"
+    } else {
+      [heat] = heats.filter(row => row[next] != "?") else panic("a stone isn't known just once")
+      drops = words[next].size + rate(heat[next]) * (arrival - minute)
+      clients[mover].add("need {next + 1} {heat[next]} 12:{arrival.zero_pad(2)}\n".bytes)
+      answer = read_until(clients[mover], ["."])
+      if answer != "{words[next]} needs {drops} drops now.\n" { panic("a wrong sum: {answer}") }
+      "brush {drops}\n"
+    }
 
     clients[mover].add(line.bytes)
     screens = clients.map(client => read_screen(client))
