@@ -6,8 +6,8 @@ import ./afternoon { Afternoon, is_one_verse_on }
 import ./command { Command }
 import ./deal { Allowance, Deal, Luck, Minute, Players, single_verse_allowance }
 import ./game {
-  Game, Move, Refusal, View, WhatIf, differs_only_in_turns, follows_by, goes_on_from,
-  have_same_secrets, in_step, is_fair, is_freshly_dealt, is_last_move,
+  Game, Move, Refusal, View, WhatIf, comes_as_announced, differs_only_in_turns, follows_by,
+  goes_on_from, have_same_secrets, in_step, is_fair, is_freshly_dealt, is_last_move,
 }
 import ./player { Player }
 import ./screen
@@ -40,6 +40,9 @@ pub type Circle {
       after.verse == before.verse and goes_on_from(after.game, before.game)
     }
   }
+
+  // She always comes between the two times that were announced, which `need` relies on.
+  claim if @round is some(round) { comes_as_announced(round.game) }
 
   // Nothing draws on the luck during a verse, so how one went has no say in the next.
   claim every method {
@@ -195,6 +198,17 @@ pub fn Circle.hear(edit self, player: Player, line: [u8]) {
   // Whoever looks is shown their own view.
   claim if old @round is some(round) and command.parse(line) returns :look {
     is_told(old self, self, player, screen.frame(round.game.view(player), player))
+  }
+
+  // Whoever asks what a word needs is sent just the game's answer to them, and the verse stands.
+  claim if old @round is some(round) and command.parse(line) returns :need(stone, what_if) {
+    identical(@round, old @round)
+      and is_told(
+        old self,
+        self,
+        player,
+        screen.answer(round.game.need(player, find_stone(round.game.view(player), stone), what_if)),
+      )
   }
 
   heard = command.parse(line) catch mistake { return @tell(player, "{mistake.advice}\n") }

@@ -11,6 +11,28 @@ pub type Answer = needs(word: Word, drops: Size) | withheld(Untold) | bad_questi
 
 // The fewest drops that, brushed in this minute, would leave a word whole for her.
 pub fn Game.need(self, asker: Player, stone: Size, what_if: WhatIf) -> Answer {
+  // A question is good exactly if it's about a stone in the row, and any time is still to come.
+  claim (result is :bad_question)
+    == (stone >= @stones.size or (what_if.arrival is some(time) and time <= @minute))
+
+  // A number is the true sum, with whatever was left out taken as it really is.
+  claim if comes_as_announced(self) and result is :needs(word, drops) {
+    word == @stones[stone].word
+      and drops == shortfall(
+        @moves,
+        stone,
+        word.size,
+        what_if.heat else @stones[stone].heat,
+        what_if.arrival else @arrival,
+      )
+  }
+
+  // It's never withheld from someone who has given or been told both the heat and the time.
+  claim if result is :withheld(_) {
+    (what_if.heat is none and @stones[stone].known_to != asker)
+      or (what_if.arrival is none and @lookout != asker and @arrival - @minute > 3)
+  }
+
   work_out(@view(asker), @moves, stone, what_if)
 }
 
@@ -43,11 +65,85 @@ fn possible_arrivals(view: View, what_if: WhatIf) -> (Int, Int) {
 
 // Plays the moves again on a stone of that heat, and returns what its word would need after them.
 fn drops_if(moves: [Move], stone: Size, word: Word, heat: Heat, arrival: Int) -> Size {
+  claim result == shortfall(moves, stone, word.size, heat, arrival)
+
   var imagined = Stone { word, heat, known_to: :heron }  // Who knows it makes no difference.
-  for move in moves {
+  for minute, move in moves {
+    invariant imagined.word == word and imagined.heat == heat
+    invariant imagined.water == water_after(moves[..minute], stone, heat)
+
     if move is :brush(brushed, drops) and brushed == stone { imagined.water += drops }
     imagined.dry()
   }
 
   imagined.drops_to_last(arrival - moves.size)
+}
+
+// The letters, plus the rate times the minutes that are left, less what's still on the stone.
+spec fn shortfall(moves: [Move], stone: Int, letters: Int, heat: Heat, arrival: Int) -> Int {
+  max(letters + heat.rate * (arrival - moves.size) - water_after(moves, stone, heat), 0)
+}
+
+// Whether she comes between the two times that were announced at noon.
+pub spec fn comes_as_announced(game: Game) -> Bool {
+  0 <= game.arrival - (game.stones.size + game.order.size) <= 5
+}
+
+// If a word is last brushed in the minute of a plain question, the reckoning agrees with the
+// answer.
+pub proof fn the_reckoning_agrees(game: Game, ended: Game, asker: Player, stone: Size) {
+  require comes_as_announced(game), goes_on_from(ended, game), ended.is_over()
+
+  claim if game.need(asker, stone, WhatIf {}) returns answer {
+    if answer is :needs(_, drops)
+        and ended.reckoning().stones[stone].last_brushing is some(last)
+        and last.minute == game.minute {
+      last.needed == drops
+    }
+  }
+
+  prove ended.moves[..game.minute] == game.moves
+}
+
+// An answer tells nothing but what's in the asker's view, and the drops brushed on that stone. The
+// games may differ in any other secret, and in what their hints said.
+pub proof fn asking_lets_no_secret_out(
+  a: Game,
+  b: Game,
+  asker: Player,
+  stone: Size,
+  what_if: WhatIf,
+) {
+  require a.view(asker) == b.view(asker), are_poured_alike(a.moves, b.moves, stone)
+
+  claim if a.need(asker, stone, what_if) returns one {
+    if b.need(asker, stone, what_if) returns other { one == other }
+  }
+
+  only_the_drops_count(a.view(asker), a.moves, b.moves, stone, what_if)
+}
+
+proof fn only_the_drops_count(view: View, a: [Move], b: [Move], stone: Size, what_if: WhatIf) {
+  require are_poured_alike(a, b, stone)
+
+  claim if work_out(view, a, stone, what_if) returns one {
+    if work_out(view, b, stone, what_if) returns other { one == other }
+  }
+
+  same_drops_leave_the_same_water(a, b, stone)
+}
+
+spec fn are_poured_alike(a: [Move], b: [Move], stone: Int) -> Bool {
+  a.size == b.size
+    and every minute, move in a { poured_on(stone, move) == poured_on(stone, b[minute]) }
+}
+
+proof fn same_drops_leave_the_same_water(a: [Move], b: [Move], stone: Int) {
+  require are_poured_alike(a, b, stone)
+
+  claim every heat: Heat { water_after(a, stone, heat) == water_after(b, stone, heat) }
+
+  if a.size > 0 {
+    same_drops_leave_the_same_water(a[..a.size - 1], b[..b.size - 1], stone)
+  }
 }
