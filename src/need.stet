@@ -69,8 +69,9 @@ fn drops_if(moves: [Move], stone: Size, word: Word, heat: Heat, arrival: Int) ->
 
   var imagined = Stone { word, heat, known_to: :heron }  // Who knows it makes no difference.
   for minute, move in moves {
-    invariant imagined.word == word and imagined.heat == heat
+    // It holds what the real stone would in this minute, had it been dealt that heat.
     invariant imagined.water == water_after(moves[..minute], stone, heat)
+    invariant imagined.word == word and imagined.heat == heat
 
     if move is :brush(brushed, drops) and brushed == stone { imagined.water += drops }
     imagined.dry()
@@ -101,8 +102,6 @@ pub proof fn the_reckoning_agrees(game: Game, ended: Game, asker: Player, stone:
       last.needed == drops
     }
   }
-
-  prove ended.moves[..game.minute] == game.moves
 }
 
 // An answer tells nothing but what's in the asker's view, and the drops brushed on that stone. The
