@@ -144,19 +144,30 @@ The numbers are those of the rules in NOTES.md.
     as a win that scores the drops left, or as a miss that scores none. The fifth win or the third miss
     ends it, and no other verse does. Joining, leaving, dozing off and coming back don't change it. That
     it goes with its place, when nobody is left connected, is only tested.
+13. **Asking `need`** in a verse changes nothing in the game or the turn's time, and the partners are sent
+    nothing. The asker is sent just a drawing of the game's answer to them. That depends only on their own
+    view, and on the drops brushed on that stone in each minute, so it tells no partner's secret.
+14. **A number from `need`** is the letters, plus the rate times the minutes left, less what would be on the
+    stone, or else 0. It goes by any heat and time that were given, and otherwise by the real ones. With
+    neither given, it's what the reckoning calls `needed` if that word is last brushed in that minute. A
+    question about a stone in the row, with any time still to come, always gets a number if the heat is
+    given or known to the asker, and her time is given, known or heard. Just when else it gets one is only
+    tested.
 
 ### Where the proofs stop
-They go as far as the text that a circle queues for each player, and take the drawing of a view, a
-reckoning or a standing as given. They cover calls that return, though `Game.play` and the winning play
-of rule 5 are also proved never to panic. They say nothing of timing, or of what players signal by how
-much they spend, or by coming and going. The secrets come from a fast generator with a 64-bit seed for
-each circle, which isn't made to withstand cryptanalysis, and each reckoning shows what it drew. A token
-is 60 random bits from the system. Like all else, it's sent unencrypted.
+They go as far as the text that a circle queues for each player, and take the drawing of a view, an
+answer, a reckoning or a standing as given. They cover calls that return, though `Game.play` and the
+winning play of rule 5 are also proved never to panic. They say nothing of timing, or of what players
+signal by how much they spend, or by coming and going. The secrets come from a fast generator with a
+64-bit seed for each circle, which isn't made to withstand cryptanalysis, and each reckoning shows what
+it drew. A token is 60 random bits from the system. Like all else, it's sent unencrypted.
 
 These are only tested:
 - Reading a line as a move, finding the stone that it names, drawing a view as text, and the rates 1,
   2 and 4. src/referee.tests checks every screen of whole verses against a plain model. The drawing
   hides the blanks at a hint's ends, though the bucket tells how many letters it had.
+- Reading a `need`, finding the stone that it names, wording its answer, and what it's told between
+  verses. src/referee.tests checks the answers in a verse against a plain model.
 - That the other replies, and the news of who comes and goes, hold no secret.
 - That the move which ends a verse is played as it was read, and sends nothing but its last
   minutes and the ending.
@@ -175,9 +186,9 @@ These are checked as it runs: that a deal has two to four players, dry stones an
 word, and that a hint holds only printable ASCII.
 
 ## The code
-src/game.stet has the rules, src/view.stet what a player may know, and src/reckoning.stet what all may
-know once she has passed. src/screen.stet draws those. src/circle.stet runs one group's games,
-src/afternoon.stet keeps their score, and src/place.stet keeps its seats and times its turns.
-src/park.stet holds the places and watches the clock, and src/talk.stet handles a connection.
-src/secrecy.stet and src/circle_proofs.stet prove that secrets are kept, by comparing two games. The
-verses are in src/verses.stet. NOTES.md has the smaller rules.
+src/game.stet has the rules, src/view.stet what a player may know, src/need.stet the sum that's done for
+them, and src/reckoning.stet what all may know once she has passed. src/screen.stet draws those.
+src/circle.stet runs one group's games, src/afternoon.stet keeps their score, and src/place.stet keeps
+its seats and times its turns. src/park.stet holds the places and watches the clock, and src/talk.stet
+handles a connection. src/secrecy.stet and src/circle_proofs.stet prove that secrets are kept, by
+comparing two games. The verses are in src/verses.stet. NOTES.md has the smaller rules.
