@@ -94,7 +94,8 @@ You have five minutes for each move, or else you doze off and are cut off in the
 that, start the server with `--turn-limit SECONDS`, from 1 to 86,400.
 
 ## What's proved
-The numbers are those of the rules in NOTES.md.
+The numbers are those of the rules in NOTES.md. A *circle* is the friends at one place, and a player's
+*view* is the facts that their screen is drawn from.
 
 1. **The bucket** holds what it did at noon, less the drops brushed and the letters written. No stone
    holds more than was taken out, and nothing deals a verse again while it's under way.
@@ -102,62 +103,63 @@ The numbers are those of the rules in NOTES.md.
    whatever is played and whoever leaves. Its heat never changes.
 3. **A hint** in the game is only ever one that was written, with three letters blanked for each minute
    since. None is gone before its last letter is.
-4. **Secrets.** A player's view has the true bucket, turns and hints, each stone that's not in a
-   shadow, and their own secrets. It depends on the others' secrets in just three ways:
+4. **Secrets.** Your view has the true bucket, turns and hints, each stone that's not in a shadow, and
+   your own secrets. Your partners' secrets show in it in just three ways:
    - The bucket at noon tells a weighted total of the heats, to within ten drops. **That can give a
      stone away:** in a game for two, about one player in seven could be certain of a partner's.
    - A stone that's been brushed shows how it dries.
-   - Her footsteps give the time away, in the last three minutes only.
+   - Her footsteps tell her time in the last three minutes. Until then, the silence tells you that she's
+     further off.
 
-   From the deal on, the secrets have no say in the verse, the turns, the shadows, which letters of a
-   hint dry, or which moves are refused, except through the bucket and her coming. The luck that
-   settles the turns, the shadows and the hints has no say in the secrets either.
-   Each player's opening, minutes, `look`, refused moves and verdict are drawn from their own view, and
-   the opening from any afternoon's standing too. A line that neither starts a verse nor takes a minute
-   sends the partners nothing, except that they're told when a player quits or rejoins.
-5. **Every deal can be won** with its whole allowance left, by players who know all of its secrets. A
-   circle fills each bucket by its stage's allowance, or by 6 outside an afternoon. No secret is dealt
-   to an empty seat.
+   The secrets don't affect the verse, the turns, the shadows or which letters of a hint dry, and the
+   random draws for those don't affect the secrets. Whether a move is refused depends on them only
+   through the bucket and her coming.
+
+   Your opening, each minute's screen, `look`, refusals and the final paving are drawn from your own view,
+   with any afternoon's standing. Your partners hear nothing of a line that you type, unless it starts a
+   verse, takes a minute, or is `quit` or `rejoin`.
+5. **Every deal can be won** with its whole allowance left, by players who know all of its secrets. Each
+   bucket has its stage's allowance, or 6 outside an afternoon. Each secret goes to a player in the deal.
 6. **The verdict** is a win exactly when every letter in the final view is legible, and that view shows
    what's on the stones.
-7. **A move** is accepted exactly when she hasn't come, it's that player's turn, the bucket can pay for
-   it, and any word that it brushes is the next or one that's begun. It ends the verse exactly when it
-   empties the bucket or she comes. Otherwise it's played as it was read, and takes one minute. A
-   refused move changes nothing in the game, and nor does any other line but `quit` and `rejoin`.
+7. **A move** is accepted exactly when she hasn't come, it's your turn, the bucket can pay for it, and any
+   word that it brushes is the next or one that's begun. It ends the verse exactly when it empties the
+   bucket or she comes. Otherwise it's played as it was read, and takes one minute. A refused move changes
+   nothing in the game, and nor does any other line but `quit` and `rejoin`.
 8. **A token** is accepted at a place exactly when a seat is kept for it there, and gets just that seat.
-   A wrong one changes nothing. In a verse, whoever comes back is sent only their name and a drawing
-   of their own view as it is now, with any afternoon's standing. Their partners are told that they're
-   back, or nothing if they never left. No line, hang-up or doze seats anyone or changes a token, and a
-   connection that has lost its seat can't change the place.
-9. **Hanging up, dozing off and coming back** change nothing in the game but the turns. Coming back
-   leaves the brush where it is, and takes nobody out of the turns. A hang-up can only take the brush
-   from the one who hung up, and a doze from one whose time has run out.
-10. **A turn's time** starts afresh when a line, a hang-up or a doze passes the brush or a minute. None
-    of them restarts it otherwise, and nor does coming back. When it's checked at or after the limit,
-    the holder loses the brush. That it's checked on time is only tested.
-11. **The reckoning** can only be had from a game in which she has come, and what follows the verdict is
-    the same for everyone. It has the true secrets, and each word's last brushing as it was made. A word
-    was whole exactly when that had at least what it needed, and the same goes for any other number of
-    drops brushed then instead. The drops on words and on hints are what the moves spent, and with those
-    left they add up to the bucket at noon.
+   A wrong one changes nothing. If you come back during a verse, you're sent only your name, your view as
+   it is now, and any afternoon's standing. Your partners are told that you're back, or nothing if your
+   seat was still connected. No line from a seated player, hang-up or doze seats anyone or changes a
+   token, and a connection that has lost its seat can't change anything at the place.
+9. **Hanging up, dozing off and coming back** change nothing in the game but the turns, as long as someone
+   stays connected. Coming back leaves the brush where it is, and takes nobody out of the turns. A hang-up
+   can only take the brush from the one who hung up, and a doze from one whose time has run out.
+10. **A turn's time** starts afresh when the brush changes hands or a minute passes, and no other line,
+    hang-up or return restarts it. When it's checked at or after the limit, the holder loses the brush.
+    That it's checked on time is only tested.
+11. **The reckoning** can't be had until she has come, and is the same for everyone. It has the true
+    secrets, and each word's last brushing as it was made. `needed` is the fewest drops that would have
+    done then, so a word was whole exactly when it had that many. The drops on words and on hints are
+    what the moves spent, and with those left they add up to the bucket at noon.
 12. **An afternoon** begins from nothing, and only changes as she reads a verse. That verse counts once:
     as a win that scores the drops left, or as a miss that scores none. The fifth win or the third miss
-    ends it, and no other verse does. Joining, leaving, dozing off and coming back don't change it. That
-    it goes with its place, when nobody is left connected, is only tested.
-13. **Asking `need`** in a verse changes nothing in the game or the turn's time, and the partners are sent
-    nothing. The asker is sent just a drawing of the game's answer to them. That depends only on their own
-    view, and on the drops brushed on that stone in each minute, so it tells no partner's secret.
+    ends it, and no other verse does. Joining, leaving, dozing off and coming back don't change it, as
+    long as someone stays connected.
+13. **Asking `need`** in a verse changes nothing in the game or the turn's time, and your partners are sent
+    nothing. Your answer depends only on your own view, and on the drops that were brushed on that stone in
+    each minute. **Those drops can give a stone away:** a what-if counts water that has dried or is in a
+    shadow, so it can show which word a partner went over. If that stone is dry already, you learn
+    something of its heat.
 14. **A number from `need`** is the letters, plus the rate times the minutes left, less what would be on the
-    stone, or else 0. It goes by any heat and time that were given, and otherwise by the real ones. With
-    neither given, it's what the reckoning calls `needed` if that word is last brushed in that minute. A
-    question about a stone in the row, with any time still to come, always gets a number if the heat is
-    given or known to the asker, and her time is given, known or heard. Just when else it gets one is only
-    tested.
+    stone, and is never below 0. It goes by any heat and time that you gave, and otherwise by the real
+    ones. If you gave neither, and that word is last brushed in that minute, the reckoning's `needed` is
+    the same number. A well-formed question always gets a number if you give or know the heat, and give,
+    know or can hear her time. Just when else it gets one is only tested.
 
 ### Where the proofs stop
-They go as far as the text that a circle queues for each player, and take the drawing of a view, an
-answer, a reckoning or a standing as given. They cover calls that return, though `Game.play` and the
-winning play of rule 5 are also proved never to panic. They say nothing of timing, or of what players
+They go as far as the text that a circle has ready to send to each player. They don't cover how a view, an
+answer, a reckoning or a standing is put into words. Nor do they rule out a crash, except in playing a move
+(`Game.play`) and in the winning play of rule 5. They say nothing of timing, or of what players
 signal by how much they spend, or by coming and going. The secrets come from a fast generator with a
 64-bit seed for each circle, which isn't made to withstand cryptanalysis, and each reckoning shows what
 it drew. A token is 60 random bits from the system. Like all else, it's sent unencrypted.
@@ -178,9 +180,10 @@ These are only tested:
   separately. The one in seven is counted by a test, over every deal for two at each stage.
 - When a seat is kept or given up, and the order of turns after someone comes back. src/place.tests
   checks those and the turn's time against a plain model.
+- That once nobody is left connected, the verse, its seats and any afternoon are dropped.
 - Making a token, telling it to just its owner, and finding its place.
-- Shadows, joining, carrying text to and from the right connection, many players acting at once, and
-  that the rest of the server doesn't panic.
+- That a line is taken as coming from the player who typed it, and that text reaches the right connection.
+- Shadows, joining, many players acting at once, and that the rest of the server doesn't panic.
 
 These are checked as it runs: that a deal has two to four players, dry stones and a minute for each
 word, and that a hint holds only printable ASCII.
