@@ -1,5 +1,45 @@
 # Reviews
 
+## 2027-01-06, at 6b521fc
+No new bug. This looked where the review below didn't. The code hasn't changed since, so its bug and its
+six points still stand. All that follows was seen on the built server.
+
+### For the owner to decide
+README.md and NOTES.md don't rule these out, but they could hurt a player.
+
+1. **Whoever drops at the end never sees what she read.** Carp's line goes dead unnoticed, Heron makes the
+   last move, and Carp types `rejoin TOKEN`. Carp gets the seat, the standing (`misses 1 of 3`) and who's
+   there, but no paving, verdict or reckoning, and `look` has none either. SPEC.md says "Finally you see
+   exactly what she read", but NOTES.md only promises the reckoning to those who are connected.
+2. **The advice to a cut-off player leads away from their friends.** If the drop was noticed and she has
+   passed, `rejoin` says `Type join to start afresh.` Doing so seats them at the gate, while their
+   afternoon waits at their own place. If they type `join willow` while their seat is still kept there,
+   they're told `Try another place`, with no word of `rejoin`.
+3. **Idle strangers can fill the park, and then a kept seat can't be had back.** Someone who has joined a
+   place may stay silent for ever. With 1,024 file descriptors, two players and 446 lone joiners filled
+   the server, and a player's `rejoin TOKEN` got `The park is full.` That was from loopback. By the
+   listener's manual, one Internet address can only hold half of the slots.
+4. **Names that look the same can be different places.** `pond` doesn't meet `pond` with an invisible
+   U+200E after it, as a pasted word may have. Nor does `☀` meet `☀` with U+FE0F, or `o'hare` meet
+   `o’hare`. Each friend is just told `Waiting for a friend.`
+
+### What was tried
+- 3,000 verses for two to four, against a model of the hints, shadows, footsteps and order of turns. They
+  had 17,139 hints of up to 199 letters, 8,370 hang-ups and 6,972 returns. All agreed, and no dried letter
+  came back.
+- 20,000 verses in a row on the same connections, for each size of circle. Memory stayed under 5 MB. Her
+  time, who knows it and the first stone's heat showed no link to what they were counted against, such as
+  the verse, the first player, the bucket or the last deal.
+- 5,001 pairs of place names that differ in case or in how an accent is typed, from across Unicode. All
+  met but `ı` and `I`, which is the bug below.
+- A full server of 4,968 verses at places with 1,018-byte names, paused until every turn had run out. Each
+  holder dozed, and each partner got the brush, within half a second. It took 320 MB.
+- Bursts of 8,000 joins or returns at one place, which didn't push out a player who was reading. One who
+  stopped reading between verses lost the seat after 60 seconds.
+- Lines that look like HTTP or telnet, half a line before a takeover, IPv6, a port in use, and SIGTERM and
+  SIGINT during a verse.
+- Not tried: a real network's delays and losses, and recovering the secrets' seed.
+
 ## 2027-01-06, at 39cad32
 One small bug, in joining a place. None was found in the rules of play, `need`, the reckoning or the
 afternoon. All that follows was seen on the built server.
