@@ -1,3 +1,4 @@
+import ./shadow { Shadow }
 import ./stone { Heat, Stone }
 import ./examples { afternoon_after, game_after, luck_from, small_deal }
 
@@ -12,6 +13,12 @@ fn small_circle(deal: Deal = small_deal()) -> Circle {
 }
 
 fn Circle.news(edit self, player: Player) -> Text { @take_outbox(player).text }
+
+fn Circle.reply_to(edit self, player: Player, line: Str) -> Text {
+  _ = @news(player)
+  @hear(player, line)
+  @news(player)
+}
 
 fn Circle.game(self) -> Game { (@round else panic("no game")).game }
 
@@ -309,6 +316,34 @@ test "until her footsteps, no answer to Carp depends on Heron's secrets, whateve
     }
 
     expect circles[0].news(:carp) == circles[1].news(:carp)
+  }
+}
+
+test "a what-if doesn't tell which of two dry stones was gone over" {
+  hot = each(0, 1)
+  var deal = small_deal()
+  deal.stones[1].known_to = :heron
+  deal.stones[hot].heat = :hot
+  var circle = small_circle(deal)
+  circle.take_turns(["brush 1", "brush 1", "brush {hot + 1} 4"])
+  expect circle.reply_to(:carp, "need 1 cool 12:10") == "COME needs {4 + 7} drops now.\n"
+  circle.hear(:carp, "brush 1 12")
+  expect circle.reply_to(:carp, "need 1 cool 12:20") == "COME needs {4 + 5} drops now.\n"
+}
+
+test "a what-if counts what was brushed on a stone, unless it's dry and in sight" {
+  (heat, is_shaded) = (each(Heat.all), each(false, true))
+  var deal = small_deal()
+  deal.stones[0].heat = heat
+  if is_shaded {
+    deal.shadows = [Shadow { caster: :kite, first_minute: 1, first_stone: 0 }]
+  }
+
+  var circle = small_circle(deal)
+  circle.take_turns(["brush 4"])
+  drops = 4 + if heat == :hot and not is_shaded { 9 } else { 6 }
+  for player in [Player.heron, :carp] {
+    expect circle.reply_to(player, "need 1 cool 12:10") == "COME needs {drops} drops now.\n"
   }
 }
 
