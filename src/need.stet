@@ -27,6 +27,14 @@ pub fn Game.need(self, asker: Player, stone: Size, what_if: WhatIf) -> Answer {
       )
   }
 
+  // No water is counted on a stone that the asker can see is dry, whatever heat they give it.
+  claim if comes_as_announced(self)
+      and result is :needs(word, drops)
+      and is_blank(@view(asker).stones[stone]) {
+    drops == word.size
+      + (what_if.heat else @stones[stone].heat).rate * ((what_if.arrival else @arrival) - @minute)
+  }
+
   // It's never withheld from someone who has given or been told both the heat and the time.
   claim if result is :withheld(_) {
     (what_if.heat is none and @stones[stone].known_to != asker)
@@ -85,6 +93,25 @@ spec fn shortfall(moves: [Move], stone: Int, letters: Int, heat: Heat, arrival: 
   max(letters + heat.rate * (arrival - moves.size) - water_after(moves, stone, heat), 0)
 }
 
+spec fn is_blank(seen: StoneView) -> Bool { every mark in seen.face { mark == ' ' } }
+
+// The latest minute, up to `minute`, in which the stone was dry and no shadow was on it.
+spec fn last_seen_dry(game: Game, stone: Size, minute: Minute) -> Int {
+  claim 0 <= result <= minute
+
+  if minute == 0 or minute > game.moves.size or stone >= game.stones.size { return 0 }
+  if water_after(game.moves[..minute], stone, game.stones[stone].heat) == 0
+      and not game.shadows.any(shadow => shadow.covers(stone, minute)) {
+    return minute
+  }
+
+  last_seen_dry(game, stone, minute - 1)
+}
+
+spec fn moves_since_seen_dry(game: Game, stone: Size) -> [Move] {
+  game.moves[last_seen_dry(game, stone, game.minute)..]
+}
+
 // Whether she comes between the two times that were announced at noon.
 pub spec fn comes_as_announced(game: Game) -> Bool {
   0 <= game.arrival - (game.stones.size + game.order.size) <= 5
@@ -104,8 +131,9 @@ pub proof fn the_reckoning_agrees(game: Game, ended: Game, asker: Player, stone:
   }
 }
 
-// An answer tells nothing but what's in the asker's view, and the drops brushed on that stone. The
-// games may differ in any other secret, and in what their hints said.
+// An answer tells nothing but what's in the asker's view, and the drops brushed on that stone since
+// it was last seen dry. The games may differ in any other secret, in what their hints said, and in
+// all that was brushed before then.
 pub proof fn asking_lets_no_secret_out(
   a: Game,
   b: Game,
@@ -113,13 +141,14 @@ pub proof fn asking_lets_no_secret_out(
   stone: Size,
   what_if: WhatIf,
 ) {
-  require a.view(asker) == b.view(asker), are_poured_alike(a.moves, b.moves, stone)
+  require a.view(asker) == b.view(asker)
+  require are_poured_alike(moves_since_seen_dry(a, stone), moves_since_seen_dry(b, stone), stone)
 
   claim if a.need(asker, stone, what_if) returns one {
     if b.need(asker, stone, what_if) returns other { one == other }
   }
 
-  only_the_drops_count(a.view(asker), a.moves, b.moves, stone, what_if)
+  only_the_drops_count(a.view(asker), moves_since_seen_dry(a, stone), moves_since_seen_dry(b, stone), stone, what_if)
 }
 
 proof fn only_the_drops_count(view: View, a: [Move], b: [Move], stone: Size, what_if: WhatIf) {

@@ -13,7 +13,7 @@ data ModelStone {
   knower: Player,
   water: Int = 0,
   last: ModelBrushing? = none,
-  poured: Map<Int, Int> = Map(),  // the drops that were brushed on it in each minute
+  poured: Map<Int, Int> = Map(),  // the drops brushed in each minute since a screen had it blank
 }
 
 data ModelHint { author: Player, text: Text, wet: Int }
@@ -148,7 +148,7 @@ fn Referee.unheard_times(self) -> List<Int> {
   List.filled_by(6, i => earliest + i).filter(time => time - @minute > 3)
 }
 
-// Tries each amount in turn, on a stone that has lost `rate` drops a minute since noon.
+// Tries each amount in turn, on a stone that loses `rate` drops a minute.
 fn Referee.fewest_drops(self, stone: ModelStone, rate: Int, arrival: Int) -> Int {
   var drops = 0
   loop {
@@ -230,6 +230,10 @@ fn Referee.pass_time(edit self) {
     for viewer, sent in screens {
       screen = sent[@minute - first_minute]
       if @minute < @arrival { @check_frame(screen, viewer) } else { @check_ending(screen) }
+      faces = faces_in(screen)
+      for i, edit stone in @stones {
+        if faces[i] == "" { stone.poured = Map() }
+      }
     }
   }
 
