@@ -1,12 +1,7 @@
 # Notes
 
 ## Open questions
-- **Should `need` give away a partner's secret?** Its ticket takes a heat or a time that's left out "as it
-  really is", for any player. Then `need 1 hot` would tell anyone her time, and `need 1 12:10` any stone's
-  heat, for free. The ticket doesn't name rule 4, so that rule is kept: if the number turns on a secret
-  that the asker hasn't been told, they're asked for a guess instead.
-- **Should `need` work out a partner's heat** from the bucket, or from how a stone has dried? It doesn't.
-  That's left to the player, who can then give the heat.
+None.
 
 ## Rules that must always hold
 1. Water never returns to the bucket. Every word and every hint is paid for from it, and nobody can
@@ -34,6 +29,7 @@
 13. Asking `need` changes nothing: no minute, drop, turn or turn's time. My partners hear nothing of it.
 14. When I give `need` no heat or time and am told a number, it's just what the reckoning would call
     `needed`, if I brushed that word in this minute and never again.
+15. No answer from `need` depends on what was brushed on that stone before it was last shown dry.
 
 ## Other rules
 - A verse has four more words than there are players. Each stone is known to exactly one player, and
@@ -54,8 +50,8 @@
   A heat is settled by giving it or being told it. So is her time, or else by her footsteps, and until
   then it's any announced minute that's more than three away. So anyone can be told `0 drops`, if that
   holds even for a hot stone and her latest time.
-- `need` counts every drop that anyone has brushed on a stone, even in a shadow. So a what-if can show
-  which word a partner went over, though the paving doesn't.
+- `need` doesn't work out a partner's heat from the bucket, or from how a stone has dried.
+- A stone counts as shown dry for everyone, even a player who was away in that minute.
 - Between verses, `need` is well formed with any word or number, and any time from 12:00 to 12:59. Any
   other form is told how to ask. A visitor who hasn't joined is told how to join, as for `wait`.
 - After every verdict, everyone who's connected gets the same reckoning. It names players who have

@@ -50,8 +50,10 @@ next word whole for her. It counts the water that's on the stone, and your partn
     BENCH needs 13 drops now.
 
 `need bench` or `need 2` asks about any word, begun or not. To ask what if, add a heat, a time or both:
-`need 2 hot`, `need 2 12:09` or `need 2 hot 12:09`. The heat is taken as the stone's since noon. The time
-is taken as hers, and can be any that's later than the clock, up to 12:59.
+`need 2 hot`, `need 2 12:09` or `need 2 hot 12:09`. The time is taken as hers, and can be any that's later
+than the clock, up to 12:59. The heat is taken as the stone's since the paving last showed it dry (blank),
+and nothing that was brushed on it before then is counted. A stone in a shadow isn't shown as dry. So a
+number may still tell whether a shadowed or wet stone was gone over.
 
 What you leave out is taken as it really is, but `need` won't give away a partner's secret. If the number
 turns on a heat that you haven't been told, or on her time before you can tell it, you have to guess:
@@ -147,9 +149,9 @@ The numbers are those of the rules in NOTES.md. A *circle* is the friends at one
     long as someone stays connected.
 13. **Asking `need`** in a verse changes nothing in the game or the turn's time, and your partners are sent
     nothing. Your answer depends only on your own view, and on the drops that were brushed on that stone in
-    each minute. **Those drops can give a stone away:** a what-if counts water that has dried or is in a
-    shadow, so it can show which word a partner went over. If that stone is dry already, you learn
-    something of its heat.
+    each minute since it was last shown dry. No water is counted on a stone that you see blank. **The
+    later drops can still give a stone away:** a number may tell whether a shadowed or wet stone was gone
+    over, and with the paving, that can say something of its heat.
 14. **A number from `need`** is the letters, plus the rate times the minutes left, less what would be on the
     stone, and is never below 0. It goes by any heat and time that you gave, and otherwise by the real
     ones. If you gave neither, and that word is last brushed in that minute, the reckoning's `needed` is

@@ -297,25 +297,31 @@ test "until her footsteps, nothing that Carp is sent depends on Heron's secrets"
   }
 }
 
-test "until her footsteps, no answer to Carp depends on Heron's secrets, whatever is brushed" (
+test "until her footsteps, an answer to Carp shows no more of Heron's secrets than the paving did" (
   brushings: [(Few, Few); 5],
 ) {
   var circles = [circle_with_secrets((:cool, :warm), 9), circle_with_secrets((:warm, :hot), 10)]
+  var last_blank = [[0; 3]; 2]  // the minute, for each stone of each circle
   for (stone, drops) in brushings {
     game = circles[0].game()
     line = "brush {min(stone % 3, game.words_begun) + 1} {min(drops, game.bucket - 1)}"
-    for edit circle in circles {
+    for i, edit circle in circles {
       circle.take_turns([line])
-      _ = circle.news(:carp)
-      circle.hear(:carp, "need")
-      for word in ["come", "for", "tea"] {
-        for what_if in ["", "cool", "hot", "12:06", "12:59", "warm 12:09"] {
-          circle.hear(:carp, "need {word} {what_if}")
-        }
+      view = circle.game().view(:carp)
+      for at, seen in view.stones {
+        if seen.face.trim().is_empty() { last_blank[i][at] = view.minute }
       }
     }
 
-    expect circles[0].news(:carp) == circles[1].news(:carp)
+    for at, word in ["come", "for", "tea", "zebra"] {
+      if last_blank[0].get(at) != last_blank[1].get(at) { continue }
+      var questions =
+        ["", "cool", "hot", "12:06", "12:59", "warm 12:09"].map(what_if => "need {word} {what_if}")
+      if at == circles[0].game().words_begun { questions.push("need") }
+      for question in questions {
+        expect circles[0].reply_to(:carp, question) == circles[1].reply_to(:carp, question)
+      }
+    }
   }
 }
 

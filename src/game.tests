@@ -165,11 +165,20 @@ test "a word needs its letters and what will dry, less the water that's on its s
   }
 }
 
-test "a what-if dries the stone by that heat from noon, even if it has really run dry" {
+test "a what-if dries the stone by that heat, from when it was last seen dry" {
   game = game_after([:brush(0, 5), :brush(1, 9), :wait, :brush(0, 6)])
-  (heat, drops) = each((Heat.cool, 23), (Heat.warm, 52), (Heat.hot, 106))
+  (heat, drops) = each((Heat.cool, 25), (Heat.warm, 52), (Heat.hot, 106))
   expect game.need(each(Player.heron, :carp), 0, WhatIf { heat, arrival: 30 })
     == :needs("COME", drops)
+}
+
+test "a stone that dries in a shadow keeps its count until it's seen" {
+  shadows = [Shadow { caster: :kite, first_minute: 2, first_stone: 0 }]
+  deal = Deal { ..small_deal(), shadows }
+  (minute, third, water) = each((2, Move.wait, 2), (3, Move.wait, 0), (3, Move.brush(0, 5), 6))
+  game = game_after([Move.brush(0, 4), :wait, third][..minute], deal)
+  expect game.need(:carp, 0, WhatIf { heat: :cool, arrival: game.minute + 10 })
+    == :needs("COME", 4 + 10 - water)
 }
 
 test "a question names a stone in the row, and a time that's still to come" {

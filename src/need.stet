@@ -1,7 +1,8 @@
 // Does a player's sum for them, without using any secret that they haven't been told.
 part of game
 
-// What to take as the stone's heat since noon, and as her time, in place of the real ones.
+// What to take as the stone's heat since it was last seen dry, and as her time, in place of the
+// real ones.
 pub data WhatIf { heat: Heat? = none, arrival: Minute? = none }
 
 // The secrets that a number would give away.
@@ -15,24 +16,39 @@ pub fn Game.need(self, asker: Player, stone: Size, what_if: WhatIf) -> Answer {
   claim (result is :bad_question)
     == (stone >= @stones.size or (what_if.arrival is some(time) and time <= @minute))
 
-  // A number is the true sum, with whatever was left out taken as it really is.
+  // A number is the true sum since the stone was last seen dry, with whatever was left out taken as
+  // it really is.
   claim if comes_as_announced(self) and result is :needs(word, drops) {
     word == @stones[stone].word
       and drops == shortfall(
-        @moves,
+        moves_since_seen_dry(self, stone),
         stone,
         word.size,
         what_if.heat else @stones[stone].heat,
-        what_if.arrival else @arrival,
+        (what_if.arrival else @arrival) - @minute,
       )
+  }
+
+  // With the stone's real heat, that counts just the water that's really on it.
+  claim if comes_as_announced(self)
+      and result is :needs(word, drops)
+      and (what_if.heat else @stones[stone].heat) == @stones[stone].heat {
+    drops == shortfall(
+      @moves,
+      stone,
+      word.size,
+      @stones[stone].heat,
+      (what_if.arrival else @arrival) - @minute,
+    )
   }
 
   // No water is counted on a stone that the asker can see is dry, whatever heat they give it.
   claim if comes_as_announced(self)
       and result is :needs(word, drops)
       and is_blank(@view(asker).stones[stone]) {
-    drops == word.size
-      + (what_if.heat else @stones[stone].heat).rate * ((what_if.arrival else @arrival) - @minute)
+    drops
+      == word.size
+        + (what_if.heat else @stones[stone].heat).rate * ((what_if.arrival else @arrival) - @minute)
   }
 
   // It's never withheld from someone who has given or been told both the heat and the time.
@@ -41,22 +57,50 @@ pub fn Game.need(self, asker: Player, stone: Size, what_if: WhatIf) -> Answer {
       or (what_if.arrival is none and @lookout != asker and @arrival - @minute > 3)
   }
 
-  work_out(@view(asker), @moves, stone, what_if)
+  if stone >= @stones.size { return :bad_question }
+  work_out(@view(asker), @moves[@last_blank_minute(stone)..], stone, what_if)
+}
+
+// The latest minute in which the paving showed the stone as dry. At noon, they all were.
+fn Game.last_blank_minute(self, stone: Size) -> Minute {
+  claim result == last_seen_dry(self, stone, @minute)
+  claim water_after(@moves[result..], stone, @stones[stone].heat) == @stones[stone].water
+
+  var replayed = Stone { ..@stones[stone], water: 0 }, latest: Minute = 0
+  for minute, move in @moves {
+    invariant replayed.water == water_after(@moves[..minute], stone, @stones[stone].heat)
+    invariant replayed.heat == @stones[stone].heat
+    invariant latest == last_seen_dry(self, stone, minute)
+    invariant replayed.water == water_after(@moves[latest..minute], stone, @stones[stone].heat)
+
+    replay(edit replayed, stone, move)
+    if replayed.water == 0 and not @is_in_shadow(stone, minute + 1) { latest = minute + 1 }
+  }
+
+  latest
+}
+
+// Plays a move and its minute of sun again, on a stand-in for the stone at `at`.
+fn replay(edit stand_in: Stone, at: Size, move: Move) {
+  if move is :brush(brushed, drops) and brushed == at { stand_in.water += drops }
+  stand_in.dry()
 }
 
 // This is given no secret but the asker's own. It does the sum for each heat and time that they
 // can't rule out, and only tells a number that all of those agree on.
 fn work_out(view: View, moves: [Move], stone: Size, what_if: WhatIf) -> Answer {
-  seen = view.stones.get(stone) else return :bad_question
+  seen = view.stones[stone]
   if what_if.arrival is some(time) and time <= view.minute { return :bad_question }
 
   heats: List<Heat> = if (what_if.heat else seen.heat) is some(heat) { [heat] } else { Heat.all }
   (earliest, latest) = possible_arrivals(view, what_if)
-  drops = drops_if(moves, stone, seen.word, heats[0], earliest)
+  drops = drops_if(moves, stone, seen.word, heats[0], earliest - view.minute)
 
   // A later time never needs less, so the times in between needn't be tried.
   is_certain = heats.all(heat => {
-    [earliest, latest].all(arrival => drops_if(moves, stone, seen.word, heat, arrival) == drops)
+    [earliest, latest].all(
+      arrival => drops_if(moves, stone, seen.word, heat, arrival - view.minute) == drops
+    )
   })
 
   if is_certain { return :needs(seen.word, drops) }
@@ -71,37 +115,35 @@ fn possible_arrivals(view: View, what_if: WhatIf) -> (Int, Int) {
   (max(earliest, view.minute + earshot + 1), latest)
 }
 
-// Plays the moves again on a stone of that heat, and returns what its word would need after them.
-fn drops_if(moves: [Move], stone: Size, word: Word, heat: Heat, arrival: Int) -> Size {
-  claim result == shortfall(moves, stone, word.size, heat, arrival)
+// Plays the moves again on a dry stone of that heat, and returns what its word would need after
+// them.
+fn drops_if(moves: [Move], stone: Size, word: Word, heat: Heat, minutes_left: Int) -> Size {
+  claim result == shortfall(moves, stone, word.size, heat, minutes_left)
 
   var imagined = Stone { word, heat, known_to: :heron }  // Who knows it makes no difference.
   for minute, move in moves {
-    // It holds what the real stone would in this minute, had it been dealt that heat.
+    // It holds what the moves so far would leave on a stone of that heat.
     invariant imagined.water == water_after(moves[..minute], stone, heat)
     invariant imagined.word == word and imagined.heat == heat
 
-    if move is :brush(brushed, drops) and brushed == stone { imagined.water += drops }
-    imagined.dry()
+    replay(edit imagined, stone, move)
   }
 
-  imagined.drops_to_last(arrival - moves.size)
+  imagined.drops_to_last(minutes_left)
 }
 
 // The letters, plus the rate times the minutes that are left, less what's still on the stone.
-spec fn shortfall(moves: [Move], stone: Int, letters: Int, heat: Heat, arrival: Int) -> Int {
-  max(letters + heat.rate * (arrival - moves.size) - water_after(moves, stone, heat), 0)
+spec fn shortfall(moves: [Move], stone: Int, letters: Int, heat: Heat, minutes_left: Int) -> Int {
+  max(letters + heat.rate * minutes_left - water_after(moves, stone, heat), 0)
 }
 
-spec fn is_blank(seen: StoneView) -> Bool { every mark in seen.face { mark == ' ' } }
-
-// The latest minute, up to `minute`, in which the stone was dry and no shadow was on it.
+// The latest minute, up to `minute`, in which the stone was dry and no shadow hid it.
 spec fn last_seen_dry(game: Game, stone: Size, minute: Minute) -> Int {
   claim 0 <= result <= minute
 
   if minute == 0 or minute > game.moves.size or stone >= game.stones.size { return 0 }
   if water_after(game.moves[..minute], stone, game.stones[stone].heat) == 0
-      and not game.shadows.any(shadow => shadow.covers(stone, minute)) {
+      and (minute == game.arrival or not game.shadows.any(shadow => shadow.covers(stone, minute))) {
     return minute
   }
 
@@ -148,7 +190,13 @@ pub proof fn asking_lets_no_secret_out(
     if b.need(asker, stone, what_if) returns other { one == other }
   }
 
-  only_the_drops_count(a.view(asker), moves_since_seen_dry(a, stone), moves_since_seen_dry(b, stone), stone, what_if)
+  only_the_drops_count(
+    a.view(asker),
+    moves_since_seen_dry(a, stone),
+    moves_since_seen_dry(b, stone),
+    stone,
+    what_if,
+  )
 }
 
 proof fn only_the_drops_count(view: View, a: [Move], b: [Move], stone: Size, what_if: WhatIf) {

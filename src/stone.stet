@@ -28,10 +28,12 @@ pub fn Stone.drops_to_last(self, minutes: Int) -> Size {
 pub fn Stone.face(self) -> List<u8> {
   claim result.size == @word.size
 
-  // Every letter can be read exactly when the word is whole, and a dry stone shows nothing.
+  // Every letter can be read exactly when the word is whole, and just a dry stone shows nothing.
   claim @is_whole() == every i in 0..@word.size { is_legible(result[i], @word[i]) }
   claim if @water == 0 {
     every mark in result { mark == ' ' }
+  } else {
+    result[0] != ' '
   }
 
   size = @word.size

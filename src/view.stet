@@ -37,6 +37,11 @@ pub fn Game.view(self, viewer: Player) -> View {
       and (result.stones[i].face == stone.face() or @shadows.any(each => each.covers(i, @minute)))
   }
 
+  // A stone is shown as dry exactly if it is, and no shadow hides it.
+  claim every i, stone in @stones {
+    is_blank(result.stones[i]) == (stone.water == 0 and not @is_in_shadow(i, @minute))
+  }
+
   // What she reads is what's on the stones.
   claim if @is_over() {
     every i, stone in @stones { result.stones[i].face == stone.face() }
@@ -46,7 +51,11 @@ pub fn Game.view(self, viewer: Player) -> View {
     stone = @stones[i]
     StoneView {
       word: stone.word,
-      face: if @is_in_shadow(i) { List.filled(stone.word.size, shade) } else { stone.face() },
+      face: if @is_in_shadow(i, @minute) {
+        List.filled(stone.word.size, shade)
+      } else {
+        stone.face()
+      },
       heat: if stone.known_to == viewer { stone.heat } else { none },
     }
   })
@@ -66,9 +75,13 @@ pub fn Game.view(self, viewer: Player) -> View {
   }
 }
 
+spec fn is_blank(seen: StoneView) -> Bool {
+  every mark in seen.face { mark == ' ' }
+}
+
 // She reads in full sun.
-fn Game.is_in_shadow(self, stone: Size) -> Bool {
-  not @is_over() and @shadows.any(shadow => shadow.covers(stone, @minute))
+fn Game.is_in_shadow(self, stone: Size, minute: Minute) -> Bool {
+  minute != @arrival and @shadows.any(shadow => shadow.covers(stone, minute))
 }
 
 // A player can't tell apart two games that differ only in other players' secrets, in water that
