@@ -939,3 +939,42 @@ test "a question that meets a move is answered for the minute that the asker was
       or replies[1].ends_with(needs(word, word.size + 6))
   })
 }
+
+// Waits until she has passed. Returns what each player was sent for her minute, from its clock on.
+fn wait_for_her(friends: [Friend]) -> Text {
+  clock = "12:{pool_secrets(friends).arrival.zero_pad(2)}"
+  "\n{clock}\n        ~ SHE IS HERE{the_same(play_out(friends, []))}"
+}
+
+test "look and rejoin show the latest ending, until a verse starts or everyone has gone"
+    with scenarios {
+  with_server(() => {
+    var friends = meet(2)
+    first = wait_for_her(deal(friends, "start afternoon"))
+    expect first.count(standing(1, 1, 0)) == 1
+    expect rejoin("second", friends[1].token) == "You are Carp.\n{first}"
+    for name in [friends[0].name, "second"] {
+      expect receive(name) == ""
+      expect send(name, "look") == first
+    }
+
+    friends[1].name = "second"
+    var dealt = deal(friends)
+    seen = rejoin("third", friends[1].token) + send("third", "look")
+    expect seen.count("12:00   ") == 2 and not seen.contains("SHE IS HERE")
+
+    friends[1].name = "third"
+    for edit friend in dealt {
+      if friend.title == "Carp" { friend.name = "third" }
+    }
+
+    _ = wait_for_her(dealt)
+    last = wait_for_her(deal(friends))
+    expect last.contains("\nThe afternoon is over: won 0, missed 3, score 0.\n")
+    for friend in friends { expect send(friend.name, "look") == last }
+
+    for friend in friends { _ = send(friend.name, "quit") }
+    _ = send("stranger", "join")
+    expect send("stranger", "look") == "Here: Heron. Waiting for a friend.\n"
+  })
+}
