@@ -1,5 +1,5 @@
-// Checks who has which seat, who has the brush until when, and how an afternoon stands, against a
-// plain model of the rules.
+// Checks who has which seat, who has the brush until when, how an afternoon stands and which ending
+// is shown, against a plain model of the rules.
 import ./examples { luck_from }
 
 const limit = 5s
@@ -19,6 +19,7 @@ type Usher {
   now: MonotonicTime = MonotonicTime.distant_past(),
   caller_count: Int = 0,
   afternoon: Scorecard? = none,
+  ending: Text = "",               // as the last mover was sent it, up to who's there
   perfect_lines: List<Text> = [],  // one for each minute that's left, or all waits after a slip
 }
 
@@ -46,6 +47,7 @@ fn Usher.join(edit self) {
 
   welcome = @place.take_outbox(caller).text
   @check_standing(welcome)
+  expect not welcome.contains("SHE IS HERE")
   title = welcome.trim_prefix("You are ").cut('.').0
   expect has_room and not @guests.any(guest => guest.has_seat and guest.title == title)
   @guests.push(Guest { title, caller })
@@ -63,6 +65,7 @@ fn Usher.rejoin(edit self, guest: Size) {
   welcome = @place.take_outbox(caller).text
   expect welcome.starts_with("You are {@guests[guest].title}.\n")
   @check_standing(welcome)
+  @check_ending(welcome.trim_prefix("You are {@guests[guest].title}.\n"))
   @guests[guest].caller = caller
 }
 
@@ -78,6 +81,7 @@ fn Usher.start(edit self, caller: Caller, begins_afternoon: Bool) {
     @guests.find_where(guest => guest.has_seat and guest.title == title) else panic("who's {title}")
   })
 
+  @ending = ""
   @holder = 0
   @since = @now
   if begins_afternoon { @afternoon = Scorecard {} }
@@ -130,6 +134,20 @@ fn Usher.check_standing(self, screen: Str) {
     }
 }
 
+// Between verses, whoever asks to see the place gets its latest ending, and then who's there.
+fn Usher.check_ending(self, screen: Str) {
+  if @order.is_empty() {
+    (shown, names) = screen.cut_text("Here: ")
+    expect shown == @ending and names?.count("\n") == some(1)
+    for player in Player.all {
+      expect names?.contains(player.title)
+        == some(@guests.any(guest => guest.has_seat and guest.title == player.title))
+    }
+  } else {
+    expect not screen.contains("SHE IS HERE") and not screen.contains("known to")
+  }
+}
+
 fn Usher.count_verse(edit self, ending: Str) {
   edit card = @afternoon else return
   if ending.contains("You win.") {
@@ -160,6 +178,8 @@ fn Usher.move(edit self, line: Str) {
   caller = @guests[guest].caller else panic("the holder is away")
   reply = @reply_to(caller, line)
   if reply.contains("She reads") {
+    last_minute = reply.split_text("\n12:").last() else panic("no clock")
+    @ending = "\n12:{last_minute.cut_text("Here: ").0}"
     @count_verse(reply)
     @check_standing(reply)
     @end_verse()
@@ -175,6 +195,7 @@ fn Usher.disconnect(edit self, guest: Size, is_quit: Bool) {
   if @guests.all(each => each.caller is none) {
     @end_verse()
     @afternoon = none
+    @ending = ""
   }
 
   if @order.get(@holder) == some(guest) { @pass_brush() }
@@ -213,6 +234,7 @@ fn Usher.check(edit self) {
     _ = @place.take_outbox(caller)
     screen = @reply_to(caller, "look")
     expect screen.contains("Your turn") == (@order.get(@holder) == some(i))
+    @check_ending(screen)
     if @order.is_empty() {
       @check_standing(screen)
     } else {
