@@ -18,7 +18,8 @@ None.
 5. Every verse could be finished with its whole allowance to spare, at every stage.
 6. We win exactly when every letter is wet as she passes, and we're shown exactly what she read.
 7. Nobody can take my turn while I'm there, and a move that's refused costs nothing.
-8. Only my token gets my seat back, and I then see no partner's secret and no letter that has dried.
+8. Only my token gets my seat back. Until she has passed, I then see no partner's secret and no letter
+   that has dried.
 9. Being cut off or coming back takes no minute, changes no stone, hint or drop, and never takes the
    brush from a partner.
 10. Nobody keeps the brush beyond the limit without moving.
@@ -30,6 +31,7 @@ None.
 14. When I give `need` no heat or time and am told a number, it's just what the reckoning would call
     `needed`, if I brushed that word in this minute and never again.
 15. No answer from `need` depends on what was brushed on that stone before it was last shown dry.
+16. Seeing an ending again changes nothing, and my partners hear nothing of it.
 
 ## Other rules
 - A verse has four more words than there are players. Each stone is known to exactly one player, and
@@ -57,7 +59,8 @@ None.
 - After every verdict, everyone who's connected gets the same reckoning. It names players who have
   left, and never shows what a hint said. Its last line isn't wrapped, though it's over 80 columns.
 - An afternoon's standing is shown in each opening, after each reckoning, to whoever joins or comes
-  back, and by `look` between verses. The others aren't shown it again when someone comes or goes.
+  back, and by `look` between verses. Where an ending is shown again, it's only in that. The others
+  aren't shown it again when someone comes or goes.
 - During any verse, `start afternoon` is refused as `start` is. Between an afternoon's verses it's told
   that one is under way, even if that player is alone. A refused one begins nothing.
 - An afternoon can't be called off, except by everyone's leaving. A win with an empty bucket moves up a
@@ -70,9 +73,9 @@ None.
   case doesn't matter, and it works until the seat is given up. It never holds 0, 1, I or O.
 - If a player quits or is cut off, the others take over the turns, even if only one is left.
 - A connection that ends during a verse without `quit` is cut off, and its seat and secrets are kept.
-- Whoever comes back is told their name, the two times that were announced at noon (during a verse),
-  any afternoon's standing, and the paving or who's there. Whoever has the brush keeps it, and turns
-  go on in the order announced at noon, skipping anyone who's away.
+- Whoever comes back during a verse is told their name, the two times that were announced at noon, any
+  afternoon's standing, and the paving. Whoever has the brush keeps it, and turns go on in the order
+  announced at noon, skipping anyone who's away.
 - Coming back is free and unlimited, even though friends could signal by it, hand the brush on, or
   keep a verse at one minute. Friends who want to cheat could simply speak.
 - If the seat is still connected, the new connection takes it over as it stands, and the partners are

@@ -71,6 +71,9 @@ one for her time and the water:
 A line gives that word's last brushing. `needed` is the fewest drops that would have done then,
 counting the water that was on the stone already.
 
+Between verses, `look` shows anyone at the place its latest ending, just as it was first sent, and then
+who's there now. So does `rejoin`. It's forgotten when the next verse starts or nobody is left connected.
+
 ### An afternoon
 `start` plays a single verse. `start afternoon` begins a run of five stages, and from then on `start`
 deals its next verse. None comes twice.
@@ -157,6 +160,9 @@ The numbers are those of the rules in NOTES.md. A *circle* is the friends at one
     ones. If you gave neither, and that word is last brushed in that minute, the reckoning's `needed` is
     the same number. A well-formed question always gets a number if you give or know the heat, and give,
     know or can hear her time. Just when else it gets one is only tested.
+15. **An ending** is kept just as everyone was sent it, doesn't change between verses, and is gone during
+    the next. Between verses, `look` sends you just that and who's there, and changes nothing else.
+    Coming back sends the same after your name. Your partners are sent nothing for either.
 
 ### Where the proofs stop
 They go as far as the text that a circle has ready to send to each player. They don't cover how a view, an
@@ -182,7 +188,7 @@ These are only tested:
   separately. The one in seven is counted by a test, over every deal for two at each stage.
 - When a seat is kept or given up, and the order of turns after someone comes back. src/place.tests
   checks those and the turn's time against a plain model.
-- That once nobody is left connected, the verse, its seats and any afternoon are dropped.
+- That once nobody is left connected, the verse, its seats, any ending and any afternoon are dropped.
 - Making a token, telling it to just its owner, and finding its place.
 - That a line is taken as coming from the player who typed it, and that text reaches the right connection.
 - Shadows, joining, many players acting at once, and that the rest of the server doesn't panic.

@@ -27,6 +27,7 @@ pub type Circle {
   outboxes: Map<Player, Outbox> = Map(),  // A player who's away has none.
   round: Round? = none,                   // This is none between verses.
   afternoon: Afternoon? = none,           // This is none again as soon as one is over.
+  ending: Text = "",                      // the latest, as it was sent, until the next verse starts
 
   // Verses are taken in order from eight, so none comes twice in an afternoon, which has up to
   // seven.
@@ -65,6 +66,12 @@ pub type Circle {
   }
 
   claim if @afternoon is some(run) { run.wins < 5 and run.misses < 3 }
+
+  // An ending is kept as it is between verses, and is never there during one.
+  claim every method {
+    if old @round is none and @round is none { @ending == old @ending }
+  }
+  claim if @round is not none { @ending == "" }
 
 pub table JoinRefusal | advice: Str {
   full                | "Four are there already."
@@ -145,14 +152,12 @@ pub fn Circle.come_back(edit self, player: Player) {
 
   // What was waiting to be sent is dropped, since it may show letters that have dried.
   @outboxes[player] = Outbox { text: greeting(player) }
-  round = @round else return @show_interval(player)
+  round = @round else return @tell(player, @interval())
   @tell(player, screen.reminder(round.game.view(player), player, @afternoon))
 }
 
-// Shows a player all that there is to see between verses.
-fn Circle.show_interval(edit self, player: Player) {
-  @tell(player, screen.standing(@afternoon) + @roll_call())
-}
+// All that there is to see between verses. Any afternoon's standing is in the ending.
+fn Circle.interval(self) -> Text { @ending + @roll_call() }
 
 fn Circle.roll_call(self) -> Text {
   names = @outboxes.keys().map(player => player.title).join(", ")
@@ -200,6 +205,12 @@ pub fn Circle.hear(edit self, player: Player, line: [u8]) {
     is_told(old self, self, player, screen.frame(round.game.view(player), player))
   }
 
+  // Between verses, they're shown the ending and who's there, and nothing else changes.
+  claim if old @round is none and command.parse(line) returns :look {
+    is_told(old self, self, player, old @ending + (old self).roll_call())
+      and identical(self, Circle { ..old self, outboxes: @outboxes })
+  }
+
   // Whoever asks what a word needs is sent just the game's answer to them, and the verse stands.
   claim if old @round is some(round) and command.parse(line) returns :need(stone, what_if) {
     identical(@round, old @round)
@@ -219,7 +230,7 @@ pub fn Circle.hear(edit self, player: Player, line: [u8]) {
     :wait => @play(player, _ => :wait)
     :need(stone, what_if) => @answer(player, stone, what_if)
     :look => {
-      round = @round else return @show_interval(player)
+      round = @round else return @tell(player, @interval())
       @tell(player, screen.frame(round.game.view(player), player))
     }
     :join(_) | :rejoin(_) => @tell(player, "You've joined already.\n")
@@ -257,6 +268,7 @@ fn Circle.start(edit self, player: Player, begins_afternoon: Bool) {
   @verse_number += 1
   deal = Deal.new(players, verse, edit @luck, @allowance())
   @round = Round { verse, game: Game.new(deal, random.new(@luck.open.next())) }
+  @ending = ""
   afternoon = @afternoon
   @show_everyone((view, viewer) => screen.opening(view, viewer, afternoon))
 }
@@ -340,22 +352,18 @@ fn Circle.watch_if_dry(edit self) {
 
 // Shows the minute that has just begun, and ends the round if she has come.
 fn Circle.show_minute(edit self) {
-  // Each player is shown their own view, and in the end the game's own verdict and reckoning.
+  // Each player is shown their own view. In the end, all are sent the ending that's kept, which has
+  // the game's own paving, verdict and reckoning.
   claim (@round is none) == (old @round is some(round) and round.game.is_over())
   claim if old @round is some(round) and round.game.is_over() {
     identical(@last_read, some(round.game))
+      and @ending == round.ending(counted(old @afternoon, round.game))
   }
 
   claim if old @round is some(round) {
     every viewer, _ in old @outboxes {
       if round.game.is_over() {
-        is_told(
-          old self,
-          self,
-          viewer,
-          screen.ending(round.game.view(viewer), round.verse, round.game.is_won())
-            + afterword(round.game, counted(old @afternoon, round.game), @roll_call()),
-        )
+        is_told(old self, self, viewer, @ending + @roll_call())
       } else {
         is_told(old self, self, viewer, screen.frame(round.game.view(viewer), viewer))
       }
@@ -368,11 +376,11 @@ fn Circle.show_minute(edit self) {
   }
 
   standing = counted(@afternoon, round.game)
-  rest = afterword(round.game, standing, @roll_call())
-  @show_everyone((view, _) => screen.ending(view, round.verse, round.game.is_won()) + rest)
+  @ending = round.ending(standing)
   @last_read = proof_only(some(round.game))
   @round = none
   @afternoon = if standing is some(run) and run.is_over() { none } else { standing }
+  @tell_everyone(@interval())
 }
 
 fn counted(take afternoon: Afternoon?, game: Game) -> Afternoon? {
@@ -387,11 +395,25 @@ fn counted(take afternoon: Afternoon?, game: Game) -> Afternoon? {
   afternoon
 }
 
-// What follows the verdict, which is the same for everyone.
-fn afterword(game: Game, afternoon: Afternoon?, roll_call: Str) -> Text {
+// What she read, the reckoning and any standing. All see the same paving, so any view will do.
+fn Round.ending(self, afternoon: Afternoon?) -> Text {
+  proved require @game.is_over()
+  claim every viewer: Player {
+    if screen.ending(@game.view(viewer), @verse, @game.is_won()) returns own {
+      result == own + afterword(@game, afternoon)
+    }
+  } by {
+    screen.endings_are_alike(@game.view(viewer), @game.view(:heron), @verse, @game.is_won())
+  }
+
+  screen.ending(@game.view(:heron), @verse, @game.is_won()) + afterword(@game, afternoon)
+}
+
+// What follows the verdict.
+fn afterword(game: Game, afternoon: Afternoon?) -> Text {
   proved require game.is_over()
 
-  screen.reckoning(game.reckoning()) + screen.standing(afternoon) + "\n{roll_call}"
+  screen.reckoning(game.reckoning()) + screen.standing(afternoon) + "\n"
 }
 
 // Sends each player a drawing of that player's own view.

@@ -129,12 +129,19 @@ test "whoever takes a seat over isn't sent the old screens that were waiting the
   expect outbox.text.contains("12:02") and not outbox.text.contains("Z") and not outbox.is_last
 }
 
-test "between verses, whoever takes a seat over is shown who is there" {
+// What the small example game sent for her minute, up to who's there.
+fn last_minute_of(news: Str) -> Text {
+  rest = news.cut_text("\n12:05\n").1 else panic("she didn't come in: {news}")
+  "\n12:05\n{rest.cut_text("Here: ").0}"
+}
+
+test "between verses, whoever takes a seat over is shown the ending and who is there" {
   var circle = small_circle()
   circle.take_turns(["brush 40"])
-  _ = circle.news(:heron)
+  ending = last_minute_of(circle.news(:heron))
   circle.come_back(:carp)
-  expect circle.news(:carp) == "You are Carp.\nHere: Heron, Carp. Type start when you're ready.\n"
+  expect circle.news(:carp)
+    == "You are Carp.\n{ending}Here: Heron, Carp. Type start when you're ready.\n"
   expect circle.news(:heron) == ""
 }
 
@@ -353,12 +360,17 @@ test "a what-if counts what was brushed on a stone, unless it's dry and in sight
   }
 }
 
-test "between verses, a look shows who is there" {
+test "between verses, a look shows the ending and who is there now" {
   var circle = small_circle()
   circle.take_turns(["brush 40"])
-  _ = circle.news(:carp)
-  circle.hear(:carp, "look")
-  expect circle.news(:carp) == "Here: Heron, Carp. Type start when you're ready.\n"
+  ending = last_minute_of(circle.news(:heron))
+  expect circle.reply_to(:carp, "look")
+    == "{ending}Here: Heron, Carp. Type start when you're ready.\n"
+  expect circle.news(:heron) == ""
+
+  circle.leave(:heron)
+  expect circle.reply_to(:carp, "start") == "It takes at least two.\n"
+  expect circle.reply_to(:carp, "look") == "{ending}Here: Carp. Waiting for a friend.\n"
 }
 
 // The small example game, as a verse of an afternoon that has had these verdicts.
@@ -391,13 +403,14 @@ test "the standing is shown to whoever joins, comes back, or looks between verse
   expect not circle.news(:heron).contains("Afternoon")
 
   circle.take_turns(["brush 40"])
-  _ = circle.news(:heron)
+  ending = last_minute_of(circle.news(:heron))
   standing = "Afternoon: stage 2 of 5, misses 1 of 3, score 18.\n"
+  expect ending.ends_with("{standing}\n")
   expect circle.news(circle.join("TOKEN")).ends_with("TOKEN\n{standing}{circle.roll_call()}")
   circle.come_back(:carp)
-  expect circle.news(:carp) == "You are Carp.\n{standing}{circle.roll_call()}"
+  expect circle.news(:carp) == "You are Carp.\n{ending}{circle.roll_call()}"
   circle.hear(:carp, "look")
-  expect circle.news(:carp) == standing + circle.roll_call()
+  expect circle.news(:carp) == ending + circle.roll_call()
   expect not circle.news(:heron).contains("Afternoon")
 }
 
@@ -419,9 +432,9 @@ test "once an afternoon is over, its standing isn't shown, and another can begin
   circle.take_turns(
     winning_lines[..4] + [if circle.afternoon?.wins == 4 { "brush 7" } else { "wait" }]
   )
-  circle.hear(:carp, "look")
-  news = circle.news(:carp)
-  expect news.count("The afternoon is over: ") == 1 and not news.contains("Afternoon")
+  for news in [circle.news(:carp), circle.reply_to(:carp, "look")] {
+    expect news.count("The afternoon is over: ") == 1 and not news.contains("Afternoon")
+  }
 
   circle.hear(:carp, "start afternoon")
   expect circle.news(:carp).contains("\nAfternoon: stage 1 of 5, misses 0 of 3, score 0.\n")

@@ -120,10 +120,11 @@ pub spec fn is_undisturbed(before: Circle, after: Circle) -> Bool {
   after.round is some(now) and now.verse == was.verse and differs_only_in_turns(now.game, was.game)
 }
 
-// Whether all that's waiting for a player is their name, and their own view as it is now.
+// Whether all that's waiting for a player is their name, and their own view as it is now. Between
+// verses, that's the ending and who's there.
 pub spec fn is_shown_own_view(circle: Circle, player: Player) -> Bool {
   outbox = circle.outboxes.get(player) else return false
-  round = circle.round else return true
+  round = circle.round else return holds_just(outbox, greeting(player), circle.interval())
   holds_just(
     outbox,
     greeting(player),

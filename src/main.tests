@@ -474,7 +474,8 @@ test "the time doesn't run between verses, and starts afresh with each move" wit
     }
 
     wait(1m)
-    expect send(turns[0], "look").starts_with("Here: ")
+    seen = send(turns[0], "look")
+    expect seen.starts_with("\n12:") and seen.ends_with(". Waiting for a friend.\n")
   })
 }
 
@@ -781,7 +782,11 @@ test "a verse counts once if its last move meets a hang-up, a quit and a return"
 
     seen = receive(a.name)
     expect seen.count("knew her time") == 1 and seen.count(standing(1, 1, 0)) == 1
-    expect send("new", "look").contains(standing(1, 1, 0).trim())
+    _ = receive("new")
+    again = send("new", "look").cut_text("Here: ").0
+    expect again.contains("SHE IS HERE")
+      and again.contains(standing(1, 1, 0))
+      and seen.contains(again)
   })
 }
 

@@ -160,6 +160,18 @@ pub fn ending(view: View, verse: Verse, is_won: Bool) -> Text {
     + "\n{verdict}\n"
 }
 
+// The ending is drawn from just the parts of a view that everyone shares.
+pub proof fn endings_are_alike(a: View, b: View, verse: Verse, is_won: Bool) {
+  require a.minute == b.minute, a.bucket == b.bucket, a.stones.size == b.stones.size
+  require every i, stone in a.stones {
+    stone.word == b.stones[i].word and stone.face == b.stones[i].face
+  }
+
+  claim if ending(a, verse, is_won) returns one {
+    if ending(b, verse, is_won) returns other { one == other }
+  }
+}
+
 fn puzzlement(reading: Str, verse: Verse) -> Str {
   letters = verse.line.bytes.count(byte => byte.is_letter())
   reaction(100 * reading.bytes.count(byte => byte.is_letter()) / letters)
