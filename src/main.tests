@@ -790,7 +790,7 @@ test "a verse counts once if its last move meets a hang-up, a quit and a return"
   })
 }
 
-// The friends of a verse for two: the one who knows her time, and then the other.
+// The one who knows her time, and then the others.
 fn lookout_first(friends: [Friend]) -> List<Friend> {
   friends.sorted_by(friend => not friend.opening.contains("Only you know"))
 }
@@ -981,5 +981,59 @@ test "look and rejoin show the latest ending, until a verse starts or everyone h
     for friend in friends { _ = send(friend.name, "quit") }
     _ = send("stranger", "join")
     expect send("stranger", "look") == "Here: Heron. Waiting for a friend.\n"
+  })
+}
+
+// Four friends at 12:09, in a deal where she comes after 12:12, and the one who knows that doesn't
+// know stone 5.
+fn four_at_nine_past() -> List<Friend> {
+  var friends = gather(4), secrets = pool_secrets(friends)
+  while secrets.arrival == 12 or secrets.stones[4].knower == secrets.lookout {
+    _ = lose(friends)
+    friends = deal(friends)
+    secrets = pool_secrets(friends)
+  }
+
+  for minute in 0..9 { _ = send(friends[minute % 4].name, "wait") }
+  for friend in friends { _ = receive(friend.name) }
+  friends
+}
+
+test "the guess that need suggests is about my stone, and gets a number" with scenarios {
+  with_server(() => {
+    friends = lookout_first(four_at_nine_past())
+    secrets = pool_secrets(friends)
+    KnownStone { word, knower, .. } = secrets.stones[4]
+    asker = friends[1..].first_where(friend => friend.title != knower) else panic("who")
+    for (friend, question, untold, guess, drying) in [
+      (asker, "5", "its heat or her time", "need 5 hot 12:17", 32),
+      (asker, word[..], "its heat or her time", "need 5 hot 12:17", 32),
+      (asker, "5 warm", "her time", "need 5 warm 12:17", 16),
+      (asker, "5 12:11", "its heat", "need 5 hot 12:11", 8),
+      (friends[0], "5", "its heat", "need 5 hot", 4 * (secrets.arrival - 9)),
+    ] {
+      expect send(friend.name, "need {question}")
+        == "You haven't been told {untold}. Guess, as in: {guess}.\n"
+      expect send(friend.name, guess) == needs(word, word.size + drying)
+    }
+  })
+}
+
+test "a time that has gone by is told so, and the example of how to ask still works"
+    with scenarios {
+  with_server(() => {
+    friends = four_at_nine_past()
+    word = pool_secrets(friends).stones[1].word
+    for friend in friends {
+      for line in ["need 2 hot 12:09", "need 2 12:00"] {
+        expect send(friend.name, line) == "Give a time later than 12:09.\n"
+      }
+
+      for line in ["need 9 12:00", "need zebra", "need 1 hot 12:60"] {
+        expect send(friend.name, line) == "Ask like this: need 2, or need 2 hot 12:20.\n"
+      }
+
+      expect send(friend.name, "need 2 hot 12:20") == needs(word, word.size + 44)
+    }
   })
 }
