@@ -120,6 +120,7 @@ fn Referee.ask(edit self, player: Player, stone: Int?, heat: Str = "", time: Int
   at = stone else @begun
   if at >= @stones.size or (time is some(minute) and not @minute < minute <= 59) {
     expect reply == "Ask like this: need 2, or need 2 hot 12:09.\n"
+    @follow_advice(player, reply, @stones[1].word)
     return none
   }
 
@@ -135,11 +136,19 @@ fn Referee.ask(edit self, player: Player, stone: Int?, heat: Str = "", time: Int
     expect reply.starts_with("You haven't been told ") and reply.count("\n") == 1
     expect reply.contains("its heat") == (rates.size > 1)
     expect reply.contains("her time") == (arrivals.size > 1)
+    @follow_advice(player, reply, asked.word)
     return none
   }
 
   expect reply == "{asked.word} needs {drops} {if drops == 1 { "drop" } else { "drops" }} now.\n"
   drops
+}
+
+// Types the example that a reply ends with, which has to get a number for `word`.
+fn Referee.follow_advice(edit self, player: Player, reply: Str, word: Str) {
+  example = reply.trim_suffix(".\n").split_text("need ").last() else panic("no example")
+  @circle.hear(player, "need {example}")
+  expect @circle.take_outbox(player).text.starts_with("{word} needs ")
 }
 
 // The announced times at which she wouldn't be heard yet.

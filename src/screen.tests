@@ -143,6 +143,13 @@ test "a shadow hides each stone that it crosses, but not from her" {
   expect ending(game.view(:carp), verse, game.is_won()) == ending_after(moves)
 }
 
+test "each time that the help suggests is still to come, even in the longest verse" {
+  (_, latest) = arrival_window(8, 4)
+  for rest in help.split_text("12:").list()[1..] {
+    expect rest[..2].to_int() is some(minute) and minute >= latest
+  }
+}
+
 test "the help fits in 80 columns" {
   for line in help.lines() { expect line.size <= 80 }
 }
