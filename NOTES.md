@@ -32,6 +32,7 @@ None.
     `needed`, if I brushed that word in this minute and never again.
 15. No answer from `need` depends on what was brushed on that stone before it was last shown dry.
 16. Seeing an ending again changes nothing, and my partners hear nothing of it.
+17. If I type the guess that `need` suggests, in the same minute, I'm told a number.
 
 ## Other rules
 - A verse has four more words than there are players. Each stone is known to exactly one player, and

@@ -38,7 +38,7 @@ So WITHOUT, above, needs 7 + 2 × 3 = 13.
 | `brush bench 5` or `brush 2 5` | go over a word again |
 | `write THIRD IS HOT` | write a hint, for a drop a letter. It loses 3 letters a minute, the first 3 before it's read |
 | `wait` | let the minute pass |
-| `need`, `need 2` or `need 2 hot 12:09` | have the sum done for you. This is free, and takes no turn |
+| `need`, `need 2` or `need 2 hot 12:20` | have the sum done for you. This is free, and takes no turn |
 | `look`, `help`, `quit` | see the paving, see the rules, or go home. These take no turn |
 
 `PLUM` is soaked, `plum` is just wet, `p.u.` is too dry, and `////` is hidden by a passing shadow.
@@ -50,7 +50,7 @@ next word whole for her. It counts the water that's on the stone, and your partn
     BENCH needs 13 drops now.
 
 `need bench` or `need 2` asks about any word, begun or not. To ask what if, add a heat, a time or both:
-`need 2 hot`, `need 2 12:09` or `need 2 hot 12:09`. The time is taken as hers, and can be any that's later
+`need 2 hot`, `need 2 12:20` or `need 2 hot 12:20`. The time is taken as hers, and can be any that's later
 than the clock, up to 12:59. The heat is taken as the stone's since the paving last showed it dry (blank),
 and nothing that was brushed on it before then is counted. A stone in a shadow isn't shown as dry. So a
 number may still tell whether a shadowed or wet stone was gone over.
@@ -58,7 +58,9 @@ number may still tell whether a shadowed or wet stone was gone over.
 What you leave out is taken as it really is, but `need` won't give away a partner's secret. If the number
 turns on a heat that you haven't been told, or on her time before you can tell it, you have to guess:
 
-    You haven't been told her time. Guess, as in: need 2 hot 12:09.
+    You haven't been told her time. Guess, as in: need 2 hot 12:13.
+
+That example is your own question, with `hot` or the later announced time added for what you lack.
 
 ### The reckoning
 Once she has passed, the secrets are out. After the verdict everyone gets a line for each stone, and
@@ -152,17 +154,20 @@ The numbers are those of the rules in NOTES.md. A *circle* is the friends at one
     long as someone stays connected.
 13. **Asking `need`** in a verse changes nothing in the game or the turn's time, and your partners are sent
     nothing. Your answer depends only on your own view, and on the drops that were brushed on that stone in
-    each minute since it was last shown dry. No water is counted on a stone that you see blank. **The
-    later drops can still give a stone away:** a number may tell whether a shadowed or wet stone was gone
-    over, and with the paving, that can say something of its heat.
+    each minute since it was last shown dry. **Those drops can still give a stone away:** a number may
+    tell whether a shadowed or wet stone was gone over, and with the paving, that can tell of its heat.
 14. **A number from `need`** is the letters, plus the rate times the minutes left, less what would be on the
     stone, and is never below 0. It goes by any heat and time that you gave, and otherwise by the real
     ones. If you gave neither, and that word is last brushed in that minute, the reckoning's `needed` is
     the same number. A well-formed question always gets a number if you give or know the heat, and give,
     know or can hear her time. Just when else it gets one is only tested.
-15. **An ending** is kept just as everyone was sent it, doesn't change between verses, and is gone during
+15. **Water that has dried** isn't counted. Your answer doesn't depend on what was brushed on that stone
+    before it was last shown dry, and no water is counted on a stone that you see blank.
+16. **An ending** is kept just as everyone was sent it, doesn't change between verses, and is gone during
     the next. Between verses, `look` sends you just that and who's there, and changes nothing else.
     Coming back sends the same after your name. Your partners are sent nothing for either.
+17. **The guess that `need` suggests** keeps your stone and all that you gave, and adds just what it says
+    you lack. Asked in the same minute, it gets a number. Wording it and reading it back are only tested.
 
 ### Where the proofs stop
 They go as far as the text that a circle has ready to send to each player. They don't cover how a view, an

@@ -65,16 +65,16 @@ test "a refused line costs nothing, and the partner hears nothing of it" {
 }
 
 test "only the asker is answered, in one line, and it costs nothing" {
-  guess = "Guess, as in: need 2 hot 12:09."
+  guess = "Guess, as in: need"
   (player, line, reply) = each(
     (Player.heron, "need", "COME needs 14 drops now."),
     (Player.heron, "need tea hot", "TEA needs 23 drops now."),
     (Player.carp, "need 3 12:59", "TEA needs 239 drops now."),
-    (Player.heron, "need 2", "You haven't been told its heat. {guess}"),
-    (Player.carp, "need 2", "You haven't been told her time. {guess}"),
-    (Player.carp, "need", "You haven't been told its heat or her time. {guess}"),
-    (Player.carp, "need 4", "Ask like this: need 2, or need 2 hot 12:09."),
-    (Player.carp, "need 1 12:00", "Ask like this: need 2, or need 2 hot 12:09."),
+    (Player.heron, "need 2", "You haven't been told its heat. {guess} 2 hot."),
+    (Player.carp, "need 2", "You haven't been told her time. {guess} 2 12:10."),
+    (Player.carp, "need", "You haven't been told its heat or her time. {guess} 1 hot 12:10."),
+    (Player.carp, "need 4", "Ask like this: need 2, or need 2 hot 12:20."),
+    (Player.carp, "need 1 12:00", "Give a time later than 12:00."),
   )
   var circle = small_circle()
   circle.hear(player, line)

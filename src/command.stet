@@ -24,7 +24,7 @@ pub table Mistake | advice: Str {
   bad_place       | "That name didn't arrive as UTF-8. Try plain letters: join pond."
   bad_brush       | "Say how many drops, from 1 up: brush 12, or brush WORD 12."
   bad_hint        | "Write something in plain letters, digits and marks: write THIRD IS HOT."
-  bad_need        | "Ask like this: need 2, or need 2 hot 12:09."
+  bad_need        | "Ask like this: need 2, or need 2 hot 12:20."
 }
 
 const default_place = "gate"

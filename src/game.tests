@@ -184,29 +184,33 @@ test "a stone that dries in a shadow keeps its count until it's seen" {
 test "a question names a stone in the row, and a time that's still to come" {
   game = game_after([:wait])
   expect game.need(:carp, 3, WhatIf {}) == :bad_question
-  expect game.need(:carp, 0, WhatIf { arrival: each(0, 1) }) == :bad_question
+  expect game.need(:carp, 0, WhatIf { arrival: each(0, 1) }) == :too_early(1)
   expect game.need(:carp, 1, WhatIf { arrival: 2 }) == :needs("FOR", 4)
 }
 
 test "a number that would give away a partner's secret is withheld" {
   game = game_after([:brush(0, 12)])
-  expect game.need(:heron, 1, WhatIf {}) == :withheld(:heat)
-  expect game.need(:carp, 1, WhatIf {}) == :withheld(:time)
-  expect game.need(:carp, 0, WhatIf {}) == :withheld(:both)
-  expect game.need(:carp, 0, WhatIf { heat: :warm }) == :withheld(:time)
-  expect game.need(:carp, 0, WhatIf { arrival: 5 }) == :withheld(:heat)
+  expect game.need(:heron, 1, WhatIf {}) == :withheld(:heat, 1, WhatIf { heat: :hot })
+  expect game.need(:carp, 1, WhatIf {}) == :withheld(:time, 1, WhatIf { arrival: 10 })
+  expect game.need(:carp, 0, WhatIf {}) == :withheld(:both, 0, WhatIf { heat: :hot, arrival: 10 })
+  expect game.need(:carp, 0, WhatIf { heat: :warm })
+    == :withheld(:time, 0, WhatIf { heat: :warm, arrival: 10 })
+  expect game.need(:carp, 0, WhatIf { arrival: 5 })
+    == :withheld(:heat, 0, WhatIf { heat: :hot, arrival: 5 })
 }
 
 test "her time is used once her footsteps tell it, or the silence leaves just her latest" {
   (arrival, minute, drops) = each((5, 2, 6), (9, 6, 6), (10, 6, 7))
   deal = Deal { ..small_deal(), arrival }
   waits = List.filled(minute, Move.wait)
-  expect game_after(waits[1..], deal).need(:carp, 1, WhatIf {}) == :withheld(:time)
+  expect game_after(waits[1..], deal).need(:carp, 1, WhatIf {})
+    == :withheld(:time, 1, WhatIf { arrival: 10 })
   expect game_after(waits, deal).need(:carp, 1, WhatIf {}) == :needs("FOR", drops)
 }
 
 test "anyone is told that a word needs nothing, if that's so whatever the secrets are" {
   deal = Deal { ..small_deal(), allowance: 10 }
   expect game_after([:brush(0, 44)], deal).need(:carp, 0, WhatIf {}) == :needs("COME", 0)
-  expect game_after([:brush(0, 43)], deal).need(:carp, 0, WhatIf {}) == :withheld(:both)
+  expect game_after([:brush(0, 43)], deal).need(:carp, 0, WhatIf {})
+    == :withheld(:both, 0, WhatIf { heat: :hot, arrival: 10 })
 }

@@ -213,7 +213,7 @@ test "the rules are shown on arrival, and again for help" with scenarios {
     for line in ["wait", "hello", "brush"] { expect send("a", line).starts_with("Type join") }
     _ = send("a", "join")
     expect send("a", "help").contains("On your turn:")
-    for topic in ["reckoning", "start afternoon", "need 3 hot 12:09"] {
+    for topic in ["reckoning", "start afternoon", "need 3 hot 12:20"] {
       expect send("a", "help").contains(topic)
     }
 
@@ -884,17 +884,19 @@ test "a word that's a drop short needs 1 drop, and the reckoning agrees" with sc
   })
 }
 
-const how_to_ask = "Ask like this: need 2, or need 2 hot 12:09.\n"
+const how_to_ask = "Ask like this: need 2, or need 2 hot 12:20.\n"
 
 test "a question that makes no sense is told how to ask" with scenarios {
   with_server(() => {
     friends = gather(2)
     for friend in friends {
       for rest in [
-        "7", "zebra", "1 tepid", "1 12:09 hot", "1 hot 12:00", "1 hot 12:60", "1 hot 9",
+        "7", "zebra", "1 tepid", "1 12:09 hot", "7 hot 12:00", "1 hot 12:60", "1 hot 9",
       ] {
         expect send(friend.name, "need {rest}") == how_to_ask
       }
+
+      expect send(friend.name, "need 1 hot 12:00") == "Give a time later than 12:00.\n"
     }
 
     for minute in 0..6 { _ = send(friends[minute % 2].name, "brush 1") }
@@ -1030,7 +1032,7 @@ test "a time that has gone by is told so, and the example of how to ask still wo
       }
 
       for line in ["need 9 12:00", "need zebra", "need 1 hot 12:60"] {
-        expect send(friend.name, line) == "Ask like this: need 2, or need 2 hot 12:20.\n"
+        expect send(friend.name, line) == how_to_ask
       }
 
       expect send(friend.name, "need 2 hot 12:20") == needs(word, word.size + 44)

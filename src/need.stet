@@ -8,13 +8,20 @@ pub data WhatIf { heat: Heat? = none, arrival: Minute? = none }
 // The secrets that a number would give away.
 pub type Untold = heat | time | both
 
-pub type Answer = needs(word: Word, drops: Size) | withheld(Untold) | bad_question
+// `guess` is a what-if about the same stone that would get a number.
+pub type Answer =
+  | needs(word: Word, drops: Size)
+  | withheld(untold: Untold, stone: Size, guess: WhatIf)
+  | too_early(clock: Minute)
+  | bad_question
 
 // The fewest drops that, brushed in this minute, would leave a word whole for her.
 pub fn Game.need(self, asker: Player, stone: Size, what_if: WhatIf) -> Answer {
   // A question is good exactly if it's about a stone in the row, and any time is still to come.
-  claim (result is :bad_question)
-    == (stone >= @stones.size or (what_if.arrival is some(time) and time <= @minute))
+  claim (result is :bad_question) == (stone >= @stones.size)
+  claim (result is :too_early(_))
+    == (stone < @stones.size and what_if.arrival is some(time) and time <= @minute)
+  claim if result is :too_early(clock) { clock == @minute }
 
   // A number is the true sum since the stone was last seen dry, with whatever was left out taken as
   // it really is.
@@ -52,9 +59,26 @@ pub fn Game.need(self, asker: Player, stone: Size, what_if: WhatIf) -> Answer {
   }
 
   // It's never withheld from someone who has given or been told both the heat and the time.
-  claim if result is :withheld(_) {
+  claim if result is :withheld(_, _, _) {
     (what_if.heat is none and @stones[stone].known_to != asker)
       or (what_if.arrival is none and @lookout != asker and @arrival - @minute > 3)
+  }
+
+  // A guess keeps the stone and all that was given, and adds just what's said to be untold.
+  claim if result is :withheld(untold, about, guess) {
+    about == stone
+      and if untold is :time {
+        guess.heat == what_if.heat
+      } else {
+        what_if.heat is none and guess.heat == some(:hot)
+      }
+      and if untold is :heat {
+        guess.arrival == what_if.arrival
+      } else {
+        what_if.arrival is none
+          and guess.arrival is some(time)
+          and time == @stones.size + @order.size + 5
+      }
   }
 
   if stone >= @stones.size { return :bad_question }
@@ -90,7 +114,7 @@ fn replay(edit stand_in: Stone, at: Size, move: Move) {
 // can't rule out, and only tells a number that all of those agree on.
 fn work_out(view: View, moves: [Move], stone: Size, what_if: WhatIf) -> Answer {
   seen = view.stones[stone]
-  if what_if.arrival is some(time) and time <= view.minute { return :bad_question }
+  if what_if.arrival is some(time) and time <= view.minute { return :too_early(view.minute) }
 
   heats: List<Heat> = if (what_if.heat else seen.heat) is some(heat) { [heat] } else { Heat.all }
   (earliest, latest) = possible_arrivals(view, what_if)
@@ -104,7 +128,15 @@ fn work_out(view: View, moves: [Move], stone: Size, what_if: WhatIf) -> Answer {
   })
 
   if is_certain { return :needs(seen.word, drops) }
-  :withheld(if heats.size == 1 { :time } else if earliest == latest { :heat } else { :both })
+  if heats.size == 1 {
+    return :withheld(:time, stone, WhatIf { ..what_if, arrival: latest })
+  }
+
+  if earliest == latest {
+    return :withheld(:heat, stone, WhatIf { ..what_if, heat: :hot })
+  }
+
+  :withheld(:both, stone, WhatIf { heat: :hot, arrival: latest })
 }
 
 // The earliest and the latest that she could come, for all that the asker can tell.
@@ -157,6 +189,15 @@ spec fn moves_since_seen_dry(game: Game, stone: Size) -> [Move] {
 // Whether she comes between the two times that were announced at noon.
 pub spec fn comes_as_announced(game: Game) -> Bool {
   0 <= game.arrival - (game.stones.size + game.order.size) <= 5
+}
+
+// Whoever asks the guess that they were given, in the same minute, is told a number.
+pub proof fn a_guess_gets_a_number(game: Game, asker: Player, stone: Size, what_if: WhatIf) {
+  require comes_as_announced(game), not game.is_over()
+
+  claim if game.need(asker, stone, what_if) returns :withheld(_, about, guess) {
+    if game.need(asker, about, guess) returns answer { answer is :needs(_, _) }
+  }
 }
 
 // If a word is last brushed in the minute of a plain question, the reckoning agrees with the

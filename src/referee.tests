@@ -118,9 +118,14 @@ fn Referee.ask(edit self, player: Player, stone: Int?, heat: Str = "", time: Int
   for viewer in @turns { expect @circle.take_outbox(viewer).text == "" }
 
   at = stone else @begun
-  if at >= @stones.size or (time is some(minute) and not @minute < minute <= 59) {
-    expect reply == "Ask like this: need 2, or need 2 hot 12:09.\n"
+  if at >= @stones.size or (time is some(minute) and minute > 59) {
+    expect reply == "Ask like this: need 2, or need 2 hot 12:20.\n"
     @follow_advice(player, reply, @stones[1].word)
+    return none
+  }
+
+  if time is some(minute) and minute <= @minute {
+    expect reply == "Give a time later than 12:{@minute.zero_pad(2)}.\n"
     return none
   }
 
@@ -136,6 +141,12 @@ fn Referee.ask(edit self, player: Player, stone: Int?, heat: Str = "", time: Int
     expect reply.starts_with("You haven't been told ") and reply.count("\n") == 1
     expect reply.contains("its heat") == (rates.size > 1)
     expect reply.contains("her time") == (arrivals.size > 1)
+    guess = [
+      "need {at + 1}",
+      if rates.size > 1 { "hot" } else { heat },
+      if arrivals.size > 1 { @times[2].trim_suffix(".") } else { clock },
+    ]
+    expect reply.ends_with(". Guess, as in: {guess.filter(part => part != "").join(" ")}.\n")
     @follow_advice(player, reply, asked.word)
     return none
   }

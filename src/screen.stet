@@ -3,7 +3,7 @@
 import ./afternoon { Afternoon, miss_limit, stage_count }
 import ./command { Mistake }
 import ./deal { Minute, arrival_window }
-import ./game { Answer, Brushing, Reckoning, Refusal, StoneView, Untold, View }
+import ./game { Answer, Brushing, Reckoning, Refusal, StoneView, Untold, View, WhatIf }
 import ./player { Player }
 import ./verses { Verse }
 
@@ -28,7 +28,7 @@ pub const help = """
   To have the sum done for you, for free and in anyone's turn:
     need            the drops that the next word needs now (or: need plum)
     need 3 hot      the same for stone 3, if it were hot
-    need 3 12:09    or if she came at 12:09 (or both: need 3 hot 12:09). You
+    need 3 12:20    or if she came at 12:20 (or both: need 3 hot 12:20). You
                     have to guess any heat or time that only a partner knows
   At any time: look, help, quit. Between verses: start, start afternoon.
 
@@ -131,9 +131,19 @@ pub fn refusal(reason: Refusal, view: View) -> Text {
 pub fn answer(given: Answer) -> Text {
   match given {
     :needs(word, drops) => "{word} needs {drops.with_noun("drop", "drops")} now.\n"
-    :withheld(untold) => "You haven't been told {secret(untold)}. Guess, as in: need 2 hot 12:09.\n"
+    :withheld(untold, stone, guess) =>
+      "You haven't been told {secret(untold)}. Guess, as in: {question(stone, guess)}.\n"
+    :too_early(minute) => "Give a time later than {clock(minute)}.\n"
     :bad_question => "{Mistake.bad_need.advice}\n"
   }
+}
+
+// The line that a player would type to ask this.
+fn question(stone: Size, what_if: WhatIf) -> Text {
+  var line = "need {stone + 1}"
+  if what_if.heat is some(heat) { line.add(" {heat.name}") }
+  if what_if.arrival is some(time) { line.add(" {clock(time)}") }
+  line
 }
 
 table secret(untold: Untold) -> Str {
