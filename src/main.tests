@@ -228,12 +228,12 @@ data Friend { name: Text, title: Text, token: Token, opening: Text = "", noon: I
 // Starts a verse at the gate, and returns its players in the order that was announced.
 fn gather(count: Int) -> List<Friend> { deal(meet(count)) }
 
-fn meet(count: Int) -> List<Friend> {
+fn meet(count: Int, place: Str = "") -> List<Friend> {
   List.filled_by(count, i => {
     Friend {
       name: "client-{i}",
       title: Player.all[i].title,
-      token: token_in(send("client-{i}", "join")),
+      token: token_in(send("client-{i}", "join {place}")),
     }
   })
 }
@@ -1037,5 +1037,42 @@ test "a time that has gone by is told so, and the example of how to ask still wo
 
       expect send(friend.name, "need 2 hot 12:20") == needs(word, word.size + 44)
     }
+  })
+}
+
+const or_rejoin = "If one of those seats is yours, type rejoin and your token.\n"
+
+test "a cut-off player is told of rejoin, and once she has passed, to join their friends"
+    with scenarios {
+  with_server(() => {
+    stranger = token_in(send("stranger", "join pond"))
+    _ = send("stranger", "quit")
+    [heron, carp] = meet(2, "willow") else panic("not two")
+    _ = deal([heron, carp])
+    close(carp.name)
+    for name in ["new", heron.name] { _ = receive(name) }
+    expect send("new", "join willow")
+      == "They're in the middle of a verse there. Try another place, as in: join pond.\n{or_rejoin}"
+
+    var seen = ""
+    while not seen.contains("She reads") { seen = send(heron.name, "wait") }
+    for token in [carp.token, "ABCDEF234567", stranger] {
+      expect send("new", "rejoin {token}")
+        == "No seat is kept for that token. Join your friends' place, as in: join willow.\n"
+    }
+
+    expect not send("new", "join willow").contains("SHE IS HERE")
+    expect send("new", "look")
+      == "{seen.cut_text("Here: ").0}Here: Heron, Carp. Type start when you're ready.\n"
+  })
+}
+
+test "a fifth visitor is told of rejoin, too" with scenarios {
+  with_server(() => {
+    friends = meet(4, "willow")
+    if each(false, true) { _ = deal(friends) }
+    _ = receive("new")
+    expect send("new", "join willow")
+      == "Four are there already. Try another place, as in: join pond.\n{or_rejoin}"
   })
 }
