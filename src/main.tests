@@ -1076,3 +1076,56 @@ test "a fifth visitor is told of rejoin, too" with scenarios {
       == "Four are there already. Try another place, as in: join pond.\n{or_rejoin}"
   })
 }
+
+// What a player whose friends are at willow would type, on reading the last line of a refusal.
+fn line_advised(refusal: Str, token: Token) -> Text {
+  advice = (refusal.trim().lines().last() else panic("no advice")).lower_ascii()
+  if advice.contains("rejoin") { return "rejoin {token}" }
+  advice.cut_text("as in: ").1?.trim_suffix(".") else "join"
+}
+
+test "however a player is cut off, doing as they're told brings them back to their friends"
+    with scenarios {
+  (count, how, has_she_passed, tries_join) =
+    (each(2, 4), each("unnoticed", "drop", "doze"), each(false, true), each(false, true))
+  with_server(() => {
+    friends = deal(meet(count, "willow"))
+    (partner, player) = (friends[2 % count], friends[1])
+    _ = send(friends[0].name, "wait")
+    _ = receive(player.name)
+    if how == "drop" { close(player.name) }
+    if how == "doze" { _ = time_of_doze(player.name) }
+    if how == "unnoticed" { _ = send(player.name, "wait") }
+    for name in ["new", partner.name] { _ = receive(name) }
+    if has_she_passed {
+      expect send(partner.name, "brush {drops_at("12:00", partner.opening)}").contains("She reads")
+    }
+
+    var reply = send("new", if tries_join { "join willow" } else { "rejoin {player.token}" })
+    if not reply.starts_with("You are ") { reply = send("new", line_advised(reply, player.token)) }
+    expect reply.starts_with("You are {player.title}.\n") and reply.contains(partner.title)
+  })
+}
+
+test "the help warns of each way in which a seat is lost" with scenarios {
+  way = each("you quit", "between verses", "away when she passes", "nobody is left connected")
+  with_server(() => {
+    [a, b] = gather(2) else panic("not two")
+    match way {
+      "you quit" => _ = send(b.name, "quit")
+      "between verses" => {
+        _ = lose([a, b])
+        close(b.name)
+      }
+      "away when she passes" => {
+        close(b.name)
+        _ = receive(a.name)
+        _ = lose([a])
+      }
+      else => wait(11m)
+    }
+
+    expect rejoin("new", b.token) == no_seat
+    expect send("new", "help").cut_text("You lose your seat").1?.contains(way) == some(true)
+  })
+}
