@@ -70,6 +70,7 @@ None.
 - A place's name can be in any alphabet. Its case doesn't matter, but its accents do. One that isn't
   UTF-8 is refused.
 - Nobody can join a place that has four players or is in the middle of a verse, except by `rejoin`.
+  Both refusals tell of `rejoin`, whether or not a seat is being kept.
 - On joining, only that player is told a token of 12 letters and digits. It's new for each join, its
   case doesn't matter, and it works until the seat is given up. It never holds 0, 1, I or O.
 - If a player quits or is cut off, the others take over the turns, even if only one is left.
@@ -83,7 +84,8 @@ None.
   told nothing. The old one is closed. What it had yet to be sent doesn't go to the new one.
 - A seat is given up by `quit`, by a connection that ends between verses, and by being away when she
   passes. If nobody is left connected, the verse is dropped with all of its seats and any afternoon.
-- A `rejoin` with a wrong token, or with none, is refused, and the visitor stays connected.
+- A `rejoin` with a wrong token, or with none, is refused, and the visitor stays connected. The words are
+  the same for every token, so they give no place away. A seated player is told `You've joined already.`
 - A turn lasts at most `--turn-limit` seconds (1 to 86,400, or 300 if it's left out). The time runs
   from getting the brush, and afresh after each move. Nothing else restarts it, and it doesn't run
   between verses. When it runs out, that player dozes off and is cut off, even if they're the last.

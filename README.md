@@ -96,6 +96,7 @@ You're given a token when you join. If your connection drops during a verse, you
 the turns, and your seat and secrets are kept. Connect again and type `rejoin TOKEN`. That works
 even if the server hasn't noticed the drop, so keep the token to yourself. You lose the seat if you
 quit, if you hang up between verses, if you're away when she passes, or if nobody is left connected.
+Then `join` your friends' place again between verses, and `look` for any ending that you missed.
 
 You have five minutes for each move, or else you doze off and are cut off in the same way. To change
 that, start the server with `--turn-limit SECONDS`, from 1 to 86,400.

@@ -213,7 +213,13 @@ test "the rules are shown on arrival, and again for help" with scenarios {
     for line in ["wait", "hello", "brush"] { expect send("a", line).starts_with("Type join") }
     _ = send("a", "join")
     expect send("a", "help").contains("On your turn:")
-    for topic in ["reckoning", "start afternoon", "need 3 hot 12:20"] {
+    for topic in [
+      "reckoning",
+      "start afternoon",
+      "need 3 hot 12:20",
+      "look shows the last ending",
+      "the verse and the afternoon are lost",
+    ] {
       expect send("a", "help").contains(topic)
     }
 
@@ -263,7 +269,7 @@ fn rejoin(connection: Str, token: Str) -> Text {
   send(connection, "rejoin {token}")
 }
 
-const no_seat = "No seat is kept for that token. Type join to start afresh.\n"
+const no_seat = "No seat is kept for that token. Join your friends' place, as in: join willow.\n"
 
 test "the one who knows her time is cut off, and comes back knowing it" with scenarios {
   with_server(() => {
@@ -1057,8 +1063,7 @@ test "a cut-off player is told of rejoin, and once she has passed, to join their
     var seen = ""
     while not seen.contains("She reads") { seen = send(heron.name, "wait") }
     for token in [carp.token, "ABCDEF234567", stranger] {
-      expect send("new", "rejoin {token}")
-        == "No seat is kept for that token. Join your friends' place, as in: join willow.\n"
+      expect send("new", "rejoin {token}") == no_seat
     }
 
     expect not send("new", "join willow").contains("SHE IS HERE")
@@ -1093,9 +1098,12 @@ test "however a player is cut off, doing as they're told brings them back to the
     (partner, player) = (friends[2 % count], friends[1])
     _ = send(friends[0].name, "wait")
     _ = receive(player.name)
-    if how == "drop" { close(player.name) }
-    if how == "doze" { _ = time_of_doze(player.name) }
-    if how == "unnoticed" { _ = send(player.name, "wait") }
+    match how {
+      "drop" => close(player.name)
+      "doze" => _ = time_of_doze(player.name)
+      else => _ = send(player.name, "wait")  // The line goes dead after this.
+    }
+
     for name in ["new", partner.name] { _ = receive(name) }
     if has_she_passed {
       expect send(partner.name, "brush {drops_at("12:00", partner.opening)}").contains("She reads")
@@ -1103,7 +1111,11 @@ test "however a player is cut off, doing as they're told brings them back to the
 
     var reply = send("new", if tries_join { "join willow" } else { "rejoin {player.token}" })
     if not reply.starts_with("You are ") { reply = send("new", line_advised(reply, player.token)) }
-    expect reply.starts_with("You are {player.title}.\n") and reply.contains(partner.title)
+
+    // Where there's room, a join takes a new seat beside one that's still connected.
+    is_new_seat = count == 2 and how == "unnoticed" and has_she_passed and tries_join
+    expect reply.starts_with("You are {if is_new_seat { "Cricket" } else { player.title }}.\n")
+    expect reply.contains(partner.title) and not reply.contains("Waiting for a friend")
   })
 }
 

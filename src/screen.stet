@@ -33,15 +33,18 @@ pub const help = """
   At any time: look, help, quit. Between verses: start, start afternoon.
 
   Once she has passed, a reckoning tells everyone each stone's secret, and how
-  many drops its word had and needed.
+  many drops its word had and needed. Between verses, look shows the last ending.
   An afternoon is a run of five stages, each with less water to spare. A win
   scores the drops left and moves up a stage, and a loss is a miss. Type start
   for each next verse. The fifth win or the third miss ends it.
 
-  If your connection drops during a verse, your seat is kept. Connect again, and
-  type rejoin and the token that you were given when you joined.
+  If your connection drops during a verse, connect again, and type rejoin and the
+  token that you were given when you joined.
   Each turn has a time limit, of five minutes unless your host chose another.
   If it runs out, you doze and are disconnected, and can rejoin in the same way.
+  You lose your seat if you quit, if your connection ends between verses, if you
+  are away when she passes, or if nobody is left connected, as when you all doze.
+  When nobody is left connected, the verse and the afternoon are lost too.
 
 
   """

@@ -20,6 +20,9 @@ const title = "BEFORE THE FIRST WORD DRIES\n"
 const how_to_join =
   "Type join to meet at the gate, or agree on a place with friends: join willow.\n"
 
+const or_rejoin = "If one of those seats is yours, type rejoin and your token.\n"
+const no_seat = "No seat is kept for that token. Join your friends' place, as in: join willow.\n"
+
 pub fn handle_connection(edit connection: listener.Connection) {
   connection.send("{title}{screen.help}{how_to_join}")
   seat = find_seat(edit connection) else return
@@ -41,11 +44,11 @@ fn find_seat(edit connection: listener.Connection) -> Seat? {
 
     match heard {
       :join(place) => return park.join(place) catch refusal {
-        connection.send("{refusal.advice} Try another place, as in: join pond.\n")
+        connection.send("{refusal.advice} Try another place, as in: join pond.\n{or_rejoin}")
         continue
       }
       :rejoin(token) => return park.rejoin(token) catch _ {
-        connection.send("No seat is kept for that token. Type join to start afresh.\n")
+        connection.send(no_seat)
         continue
       }
       :quit => return none
