@@ -44,10 +44,25 @@ test "friends who agree on a word meet, however each of them types it" with scen
     ("caf\u{e9}", "cafe\u{301}"),
     ("柳\u{3000}", "柳"),
     ("", "Gate"),
+    ("Işık", "ışık"),
+    ("IŞIK", "ışık"),
+    ("İzmir", "izmir"),
+    ("İzmir", "IZMIR"),
+    ("I\u{307}zmir", "izmir"),
+    ("Straße", "STRASSE"),
+    ("RÍO", "río"),
   )
   with_server(() => {
     _ = send("a", "join {one}")
     expect send("b", "join {other}").contains("Here: Heron, Carp.")
+  })
+}
+
+test "words that differ by an accent are different places" with scenarios {
+  (one, other) = each(("río", "rio"), ("ışık", "isik"))
+  with_server(() => {
+    _ = send("a", "join {one}")
+    expect send("b", "join {other}").ends_with("Here: Heron. Waiting for a friend.\n")
   })
 }
 
