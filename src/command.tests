@@ -57,3 +57,40 @@ test "words that differ by a letter never lead to the same place" (
   places = letters.filter_map(letter => place_of(spell(before) + letter + spell(after)))
   expect Set.of(places).size == places.size
 }
+
+// The last two are İ as two characters, and what its lower case is by Unicode's default rules.
+const forms_of_i: [Str] = ["I", "İ", "ı", "i", "I\u{307}", "i\u{307}"]
+
+// An acute and a circumflex go above a letter, and a dot below and an ogonek go under it.
+const accents: [Str] = ["\u{301}", "\u{302}", "\u{323}", "\u{328}"]
+
+test "every form of I leads to the same place, in any word and under any accents" (
+  before: List<Size>,
+  marks: List<Size>,
+  after: List<Size>,
+) {
+  on_it = marks.map(pick => accents[pick % accents.size]).join("")
+  (start, end) = (spell(before).utf8_lossy(), spell(after).utf8_lossy())
+  place = place_of("{start}i{on_it}{end}")
+  expect place is not none and (place == place_of("{start}i{end}")) == marks.is_empty()
+  for form in forms_of_i {
+    word = "{start}{form}{on_it}{end}"
+    for typed in [word, unicode.nfc(word), unicode.nfd(word)] { expect place_of(typed) == place }
+  }
+}
+
+test "a dot still matters over any other letter, or over another accent" {
+  word = each("z", "iz", "j", "í", "iç")
+  expect place_of("{word}\u{307}") != place_of(word)
+}
+
+test "names that Unicode's default rules take as one lead to the same place" (picks: List<Size>) {
+  awkward = "Iiİıíịﬁßςǅᾳ\u{307}\u{301}\u{323}".char_list()
+  var word = "x"
+  for pick in picks { word.push_char(awkward[pick % awkward.size]) }
+  for other in [unicode.upper(word), unicode.lower(word), unicode.nfc(word), unicode.nfd(word)] {
+    if unicode.name_key(other) == unicode.name_key(word) {
+      expect place_of(other) == place_of(word)
+    }
+  }
+}
