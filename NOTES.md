@@ -67,8 +67,7 @@ None.
 - An afternoon can't be called off, except by everyone's leaving. A win with an empty bucket moves up a
   stage, and scores 0.
 - The park names the players. A bare `join` meets at the place called gate.
-- A place's name can be in any alphabet. Its case doesn't matter, but its accents do. One that isn't
-  UTF-8 is refused.
+- A place's name that isn't UTF-8 is refused.
 - Nobody can join a place that has four players or is in the middle of a verse, except by `rejoin`.
   Both refusals tell of `rejoin`, whether or not a seat is being kept.
 - On joining, only that player is told a token of 12 letters and digits. It's new for each join, its

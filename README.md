@@ -13,6 +13,10 @@ Each player connects with any line-by-line client, such as `nc 127.0.0.1 7000`, 
 A bare `join` meets at the gate, which is open to anyone. Someone determined can still hold it, by
 moving slowly or by coming back again and again, so use a word of your own.
 
+A place's name can be in any alphabet. Its case doesn't matter, and I, İ, ı and i count as one letter,
+however İ is typed. Other accents do matter. Other names that look alike may be different places, such as
+`o'hare` and `o’hare`, or a pasted word that holds an invisible mark.
+
     12:10   41 drops in the bucket
 
             ~ FAR OFF, FOOTSTEPS. THREE MINUTES. ~

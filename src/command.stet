@@ -36,7 +36,7 @@ pub fn parse(line: [u8]) -> Command fails Mistake {
   match words {
     ["JOIN"] => :join(default_place)
     ["JOIN", _] if line.utf8() is none => fail Mistake.bad_place
-    ["JOIN", place] => :join(unicode.name_key(place))
+    ["JOIN", place] => :join(place_key(place))
     ["REJOIN", ..] => :rejoin(words[1..].join(" "))
     ["START"] => :start(false)
     ["START", "AFTERNOON"] => :start(true)
@@ -59,6 +59,26 @@ pub fn parse(line: [u8]) -> Command fails Mistake {
 
 pub fn is_quit(line: [u8]) -> Bool {
   (parse(line) catch _ { return false }) is :quit
+}
+
+const dot_above: Char = '\u{307}'
+
+// Names with the same key are one place. Unicode's own key keeps ı apart from i, and turns İ into i
+// and a dot, so this makes both of those a plain i.
+fn place_key(name: Str) -> Text {
+  var key = "", is_over_i = false
+  for c in unicode.nfd(unicode.name_key(name)).replace("ı", "i").chars {
+    if is_over_i and c == dot_above { continue }
+    key.push_char(c)
+    is_over_i = c == 'i' or (is_over_i and is_sorted_before_dot(c))
+  }
+
+  unicode.nfc(key)
+}
+
+// Unicode puts some marks between a letter and its dot, such as those that go under the letter.
+fn is_sorted_before_dot(mark: Char) -> Bool {
+  unicode.nfd("{dot_above}{mark}") == "{mark}{dot_above}"
 }
 
 fn parse_drops(text: Str) -> Drops {
