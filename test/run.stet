@@ -1,7 +1,8 @@
 // Plays the built server over real sockets: 120 circles of two to four at once, each of which pools
 // its secrets and has to win a single verse and then a whole afternoon, using only what its players
 // were sent. Before each move, the player with the brush comes back on a new connection, and before
-// each word they ask the server to do the sum.
+// each word they ask the server to do the sum. Afterwards they look at the ending again. Each place
+// has a name of the greatest length, which its friends spell differently.
 //
 // It's run with the program's path in PROGRAM and a free port in PORT.
 import exec
@@ -43,7 +44,8 @@ fn play(port: net.Port, place: Int, player_count: Int) {
   var clients = List<net.Conn>(), tokens = List<Text>()
   for joined in 0..player_count {
     clients.push(net.connect("127.0.0.1", port))
-    clients[joined].add("join {place}\n".bytes)
+    letters = ["İ", "ı", "I", "i"][joined].repeat(508)
+    clients[joined].add("join {place.zero_pad(3)}{letters}\n".bytes)
     for client in clients {
       if words_after(read_screen(client), "type: rejoin ") is some([token]) { tokens.push(token) }
     }
@@ -101,6 +103,12 @@ fn win_verse(port: net.Port, edit clients: List<net.Conn>, tokens: [Text], start
     }
 
     if screen != screens[0] { panic("the endings differ: {screens}") }
+  }
+
+  for client in clients {
+    client.add("look\n".bytes)
+    again = read_screen(client)
+    if again != screens[0] { panic("the ending has changed: {again}") }
   }
 
   screens[0]
