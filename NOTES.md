@@ -1,7 +1,9 @@
 # Notes
 
 ## Open questions
-None.
+- **What should a player be told whose seat is gone, while their friends are in a verse?** `rejoin` says
+  to join their place, and `join` says to `rejoin` if a seat is theirs. Those are the ticket's words, and
+  neither says to wait until she has passed.
 
 ## Rules that must always hold
 1. Water never returns to the bucket. Every word and every hint is paid for from it, and nobody can

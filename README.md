@@ -158,19 +158,20 @@ The numbers are those of the rules in NOTES.md. A *circle* is the friends at one
     ends it, and no other verse does. Joining, leaving, dozing off and coming back don't change it, as
     long as someone stays connected.
 13. **Asking `need`** in a verse changes nothing in the game or the turn's time, and your partners are sent
-    nothing. Your answer depends only on your own view, and on the drops that were brushed on that stone in
-    each minute since it was last shown dry. **Those drops can still give a stone away:** a number may
-    tell whether a shadowed or wet stone was gone over, and with the paving, that can tell of its heat.
+    nothing. Your answer depends only on your own view, when that stone was last shown dry, and the drops
+    that were brushed on it in each minute since. **Those drops can give a stone away:** a number may tell
+    whether a shadowed or wet stone was gone over, and with the paving, that can tell of its heat.
 14. **A number from `need`** is the letters, plus the rate times the minutes left, less what would be on the
     stone, and is never below 0. It goes by any heat and time that you gave, and otherwise by the real
     ones. If you gave neither, and that word is last brushed in that minute, the reckoning's `needed` is
-    the same number. A well-formed question always gets a number if you give or know the heat, and give,
-    know or can hear her time. Just when else it gets one is only tested.
-15. **Water that has dried** isn't counted. Your answer doesn't depend on what was brushed on that stone
-    before it was last shown dry, and no water is counted on a stone that you see blank.
+    the same number. A question about a word of the verse always gets a number if you give or know the
+    heat, and give a time that's still to come, or give none and know or can hear hers. Just when else it
+    gets one is only tested.
+15. **Once a stone has been shown dry,** no answer depends on what was brushed on it before. No water is
+    counted on a stone that you see blank.
 16. **An ending** is kept just as everyone was sent it, doesn't change between verses, and is gone during
-    the next. Between verses, `look` sends you just that and who's there, and changes nothing else.
-    Coming back sends the same after your name. Your partners are sent nothing for either.
+    the next. Between verses, `look` sends you just that and who's there, and changes nothing else in the
+    circle. Coming back sends the same after your name. Your partners are sent nothing for either.
 17. **The guess that `need` suggests** keeps your stone and all that you gave, and adds just what it says
     you lack. Asked in the same minute, it gets a number. Wording it and reading it back are only tested.
 
@@ -197,8 +198,9 @@ These are only tested:
 - That a verse is dealt to just those who are there, and that a circle's two seeds are drawn
   separately. The one in seven is counted by a test, over every deal for two at each stage.
 - When a seat is kept or given up, and the order of turns after someone comes back. src/place.tests
-  checks those and the turn's time against a plain model.
+  checks those, the turn's time and which ending is shown against a plain model.
 - That once nobody is left connected, the verse, its seats, any ending and any afternoon are dropped.
+- Which names are one place, and the advice for a refused `join` or `rejoin`.
 - Making a token, telling it to just its owner, and finding its place.
 - That a line is taken as coming from the player who typed it, and that text reaches the right connection.
 - Shadows, joining, many players acting at once, and that the rest of the server doesn't panic.
