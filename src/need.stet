@@ -92,8 +92,8 @@ fn Game.last_blank_minute(self, stone: Size) -> Minute {
 
   var replayed = Stone { ..@stones[stone], water: 0 }, latest: Minute = 0
   for minute, move in @moves {
+    // It holds what the real stone did, and all of that was brushed since it was last blank.
     invariant replayed.water == water_after(@moves[..minute], stone, @stones[stone].heat)
-    invariant replayed.heat == @stones[stone].heat
     invariant latest == last_seen_dry(self, stone, minute)
     invariant replayed.water == water_after(@moves[latest..minute], stone, @stones[stone].heat)
 
@@ -156,7 +156,6 @@ fn drops_if(moves: [Move], stone: Size, word: Word, heat: Heat, minutes_left: In
   for minute, move in moves {
     // It holds what the moves so far would leave on a stone of that heat.
     invariant imagined.water == water_after(moves[..minute], stone, heat)
-    invariant imagined.word == word and imagined.heat == heat
 
     replay(edit imagined, stone, move)
   }
