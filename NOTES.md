@@ -1,10 +1,5 @@
 # Notes
 
-## Open questions
-- **What should a player be told whose seat is gone, while their friends are in a verse?** `rejoin` says
-  to join their place, and `join` says to `rejoin` if a seat is theirs. Those are the ticket's words, and
-  neither says to wait until she has passed.
-
 ## Rules that must always hold
 1. Water never returns to the bucket. Every word and every hint is paid for from it, and nobody can
    spend more than it holds.
@@ -12,8 +7,9 @@
 3. No word that I type reaches my partners, except for the letters that are still wet.
 4. Until she has passed, my secrets are mine: only I am told how hot my stones are, and only one of us
    is told when she will come. Nothing else that my partners are sent depends on those secrets, except:
-   - the bucket at noon, which tells a weighted total of the row's heats to within ten drops. That
-     can be enough to be certain of a stone. It says nothing of when she comes.
+   - the bucket, which everyone sees. At noon it tells a weighted total of the row's heats to within
+     ten drops, and nothing of when she comes. Whatever a player can work out from it is fair, even a
+     partner's heat.
    - how a stone looks once it's been brushed, which shows how fast it dries.
    - her footsteps in the last three minutes, and the silence before them.
    - what I choose to write and spend, and when I choose to move, go or come back.
@@ -29,67 +25,66 @@
     its last brushing had at least what it needed, and the drops add up.
 12. Every verse that she reads in an afternoon counts exactly once, as a win or a miss, whoever comes
     or goes. The score is exactly the drops left in its wins.
-13. Asking `need` changes nothing: no minute, drop, turn or turn's time. My partners hear nothing of it.
+13. Asking `need` or seeing an ending again changes nothing: no minute, drop, turn, turn's time or
+    score. My partners hear nothing of it.
 14. When I give `need` no heat or time and am told a number, it's just what the reckoning would call
     `needed`, if I brushed that word in this minute and never again.
 15. No answer from `need` depends on what was brushed on that stone before it was last shown dry.
-16. Seeing an ending again changes nothing, and my partners hear nothing of it.
-17. If I type the guess that `need` suggests, in the same minute, I'm told a number.
+16. If I type the guess that `need` suggests, in the same minute, I'm told a number.
 
 ## Other rules
+### The deal and the moves
 - A verse has four more words than there are players. Each stone is known to exactly one player, and
   every row has a stone of each heat.
 - She comes at one of six minutes, the earliest of which leaves each player a turn to spare.
-- The bucket holds what it takes to brush each word once, in the last minutes, plus the allowance for
-  each player and once more, rounded up to tens. That takes a drop for each letter, and each stone's
-  rate once for itself and once for each word after it. A single verse's allowance is 6 drops.
-- The bucket stands in plain sight. Everyone sees its level, and whatever a player can work out from
-  it is fair, even a partner's heat.
-- Words are begun in order, and one drop begins a word. A word that's been begun can be gone over.
+- The perfect play that a bucket allows for brushes each word once, in the last minutes. That takes a
+  drop for each letter, and each stone's rate once for itself and once for each word after it.
+- Words are begun in order, and one drop begins a word. Only a word that's been begun can be gone over.
   Everyone sees whose turn it is and which word is next, even if the last one dried at once.
-- A hint takes a turn, and gets a spare stone of its own. It's put in capitals, with single spaces,
-  which are free. It may only hold printable ASCII.
+- Each hint gets a spare stone of its own. It's put in capitals, with single spaces, which are free. It
+  may only hold printable ASCII.
 - Once the bucket is empty, the remaining minutes pass by themselves.
-- A shadow only hides a stone, and doesn't cool it. None hides a spare stone, or what she reads.
-- `need` tells a number exactly when it's the same for every heat and time that the asker can't rule out.
-  A heat is settled by giving it or being told it. So is her time, or else by her footsteps, and until
-  then it's any announced minute that's more than three away. So anyone can be told `0 drops`, if that
-  holds even for a hot stone and her latest time.
-- `need` doesn't work out a partner's heat from the bucket, or from how a stone has dried.
+- A shadow doesn't cool a stone. None hides a spare stone, or what she reads.
+
+### `need`
+- It tells a number exactly when that's the same for every heat and time that the asker can't rule out.
+  A heat is settled only by giving it or being told it. Her time is also settled by her footsteps, and
+  until then it's any announced minute that's more than three away. So anyone can be told `0 drops`, if
+  that holds even for a hot stone and her latest time.
 - A stone counts as shown dry for everyone, even a player who was away in that minute.
-- Between verses, `need` is well formed with any word or number, and any time from 12:00 to 12:59. Any
-  other form is told how to ask. A visitor who hasn't joined is told how to join, as for `wait`.
-- After every verdict, everyone who's connected gets the same reckoning. It names players who have
-  left, and never shows what a hint said. Its last line isn't wrapped, though it's over 80 columns.
-- An afternoon's standing is shown in each opening, after each reckoning, to whoever joins or comes
-  back, and by `look` between verses. Where an ending is shown again, it's only in that. The others
-  aren't shown it again when someone comes or goes.
+- Between verses, it's well formed with any word or number, and any time from 12:00 to 12:59. Any other
+  form is told how to ask.
+
+### Endings and afternoons
+- Everyone who's connected gets the same reckoning. It names players who have left, and never shows what
+  a hint said.
+- An afternoon's standing is shown in each opening, after each reckoning, and to whoever joins or comes
+  back. Where an ending is shown again, it's only in that. The others aren't shown it again when someone
+  comes or goes.
 - During any verse, `start afternoon` is refused as `start` is. Between an afternoon's verses it's told
   that one is under way, even if that player is alone. A refused one begins nothing.
 - An afternoon can't be called off, except by everyone's leaving. A win with an empty bucket moves up a
   stage, and scores 0.
-- The park names the players. A bare `join` meets at the place called gate.
+
+### Seats and connections
+- A visitor who hasn't joined is told how to join for any line but `join`, `rejoin` and `quit`.
 - A place's name that isn't UTF-8 is refused.
 - Nobody can join a place that has four players or is in the middle of a verse, except by `rejoin`.
   Both refusals tell of `rejoin`, whether or not a seat is being kept.
-- On joining, only that player is told a token of 12 letters and digits. It's new for each join, its
-  case doesn't matter, and it works until the seat is given up. It never holds 0, 1, I or O.
+- The park gives a player the first name that's free, of Heron, Carp, Cricket and Sparrow.
+- A token is 12 letters and digits, never 0, 1, I or O, and only its owner is told it. It's new for each
+  join, and its case doesn't matter.
 - If a player quits or is cut off, the others take over the turns, even if only one is left.
-- A connection that ends during a verse without `quit` is cut off, and its seat and secrets are kept.
-- Whoever comes back during a verse is told their name, the two times that were announced at noon, any
-  afternoon's standing, and the paving. Whoever has the brush keeps it, and turns go on in the order
-  announced at noon, skipping anyone who's away.
-- Coming back is free and unlimited, even though friends could signal by it, hand the brush on, or
-  keep a verse at one minute. Friends who want to cheat could simply speak.
+- Whoever comes back during a verse is told their name, the two times that were announced at noon, and
+  the paving. Turns go on in the order announced at noon, skipping anyone who's away.
+- There's no limit on how often a player can come back.
 - If the seat is still connected, the new connection takes it over as it stands, and the partners are
   told nothing. The old one is closed. What it had yet to be sent doesn't go to the new one.
-- A seat is given up by `quit`, by a connection that ends between verses, and by being away when she
-  passes. If nobody is left connected, the verse is dropped with all of its seats and any afternoon.
+- If nobody is left connected, the verse is dropped.
 - A `rejoin` with a wrong token, or with none, is refused, and the visitor stays connected. The words are
-  the same for every token, so they give no place away. A seated player is told `You've joined already.`
-- A turn lasts at most `--turn-limit` seconds (1 to 86,400, or 300 if it's left out). The time runs
-  from getting the brush, and afresh after each move. Nothing else restarts it, and it doesn't run
-  between verses. When it runs out, that player dozes off and is cut off, even if they're the last.
+  the same for every token, so they give no place away. A seated player can't `join` or `rejoin`.
+- A turn's time runs from getting the brush, and afresh after each move. Nothing else restarts it, and it
+  doesn't run between verses. Even the last player can doze off.
 - A visitor who hasn't joined is disconnected after 10 silent minutes, and so is anyone who sends a
   line of over 1,024 bytes or falls more than 64 KB behind.
 - Games are kept in memory, and end when the server stops.

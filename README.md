@@ -100,7 +100,9 @@ You're given a token when you join. If your connection drops during a verse, you
 the turns, and your seat and secrets are kept. Connect again and type `rejoin TOKEN`. That works
 even if the server hasn't noticed the drop, so keep the token to yourself. You lose the seat if you
 quit, if you hang up between verses, if you're away when she passes, or if nobody is left connected.
-Then `join` your friends' place again between verses, and `look` for any ending that you missed.
+
+Try `rejoin` first, since `join` may seat you beside your own dead connection. If your seat is gone, wait
+until she has passed, and then `join` your friends' place. `look` shows any ending that you missed.
 
 You have five minutes for each move, or else you doze off and are cut off in the same way. To change
 that, start the server with `--turn-limit SECONDS`, from 1 to 86,400.
@@ -161,6 +163,10 @@ The numbers are those of the rules in NOTES.md. A *circle* is the friends at one
     nothing. Your answer depends only on your own view, when that stone was last shown dry, and the drops
     that were brushed on it in each minute since. **Those drops can give a stone away:** a number may tell
     whether a shadowed or wet stone was gone over, and with the paving, that can tell of its heat.
+
+    **An ending** is kept just as everyone was sent it, doesn't change between verses, and is gone during
+    the next. Between verses, `look` sends you just that and who's there, and changes nothing else in the
+    circle. Coming back sends the same after your name. Your partners are sent nothing for either.
 14. **A number from `need`** is the letters, plus the rate times the minutes left, less what would be on the
     stone, and is never below 0. It goes by any heat and time that you gave, and otherwise by the real
     ones. If you gave neither, and that word is last brushed in that minute, the reckoning's `needed` is
@@ -169,10 +175,7 @@ The numbers are those of the rules in NOTES.md. A *circle* is the friends at one
     gets one is only tested.
 15. **Once a stone has been shown dry,** no answer depends on what was brushed on it before. No water is
     counted on a stone that you see blank.
-16. **An ending** is kept just as everyone was sent it, doesn't change between verses, and is gone during
-    the next. Between verses, `look` sends you just that and who's there, and changes nothing else in the
-    circle. Coming back sends the same after your name. Your partners are sent nothing for either.
-17. **The guess that `need` suggests** keeps your stone and all that you gave, and adds just what it says
+16. **The guess that `need` suggests** keeps your stone and all that you gave, and adds just what it says
     you lack. Asked in the same minute, it gets a number. Wording it and reading it back are only tested.
 
 ### Where the proofs stop
