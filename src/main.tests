@@ -6,13 +6,16 @@ import server/scenarios {
 import ./player { Player }
 import ./token { Token }
 
-fn with_server(scenario: fn()) {
-  scenarios.run(main, settings: ["--listen", "127.0.0.1:8090"], scenario)
+// `turn_limit` is in seconds. Without one, the server goes by its default.
+fn with_server(turn_limit: Int? = none, scenario: fn()) {
+  var settings: List<Text> = ["--listen", "127.0.0.1:8090"]
+  if turn_limit is some(seconds) { settings += ["--turn-limit", "{seconds}"] }
+  scenarios.run(main, settings: settings, scenario)
 }
 
-// Sends a line on the named connection, and returns what arrives within a second.
-fn send(connection: Str, line: Str) -> Text {
-  write_bytes(connection, "{line}\n", 1s).bytes().utf8_lossy()
+// Sends a line on the named connection, and returns what arrives within `patience`.
+fn send(connection: Str, line: Str, patience: Duration = 1s) -> Text {
+  write_bytes(connection, "{line}\n", patience).bytes().utf8_lossy()
 }
 
 fn receive(connection: Str) -> Text { write_bytes(connection, "", 1s).bytes().utf8_lossy() }
@@ -126,16 +129,6 @@ test "a shutdown says goodbye, and doesn't wait for a player" with scenarios {
   })
 }
 
-// Seats "a" and "b" and starts a verse. Returns whose turn it is, and then the partner.
-fn start_verse() -> (Text, Text) {
-  _ = send("a", "join")
-  _ = send("b", "join")
-  _ = receive("a")
-  has_a_the_brush = send("a", "start").contains("Your turn")
-  expect receive("b").contains("Your turn") != has_a_the_brush
-  if has_a_the_brush { ("a", "b") } else { ("b", "a") }
-}
-
 test "each new circle has luck of its own, both in what's shared and in its secrets"
     with scenarios {
   with_server(() => {
@@ -154,7 +147,7 @@ test "each new circle has luck of its own, both in what's shared and in its secr
 
 test "a hint reaches the partner three letters short" with scenarios {
   with_server(() => {
-    (writer, partner) = start_verse()
+    [writer, partner] = gather(2).map(friend => friend.name) else panic("not two")
     _ = send(writer, "write zzzzzzzzzz")
     expect receive(partner).count("Z") == 7
     expect send("c", "join").contains("They're in the middle of a verse there.")
@@ -165,7 +158,7 @@ test "nothing that's typed reaches another player as it was typed" with scenario
   with_server(() => {
     for name in ["stranger", "visitor"] { _ = receive(name) }
     _ = send("stranger", "join pond")
-    (mover, partner) = start_verse()
+    [mover, partner] = gather(2).map(friend => friend.name) else panic("not two")
     for line in [
       "zqz",
       "rejoin zqz",
@@ -200,7 +193,7 @@ test "of two who start at once, only one deals a verse" with scenarios {
 
 test "players who all move at once see the same minutes, and nobody moves twice" with scenarios {
   with_server(() => {
-    (first, second) = start_verse()
+    [first, second] = gather(2).map(friend => friend.name) else panic("not two")
     replies = simulate(only: [], () => tasks.map([first, second], name => send(name, "wait")))
     has_second_moved = not replies[1].contains("Not yet")
     for reply in replies {
@@ -212,7 +205,7 @@ test "players who all move at once see the same minutes, and nobody moves twice"
 
 test "a place is free again once everyone has dropped out of its verse" with scenarios {
   with_server(() => {
-    (first, second) = start_verse()
+    [first, second] = gather(2).map(friend => friend.name) else panic("not two")
     close(first)
     expect receive(second).contains("is cut off.\nYour turn")
     close(second)
@@ -267,6 +260,7 @@ fn deal(take friends: List<Friend>, line: Str = "start") -> List<Friend> {
     friend.opening = if i == 0 { send(friend.name, line) } else { receive(friend.name) }
   }
 
+  expect friends.count(friend => friend.opening.contains("Your turn")) == 1
   order = line_with("Turns go", friends[0].opening)
   friends.sorted_by(friend => order.find_bytes(friend.title) else panic("no turn"))
 }
@@ -430,20 +424,7 @@ test "of three who come back at once with one token, just one keeps the seat" wi
   })
 }
 
-fn with_turn_limit(seconds: Int, scenario: fn()) {
-  scenarios.run(
-    main,
-    settings: ["--listen", "127.0.0.1:8090", "--turn-limit", "{seconds}"],
-    scenario,
-  )
-}
-
 const dozed = "You doze off on a bench.\n"
-
-// Like `send`, but it only waits a tenth of a second.
-fn send_briefly(connection: Str, line: Str) -> Text {
-  write_bytes(connection, "{line}\n", 100ms).bytes().utf8_lossy()
-}
 
 // Listens until the connection is told that it has dozed off and is closed, and returns when.
 fn time_of_doze(connection: Str) -> Int {
@@ -457,11 +438,11 @@ fn is_about(elapsed_ms: Int, expected: Duration) -> Bool { 0 <= elapsed_ms - exp
 
 test "looking and being refused don't keep the brush, and the last to doze frees the place"
     with scenarios {
-  with_turn_limit(2, () => {
+  with_server(turn_limit: 2, () => {
     [a, b] = gather(2) else panic("not two")
     var seen = ""
     for i in 0..30 {
-      seen = send_briefly(a.name, ["look", "brush 999", "help"][i % 3])
+      seen = send(a.name, ["look", "brush 999", "help"][i % 3], patience: 100ms)
       if seen.ends_with(dozed) { break }
     }
 
@@ -476,7 +457,7 @@ test "looking and being refused don't keep the brush, and the last to doze frees
 }
 
 test "the time doesn't run between verses, and starts afresh with each move" with scenarios {
-  with_turn_limit(2, () => {
+  with_server(turn_limit: 2, () => {
     for name in ["a", "b"] { _ = send(name, "join") }
     wait(3s)
     turns = if send("a", "start").contains("Your turn") { ["a", "b"] } else { ["b", "a"] }
@@ -511,7 +492,7 @@ test "a turn lasts five minutes, and whoever dozes off can come back" with scena
 }
 
 test "nothing but a move or a new holder restarts the time" with scenarios {
-  with_turn_limit(10, () => {
+  with_server(turn_limit: 10, () => {
     [a, b, c] = gather(3) else panic("not three")
     wait(3s)
     _ = send(b.name, "quit")
@@ -524,7 +505,7 @@ test "nothing but a move or a new holder restarts the time" with scenarios {
 }
 
 test "a player who stops reading dozes off on time" with scenarios {
-  with_turn_limit(2, () => {
+  with_server(turn_limit: 2, () => {
     [a, b] = gather(2) else panic("not two")
     _ = write_bytes(a.name, "help\n".repeat(500), 0s)
     news = write_bytes(b.name, "", 10s).bytes().utf8_lossy()
@@ -534,7 +515,7 @@ test "a player who stops reading dozes off on time" with scenarios {
 }
 
 test "each place keeps its own time" with scenarios {
-  with_turn_limit(10, () => {
+  with_server(turn_limit: 10, () => {
     var holders = List<(Text, Int)>()
     for place in 0..3 {
       for name in ["a", "b"] { _ = send("{name}{place}", "join {place}") }
@@ -557,7 +538,7 @@ test "a turn limit is a whole number of seconds, from 1 to 86,400" with scenario
   })
 
   for limit in [1, 86_400] {
-    with_turn_limit(limit, () => { expect send("a", "help").contains("time limit") })
+    with_server(turn_limit: limit, () => { expect send("a", "help").contains("time limit") })
   }
 }
 
@@ -942,12 +923,12 @@ test "without a verse, need is answered as wait is" with scenarios {
 }
 
 test "asking doesn't keep the brush" with scenarios {
-  with_turn_limit(2, () => {
+  with_server(turn_limit: 2, () => {
     [a, b] = gather(2) else panic("not two")
     word = words_after("The verse: ", a.opening)[0]
     for i in 0..4 {
       wait(Duration.from_ms(max(a.noon + 250 + 500 * i - checkpoint().at, 0)))
-      expect send_briefly(a.name, "need 1 hot 12:10") == needs(word, word.size + 40)
+      expect send(a.name, "need 1 hot 12:10", patience: 100ms) == needs(word, word.size + 40)
     }
 
     expect is_about(time_of_doze(a.name) - a.noon, 2s)
