@@ -3,6 +3,10 @@ import tasks
 import server/scenarios {
   checkpoint, close, run_command, send_sigterm, wait, write_bytes, write_bytes_until,
 }
+import /test/reading {
+  KnownStone, Secrets, drops_at, heats_in, lines_after, pool_secrets, tells_her_time, token_in,
+  token_offer, turns_in, verse_in,
+}
 import ./player { Player }
 import ./token { Token }
 
@@ -19,12 +23,6 @@ fn send(connection: Str, line: Str, patience: Duration = 1s) -> Text {
 }
 
 fn receive(connection: Str) -> Text { write_bytes(connection, "", 1s).bytes().utf8_lossy() }
-
-const token_offer = "If you're cut off, connect again and type: rejoin "
-
-fn token_in(welcome: Str) -> Text {
-  (welcome.cut_text(token_offer).1 else panic("no token in: {welcome}")).cut('\n').0
-}
 
 test "friends meet at a place, and don't see those at another" with scenarios {
   with_server(() => {
@@ -261,16 +259,8 @@ fn deal(take friends: List<Friend>, line: Str = "start") -> List<Friend> {
   }
 
   expect friends.count(friend => friend.opening.contains("Your turn")) == 1
-  order = line_with("Turns go", friends[0].opening)
-  friends.sorted_by(friend => order.find_bytes(friend.title) else panic("no turn"))
-}
-
-fn line_with(label: Str, screen: Str) -> Text {
-  screen.lines().first_where(line => line.contains(label)) else panic("no '{label}' in: {screen}")
-}
-
-fn drops_at(time: Str, screen: Str) -> Int {
-  line_with("{time}   ", screen).words().list()[1].to_int() else panic("no bucket")
+  order = turns_in(friends[0].opening)
+  friends.sorted_by(friend => order.find(friend.title) else panic("no turn"))
 }
 
 fn rejoin(connection: Str, token: Str) -> Text {
@@ -283,7 +273,7 @@ const no_seat = "No seat is kept for that token. Join your friends' place, as in
 test "the one who knows her time is cut off, and comes back knowing it" with scenarios {
   with_server(() => {
     friends = gather(2)
-    [lookout] = friends.filter(friend => friend.opening.contains("Only you know")) else panic("who")
+    [lookout] = friends.filter(friend => tells_her_time(friend.opening)) else panic("who")
     [partner] = friends.filter(friend => friend != lookout) else panic("who")
     close(lookout.name)
     expect receive(partner.name).starts_with("{lookout.title} is cut off.\nYour turn")
@@ -292,8 +282,8 @@ test "the one who knows her time is cut off, and comes back knowing it" with sce
     seen = rejoin("new", lookout.token.lower_ascii())
     expect seen.starts_with("You are {lookout.title}.\nShe will pass between 12:08 and 12:13.")
     expect drops_at("12:01", seen) == drops_at("12:00", lookout.opening)
-    expect line_with("heat  ", seen) == line_with("heat  ", lookout.opening)
-    expect seen.contains(line_with("Only you know", lookout.opening).cut(',').0)
+    expect heats_in(seen) == heats_in(lookout.opening)
+    expect pool_secrets([seen, partner.opening]) == secrets_of([lookout, partner])
     expect seen.ends_with(send("new", "look"))
       and seen.ends_with("{partner.title} has the brush.\n")
     expect receive(partner.name) == "{lookout.title} is back.\n"
@@ -316,12 +306,12 @@ test "whoever comes back sees only what's still wet, and has their old place in 
     seen = rejoin("new", b.token)
     expect seen.contains("between 12:10 and 12:15.")
     expect drops_at("12:02", seen) == drops_at("12:00", b.opening) - 10
-    hint = line_with("spare stone", seen)
+    [hint] = lines_after("On ", seen) else panic("not just one hint")
     expect seen.count("spare stone") == 1
     expect hint.cut(':').1.map(letters => letters.size - letters.count(" ")) == some(4)
     for friend in [a, c] {
       expect receive(friend.name).ends_with("{b.title} is back.\n")
-      expect line_with("spare stone", send(friend.name, "look")) == hint
+      expect lines_after("On ", send(friend.name, "look")) == [hint]
     }
 
     expect seen.ends_with("{a.title} has the brush.\n")
@@ -542,48 +532,30 @@ test "a turn limit is a whole number of seconds, from 1 to 86,400" with scenario
   }
 }
 
-data KnownStone { word: Text, heat: Text, rate: Int, knower: Text }
+fn secrets_of(friends: [Friend]) -> Secrets { pool_secrets(friends.map(friend => friend.opening)) }
 
-// What the players know between them at noon.
-data Secrets { stones: List<KnownStone>, lookout: Text, arrival: Int }
-
-fn words_after(label: Str, screen: Str) -> List<Text> {
-  line_with(label, screen).trim_prefix(label).words().map(word => "{word}")
-}
-
-fn pool_secrets(friends: [Friend]) -> Secrets {
-  var stones = List<KnownStone>()
-  for i, word in words_after("The verse: ", friends[0].opening) {
-    [knower] = friends.filter(friend => words_after("heat  ", friend.opening)[i] != "?")
-      else panic("a stone isn't known just once")
-    heat = words_after("heat  ", knower.opening)[i]
-    rate = if heat == "cool" { 1 } else if heat == "warm" { 2 } else { 4 }
-    stones.push(KnownStone { word, heat, rate, knower: knower.title })
-  }
-
-  [lookout] = friends.filter(friend => friend.opening.contains("Only you know")) else panic("who")
-  time = words_after("Only you know that she comes at 12:", lookout.opening)[0].trim_suffix(",")
-  Secrets { stones, lookout: lookout.title, arrival: time.to_int() else panic("no time") }
+fn rate_of(stone: KnownStone) -> Int {
+  if stone.heat == "cool" { 1 } else if stone.heat == "warm" { 2 } else { 4 }
 }
 
 // The drops that a dry stone needs at `minute`.
-fn Secrets.need(self, stone: Int, minute: Int) -> Int {
-  @stones[stone].word.size + @stones[stone].rate * (@arrival - minute)
-}
-
-// The reckoning's line for a stone.
-fn Secrets.line(self, stone: Int, outcome: Str) -> Text {
-  known = @stones[stone]
-  "{stone + 1} {known.word}, {known.heat}, known to {known.knower}: {outcome}.\n"
+fn drops_needed(secrets: Secrets, stone: Int, minute: Int) -> Int {
+  secrets.stones[stone].word.size + rate_of(secrets.stones[stone]) * (secrets.arrival - minute)
 }
 
 // The reckoning of a verse in which no word but the first was brushed.
-fn Secrets.reckoning(self, first_outcome: Str, bucket: Int, on_words: Int, on_hints: Int) -> Text {
-  List
-      .filled_by(@stones.size, i => @line(i, if i == 0 { first_outcome } else { "never brushed" }))
-      .join("")
-    + "{@lookout} knew her time. Of {bucket} drops, {on_words} went on words, {on_hints} on hints, "
-    + "and {bucket - on_words - on_hints} stayed in the bucket.\n"
+fn reckoning_for(friends: [Friend], first_outcome: Str, on_words: Int, on_hints: Int) -> Text {
+  secrets = secrets_of(friends)
+  bucket = drops_at("12:00", friends[0].opening)
+  var text = ""
+  for i, stone in secrets.stones {
+    text.add("{i + 1} {stone.word}, {stone.heat}, known to {friends[stone.knower].title}: ")
+    text.add("{if i == 0 { first_outcome } else { "never brushed" }}.\n")
+  }
+
+  text
+    + "{friends[secrets.lookout].title} knew her time. Of {bucket} drops, {on_words} went on words, "
+    + "{on_hints} on hints, and {bucket - on_words - on_hints} stayed in the bucket.\n"
 }
 
 // Types the lines in turn from noon, and then waits until she has passed. Returns what each player
@@ -606,10 +578,10 @@ test "the reckoning tells both players every secret, and what the first word nee
     with scenarios {
   with_server(() => {
     friends = gather(2)
-    secrets = pool_secrets(friends)
-    bucket = drops_at("12:00", friends[0].opening)
+    secrets = secrets_of(friends)
     [one, other] = play_out(friends, ["brush 1"]) else panic("not two")
-    reckoning = secrets.reckoning("1 drop at 12:00, needed {secrets.need(0, 0)}", bucket, 1, 0)
+    reckoning =
+      reckoning_for(friends, "1 drop at 12:00, needed {drops_needed(secrets, 0, 0)}", 1, 0)
     expect one.ends_with("\n\n{reckoning}\nHere: Heron, Carp. Type start when you're ready.\n")
     expect one == other and not one.contains("Afternoon")
   })
@@ -618,11 +590,10 @@ test "the reckoning tells both players every secret, and what the first word nee
 test "the reckoning counts the water already on a stone, and doesn't show a hint" with scenarios {
   with_server(() => {
     friends = gather(2)
-    secrets = pool_secrets(friends)
-    bucket = drops_at("12:00", friends[0].opening)
-    outcome = "5 drops at 12:01, needed {max(secrets.need(0, 0) - 20, 0)}"
+    secrets = secrets_of(friends)
+    outcome = "5 drops at 12:01, needed {max(drops_needed(secrets, 0, 0) - 20, 0)}"
     for ending in play_out(friends, ["brush 20", "brush 1 5", "write THIRD IS HOT"]) {
-      expect ending.contains("\n\n{secrets.reckoning(outcome, bucket, 25, 10)}")
+      expect ending.contains("\n\n{reckoning_for(friends, outcome, 25, 10)}")
       expect not ending.contains("THIRD") and not ending.contains("spare stone")
     }
   })
@@ -630,9 +601,9 @@ test "the reckoning counts the water already on a stone, and doesn't show a hint
 
 // The lines of a perfect game, and the drops that it leaves.
 fn perfect_play(friends: [Friend]) -> (List<Text>, Int) {
-  secrets = pool_secrets(friends)
+  secrets = secrets_of(friends)
   waits = secrets.arrival - secrets.stones.size
-  needs = List.filled_by(secrets.stones.size, i => secrets.need(i, waits + i))
+  needs = List.filled_by(secrets.stones.size, i => drops_needed(secrets, i, waits + i))
   lines = List.filled_by(secrets.arrival, i => if i < waits {
     "wait"
   } else {
@@ -675,7 +646,7 @@ test "five perfect verses win an afternoon, and the next is a single verse" with
     for wins, least in [30, 24, 18, 12, 6] {
       friends = deal(friends, if wins == 0 { "start afternoon" } else { "start" })
       for friend in friends { expect friend.opening.contains(standing(wins + 1, 0, score)) }
-      expect verses.add(line_with("The verse: ", friends[0].opening))
+      expect verses.add(verse_in(friends[0].opening).join(" "))
 
       (ending, spare) = win(friends)
       expect least <= spare <= least + 9
@@ -723,7 +694,7 @@ test "an afternoon goes on as friends join, are cut off and quit" with scenarios
     for friend in two { expect receive(friend.name) == "" }
 
     three = deal(two + [Friend { name: "third", title: "Cricket", token: token_in(welcome) }])
-    expect pool_secrets(three).stones.size == 7 and 32 <= perfect_play(three).1 <= 41
+    expect secrets_of(three).stones.size == 7 and 32 <= perfect_play(three).1 <= 41
     close(three[0].name)
     expect rejoin("new", three[0].token).contains(standing(2, 0, score))
 
@@ -794,11 +765,11 @@ test "a verse counts once if its last move meets a hang-up, a quit and a return"
 
 // The one who knows her time, and then the others.
 fn lookout_first(friends: [Friend]) -> List<Friend> {
-  friends.sorted_by(friend => not friend.opening.contains("Only you know"))
+  friends.sorted_by(friend => not tells_her_time(friend.opening))
 }
 
-fn Secrets.stone_known_to(self, friend: Friend) -> Size {
-  @stones.find_where(stone => stone.knower == friend.title) else panic("no stone is theirs")
+fn first_stone_known_to(friend: Friend) -> Size {
+  heats_in(friend.opening).find_where(heat => heat != "?") else panic("no stone is theirs")
 }
 
 fn needs(word: Str, drops: Int) -> Text { "{word} needs {drops} drops now.\n" }
@@ -806,13 +777,13 @@ fn needs(word: Str, drops: Int) -> Text { "{word} needs {drops} drops now.\n" }
 test "the lookout is told what their own stone needs, and nothing changes" with scenarios {
   with_server(() => {
     friends = deal(meet(2), each("start", "start afternoon"))
-    secrets = pool_secrets(friends)
+    secrets = secrets_of(friends)
     [lookout, partner] = lookout_first(friends) else panic("not two")
-    at = secrets.stone_known_to(lookout)
+    at = first_stone_known_to(lookout)
     word = secrets.stones[at].word
     looks = friends.map(friend => send(friend.name, "look"))
     for name in ["{at + 1}", word.lower_ascii()] {
-      expect send(lookout.name, "need {name}") == needs(word, secrets.need(at, 0))
+      expect send(lookout.name, "need {name}") == needs(word, drops_needed(secrets, at, 0))
     }
 
     expect receive(partner.name) == ""
@@ -823,7 +794,7 @@ test "the lookout is told what their own stone needs, and nothing changes" with 
 test "anyone can ask what if, about any word, and the water on it is counted" with scenarios {
   with_server(() => {
     friends = gather(2)
-    [first, _, _, _, _, last] = words_after("The verse: ", friends[0].opening) else panic("not six")
+    [first, _, _, _, _, last] = verse_in(friends[0].opening) else panic("not six")
     for friend in friends {
       expect send(friend.name, "need 1 hot 12:10") == needs(first, first.size + 40)
       expect send(friend.name, "need 1 cool 12:01") == needs(first, first.size + 1)
@@ -844,11 +815,11 @@ test "each player's own secret is taken as it really is, and a partner's has to 
     with scenarios {
   with_server(() => {
     friends = gather(2)
-    secrets = pool_secrets(friends)
+    secrets = secrets_of(friends)
     [lookout, partner] = lookout_first(friends) else panic("not two")
-    stone = secrets.stones[secrets.stone_known_to(partner)]
+    stone = secrets.stones[first_stone_known_to(partner)]
     word = stone.word
-    expect send(partner.name, "need {word} 12:10") == needs(word, word.size + stone.rate * 10)
+    expect send(partner.name, "need {word} 12:10") == needs(word, word.size + rate_of(stone) * 10)
     expect send(lookout.name, "need {word} warm") == needs(word, word.size + 2 * secrets.arrival)
     expect send(partner.name, "need {word} warm").starts_with("You haven't been told her time.")
     expect send(lookout.name, "need {word} 12:10").starts_with("You haven't been told its heat.")
@@ -863,16 +834,16 @@ fn pass_turn(holder: Friend, next: Friend) {
 test "a word that's a drop short needs 1 drop, and the reckoning agrees" with scenarios {
   with_server(() => {
     var friends = gather(2)
-    while pool_secrets(friends).stone_known_to(lookout_first(friends)[0]) != 0 {
+    while first_stone_known_to(lookout_first(friends)[0]) != 0 {
       _ = lose(friends)
       friends = deal(friends)
     }
 
-    secrets = pool_secrets(friends)
+    secrets = secrets_of(friends)
     word = secrets.stones[0].word
     [lookout, partner] = lookout_first(friends) else panic("not two")
     if friends[0] == partner { pass_turn(partner, lookout) }
-    drops = secrets.need(0, if friends[0] == partner { 1 } else { 0 })
+    drops = drops_needed(secrets, 0, if friends[0] == partner { 1 } else { 0 })
     expect send(lookout.name, "need") == needs(word, drops)
     _ = send(lookout.name, "brush {drops - 1}")
     pass_turn(partner, lookout)
@@ -882,7 +853,7 @@ test "a word that's a drop short needs 1 drop, and the reckoning agrees" with sc
 
     ending = the_same(play_out([partner, lookout], []))
     expect ending.contains("She reads: \"{word} ")
-    expect line_with("1 {word}, ", ending).ends_with("needed 1.")
+    expect lines_after("1 {word}, ", ending)[0].ends_with("needed 1.")
   })
 }
 
@@ -925,7 +896,7 @@ test "without a verse, need is answered as wait is" with scenarios {
 test "asking doesn't keep the brush" with scenarios {
   with_server(turn_limit: 2, () => {
     [a, b] = gather(2) else panic("not two")
-    word = words_after("The verse: ", a.opening)[0]
+    word = verse_in(a.opening)[0]
     for i in 0..4 {
       wait(Duration.from_ms(max(a.noon + 250 + 500 * i - checkpoint().at, 0)))
       expect send(a.name, "need 1 hot 12:10", patience: 100ms) == needs(word, word.size + 40)
@@ -940,7 +911,7 @@ test "a question that meets a move is answered for the minute that the asker was
     with scenarios {
   with_server(() => {
     [a, b] = gather(2) else panic("not two")
-    word = words_after("The verse: ", a.opening)[0]
+    word = verse_in(a.opening)[0]
     lines = [(a.name, "brush 12"), (b.name, "need 1 warm 12:09")]
     replies = simulate(only: [], () => tasks.map(lines, ((name, line)) => send(name, line)))
     expect not replies[0].contains("needs") and replies[1].count("needs") == 1
@@ -951,7 +922,7 @@ test "a question that meets a move is answered for the minute that the asker was
 
 // Waits until she has passed. Returns what each player was sent for her minute, from its clock on.
 fn wait_for_her(friends: [Friend]) -> Text {
-  clock = "12:{pool_secrets(friends).arrival.zero_pad(2)}"
+  clock = "12:{secrets_of(friends).arrival.zero_pad(2)}"
   "\n{clock}\n        ~ SHE IS HERE{the_same(play_out(friends, []))}"
 }
 
@@ -991,11 +962,11 @@ test "look and rejoin show the latest ending, until a verse starts or everyone h
 // Four friends at 12:09, in a deal where she comes after 12:12, and the one who knows that doesn't
 // know stone 5.
 fn four_at_nine_past() -> List<Friend> {
-  var friends = gather(4), secrets = pool_secrets(friends)
+  var friends = gather(4), secrets = secrets_of(friends)
   while secrets.arrival == 12 or secrets.stones[4].knower == secrets.lookout {
     _ = lose(friends)
     friends = deal(friends)
-    secrets = pool_secrets(friends)
+    secrets = secrets_of(friends)
   }
 
   for minute in 0..9 { _ = send(friends[minute % 4].name, "wait") }
@@ -1006,9 +977,9 @@ fn four_at_nine_past() -> List<Friend> {
 test "the guess that need suggests is about my stone, and gets a number" with scenarios {
   with_server(() => {
     friends = lookout_first(four_at_nine_past())
-    secrets = pool_secrets(friends)
+    secrets = secrets_of(friends)
     KnownStone { word, knower, .. } = secrets.stones[4]
-    asker = friends[1..].first_where(friend => friend.title != knower) else panic("who")
+    asker = friends[1..].first_where(friend => friend != friends[knower]) else panic("who")
     for (friend, question, untold, guess, drying) in [
       (asker, "5", "its heat or her time", "need 5 hot 12:17", 32),
       (asker, word[..], "its heat or her time", "need 5 hot 12:17", 32),
@@ -1027,7 +998,7 @@ test "a time that has gone by is told so, and the example of how to ask still wo
     with scenarios {
   with_server(() => {
     friends = four_at_nine_past()
-    word = pool_secrets(friends).stones[1].word
+    word = secrets_of(friends).stones[1].word
     for friend in friends {
       for line in ["need 2 hot 12:09", "need 2 12:00"] {
         expect send(friend.name, line) == "Give a time later than 12:09.\n"

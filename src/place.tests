@@ -1,5 +1,6 @@
 // Checks who has which seat, who has the brush until when, how an afternoon stands and which ending
 // is shown, against a plain model of the rules.
+import /test/reading { drops_at, drops_to_spare, pool_secrets, turns_in, verse_in }
 import ./examples { luck_from }
 
 const limit = 5s
@@ -76,8 +77,8 @@ fn Usher.start(edit self, caller: Caller, begins_afternoon: Bool) {
   expect reply.contains("Turns go ")
     == (@order.is_empty() and not is_under_way and @guests.count(guest => guest.has_seat) >= 2)
 
-  announced = reply.cut_text("Turns go ").1 else return
-  @order = announced.cut('.').0.split_text(", ").map(title => {
+  if not reply.contains("Turns go ") { return }
+  @order = turns_in(reply).map(title => {
     @guests.find_where(guest => guest.has_seat and guest.title == title) else panic("who's {title}")
   })
 
@@ -86,41 +87,30 @@ fn Usher.start(edit self, caller: Caller, begins_afternoon: Bool) {
   @since = @now
   if begins_afternoon { @afternoon = Scorecard {} }
   @check_standing(reply)
-  if edit @afternoon is some(card) {
-    expect card.verses.add(words_after("verse: ", reply).join(" "))
-  }
+  if edit @afternoon is some(card) { expect card.verses.add(verse_in(reply).join(" ")) }
 
   allowance = if @afternoon is some(card) { 10 - 2 * card.wins.size } else { 6 }
-  spare = number_after("12:00   ", reply) - @plan_perfect_play()
+  spare = drops_at("12:00", reply) - @plan_perfect_play()
   expect 0 <= spare - allowance * (@order.size + 1) <= 9
-}
-
-fn words_after(label: Str, screen: Str) -> List<Text> {
-  rest = screen.cut_text(label).1 else panic("no '{label}' in: {screen}")
-  rest.cut('\n').0.words().map(word => "{word.trim_chars(",")}")
-}
-
-fn number_after(label: Str, screen: Str) -> Int {
-  words_after(label, screen)[0].to_int() else panic("no number after '{label}' in: {screen}")
 }
 
 // Pools the secrets at noon, and returns how many drops perfect play takes.
 fn Usher.plan_perfect_play(edit self) -> Int {
   var screens = List<Text>()
   for caller in @guests.filter_map(guest => guest.caller) {
+    _ = @place.take_outbox(caller)
     screens.push(@reply_to(caller, "look"))
   }
 
-  words = words_after("\nverse ", screens[0])
-  needs = List.filled_by(words.size, i => {
-    heats = screens.map(screen => words_after("\nheat ", screen)[i])
-    rate = if heats.has("hot") { 4 } else if heats.has("warm") { 2 } else { 1 }
-    words[i].size + rate * (words.size - i)
+  secrets = pool_secrets(screens)
+  needs = List.filled_by(secrets.stones.size, i => {
+    stone = secrets.stones[i]
+    rate = if stone.heat == "hot" { 4 } else if stone.heat == "warm" { 2 } else { 1 }
+    stone.word.size + rate * (secrets.stones.size - i)
   })
 
-  arrival = number_after("she comes at 12:", screens.join(""))
   @perfect_lines =
-    List.filled(arrival - words.size, Text("wait")) + needs.map(drops => "brush {drops}")
+    List.filled(secrets.arrival - needs.size, Text("wait")) + needs.map(drops => "brush {drops}")
   needs.sum()
 }
 
@@ -151,7 +141,7 @@ fn Usher.check_ending(self, screen: Str) {
 fn Usher.count_verse(edit self, ending: Str) {
   edit card = @afternoon else return
   if ending.contains("You win.") {
-    card.wins.push(number_after("was wet, with ", ending))
+    card.wins.push(drops_to_spare(ending))
   } else {
     card.misses += 1
   }

@@ -1,5 +1,8 @@
 // Plays whole verses, and checks every screen against a plain model of the rules. The referee knows
 // only what the players were sent, and shares no rule with the code.
+import /test/reading {
+  drops_at, faces_in, heats_in, lines_after, pool_secrets, turns_in, verse_in, words_after,
+}
 import ./circle { Circle, Departure }
 import ./examples { luck_from }
 import ./player { Player }
@@ -34,16 +37,6 @@ type Referee {
   hints: List<ModelHint> = [],
 }
 
-// Returns the rest of each line that starts with `label`.
-fn after(label: Str, screen: Str) -> List<Text> {
-  screen.lines().filter_map(line => line.strip_prefix(label)).map(rest => "{rest.trim()}")
-}
-
-fn words_after(label: Str, screen: Str) -> List<Text> {
-  [rest] = after(label, screen) else panic("not just one '{label}' in: {screen}")
-  rest.words().map(word => "{word.trim_chars(",")}")
-}
-
 table rate_of(heat: Str) -> Int {
   "cool" => 1
   "warm" => 2
@@ -57,27 +50,24 @@ fn Referee.new(seed: Int, player_count: Int) -> Referee {
   circle.hear(:heron, "start")
   screens = players.map(player => circle.take_outbox(player).text)
 
-  var stones = List<ModelStone>()
-  for i, word in words_after("The verse: ", screens[0]) {
-    rates = screens.map(screen => rate_of(words_after("heat ", screen)[i]))
-    [knower] = players.filter(player => rates[Int(player)] > 0) else panic("not known just once")
-    stones.push(ModelStone { word, rate: rates[Int(knower)], knower })
-  }
+  secrets = pool_secrets(screens)
+  stones = secrets.stones.map(stone => {
+    ModelStone { word: stone.word, rate: rate_of(stone.heat), knower: players[stone.knower] }
+  })
 
-  [lookout] = players.filter(player => screens[Int(player)].contains("Only you know"))
-    else panic("there isn't just one lookout")
-  time = words_after("Only you know that she comes at 12:", screens[Int(lookout)])[0]
-  announced = after("Turns go ", screens[0])[0]
-  order = players.sorted_by(player => announced.find_bytes(player.title) else panic("no turn"))
+  expect stones.map(stone => stone.word) == verse_in(screens[0])
+  expect stones.all(stone => stone.rate > 0)
+  announced = turns_in(screens[0])
+  order = players.sorted_by(player => announced.find(player.title) else panic("no turn"))
   Referee {
     circle,
     order,
     times: words_after("She will pass between ", screens[0]),
     turns: order,
     stones,
-    lookout,
-    arrival: time.to_int() else panic("no time"),
-    bucket: words_after("12:00", screens[0])[0].to_int() else panic("no bucket"),
+    lookout: players[secrets.lookout],
+    arrival: secrets.arrival,
+    bucket: drops_at("12:00", screens[0]),
   }
 }
 
@@ -262,7 +252,7 @@ fn Referee.pass_time(edit self) {
 
 fn Referee.check_frame(self, screen: Str, viewer: Player) {
   expect words_after("12:{@minute.zero_pad(2)}", screen)[0] == "{@bucket}"
-  expect words_after("heat ", screen).map(heat => rate_of(heat))
+  expect heats_in(screen).map(heat => rate_of(heat))
     == @stones.map(stone => if stone.knower == viewer { stone.rate } else { 0 })
   expect screen.contains("she comes at") == (viewer == @lookout)
   expect not screen.contains("known to") and not screen.contains("knew her time")
@@ -275,7 +265,7 @@ fn Referee.check_frame(self, screen: Str, viewer: Player) {
     if faces[i] != "/".repeat(stone.word.size) { check_face(faces[i], stone) }
   }
 
-  shown = after("On ", screen)
+  shown = lines_after("On ", screen)
   expect shown.size == @hints.size
   for i, hint in @hints {
     letters = shown[i].strip_prefix("{hint.author.title}'s spare stone:  ") else panic("{shown[i]}")
@@ -289,7 +279,7 @@ fn Referee.check_ending(self, screen: Str) {
   faces = faces_in(screen)
   for i, stone in @stones { check_face(faces[i], stone) }
   reading = List.filled_by(@stones.size, i => faces[i].upper_ascii().pad_end(@stones[i].word.size))
-  expect after("She reads: ", screen) == ["\"{reading.join(" ")}\""]
+  expect lines_after("She reads: ", screen) == ["\"{reading.join(" ")}\""]
   expect screen.contains("You win.") == @is_all_wet()
   expect screen.contains("It should have read") != @is_all_wet()
   expect screen.contains("\n\n{@reckoning()}") and not screen.contains("spare stone")
@@ -326,10 +316,6 @@ fn Referee.outcome(self, stone: ModelStone) -> Text {
 }
 
 fn Referee.is_all_wet(self) -> Bool { @stones.all(stone => stone.water >= stone.word.size) }
-
-fn faces_in(screen: Str) -> List<Text> {
-  after("      |", screen)[0].split('|').map(face => "{face.trim()}")
-}
 
 // A letter's first drop makes it legible, and its second makes it a capital.
 fn check_face(face: Str, stone: ModelStone) {

@@ -10,6 +10,9 @@ import net
 import settings
 import tasks
 import unix
+import ./reading {
+  KnownStone, Secrets, drops_to_spare, pool_secrets, token_in, token_offer, verse_in,
+}
 
 const circle_count = 120
 
@@ -27,12 +30,6 @@ fn read_screen(client: net.Conn) -> Text {
   read_until(client, ["has the brush.", "or wait.", "you're ready.", "a friend."])
 }
 
-// Returns the words that follow `label` on its line.
-fn words_after(screen: Str, label: Str) -> List<Text>? {
-  (line, _) = (try screen.cut_text(label).1).cut('\n')
-  line.words().map(word => "{word}")
-}
-
 table rate(heat: Str) -> Int {
   "cool" => 1
   "warm" => 2
@@ -47,7 +44,8 @@ fn play(port: net.Port, place: Int, player_count: Int) {
     letters = ["İ", "ı", "I", "i"][joined].repeat(508)
     clients[joined].add("join {place.zero_pad(3)}{letters}\n".bytes)
     for client in clients {
-      if words_after(read_screen(client), "type: rejoin ") is some([token]) { tokens.push(token) }
+      news = read_screen(client)
+      if news.contains(token_offer) { tokens.push(token_in(news)) }
     }
   }
 
@@ -56,8 +54,7 @@ fn play(port: net.Port, place: Int, player_count: Int) {
   for stage in 1..=5 {
     ending =
       win_verse(port, edit clients, tokens, if stage == 1 { "start afternoon" } else { "start" })
-    score += words_after(ending, "was wet, with ")?.first()?.to_int()
-      else panic("no drops to spare")
+    score += drops_to_spare(ending)
     standing = if stage < 5 { "stage {stage + 1} of 5, misses 0 of 3" } else { "won 5, missed 0" }
     if not ending.contains("{standing}, score {score}.\n") { panic("the score is wrong: {ending}") }
   }
@@ -67,11 +64,8 @@ fn play(port: net.Port, place: Int, player_count: Int) {
 fn win_verse(port: net.Port, edit clients: List<net.Conn>, tokens: [Text], start: Str) -> Text {
   clients[0].add("{start}\n".bytes)
   var screens = clients.map(client => read_screen(client))
-  words = words_after(screens[0], "The verse: ") else panic("no verse")
-  heats = screens.map(screen => words_after(screen, "\nheat ") else panic("no heats"))
-  [time] = screens.filter_map(screen => words_after(screen, "she comes at 12:"))
-    else panic("there isn't exactly one lookout")
-  arrival = time[0].trim_suffix(",").to_int() else panic("no time")
+  words = verse_in(screens[0])
+  Secrets { stones, arrival, .. } = pool_secrets(screens)
 
   for minute in 0..arrival {
     next = words.size - (arrival - minute)
@@ -85,11 +79,11 @@ fn win_verse(port: net.Port, edit clients: List<net.Conn>, tokens: [Text], start
     line = if next < 0 {
       "wait\n"
     } else {
-      [heat] = heats.filter(row => row[next] != "?") else panic("a stone isn't known just once")
-      drops = words[next].size + rate(heat[next]) * (arrival - minute)
-      clients[mover].add("need {next + 1} {heat[next]} 12:{arrival.zero_pad(2)}\n".bytes)
+      KnownStone { word, heat, .. } = stones[next]
+      drops = word.size + rate(heat) * (arrival - minute)
+      clients[mover].add("need {next + 1} {heat} 12:{arrival.zero_pad(2)}\n".bytes)
       answer = read_until(clients[mover], ["."])
-      if answer != "{words[next]} needs {drops} drops now.\n" { panic("a wrong sum: {answer}") }
+      if answer != "{word} needs {drops} drops now.\n" { panic("a wrong sum: {answer}") }
       "brush {drops}\n"
     }
 
