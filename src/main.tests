@@ -1,119 +1,21 @@
 // These tests run the real main on a simulated network and clock.
 import tasks
-import server/scenarios {
-  checkpoint, close, run_command, send_sigterm, wait, write_bytes, write_bytes_until,
-}
+import server/scenarios { checkpoint, close, run_command, send_sigterm, wait, write_bytes }
 import /test/reading {
-  KnownStone, Secrets, drops_at, heats_in, lines_after, pool_secrets, tells_her_time, token_in,
-  token_offer, turns_in, verse_in,
+  KnownStone, drops_at, heats_in, lines_after, pool_secrets, tells_her_time, token_in, token_offer,
+  verse_in,
 }
-import ./player { Player }
 import ./token { Token }
+import ./scenes/helpers {
+  Friend, deal, dozed, drops_needed, gather, is_about, lose, meet, no_seat, perfect_play, play_out,
+  rate_of, receive, rejoin, secrets_of, send, the_same, time_of_doze, win,
+}
 
 // `turn_limit` is in seconds. Without one, the server goes by its default.
-fn with_server(turn_limit: Int? = none, scenario: fn()) {
+pub fn with_server(turn_limit: Int? = none, scenario: fn()) {
   var settings: List<Text> = ["--listen", "127.0.0.1:8090"]
   if turn_limit is some(seconds) { settings += ["--turn-limit", "{seconds}"] }
   scenarios.run(main, settings: settings, scenario)
-}
-
-// Sends a line on the named connection, and returns what arrives within `patience`.
-fn send(connection: Str, line: Str, patience: Duration = 1s) -> Text {
-  write_bytes(connection, "{line}\n", patience).bytes().utf8_lossy()
-}
-
-fn receive(connection: Str) -> Text { write_bytes(connection, "", 1s).bytes().utf8_lossy() }
-
-test "friends meet at a place, and don't see those at another" with scenarios {
-  with_server(() => {
-    expect receive("a").starts_with("BEFORE THE FIRST WORD DRIES\n")
-    expect send("a", "join willow").starts_with("You are Heron.\n")
-    welcome = send("b", "JOIN Willow\r")
-    expect welcome.contains("You are Carp.\n{token_offer}{token_in(welcome)}\nHere: Heron, Carp.")
-    expect receive("a").starts_with("Carp arrives with a brush.\n")
-
-    expect send("c", "join").contains("You are Heron.\n")
-    expect receive("a") == ""
-  })
-}
-
-test "friends who agree on a word meet, however each of them types it" with scenarios {
-  (one, other) = each(
-    ("Étang", "étang"),
-    ("Ива", "ива"),
-    ("ΚΗΠΟΣ", "κηπος"),
-    ("caf\u{e9}", "cafe\u{301}"),
-    ("柳\u{3000}", "柳"),
-    ("", "Gate"),
-    ("Işık", "ışık"),
-    ("IŞIK", "ışık"),
-    ("İzmir", "izmir"),
-    ("İzmir", "IZMIR"),
-    ("I\u{307}zmir", "izmir"),
-    ("Straße", "STRASSE"),
-    ("RÍO", "río"),
-  )
-  with_server(() => {
-    _ = send("a", "join {one}")
-    expect send("b", "join {other}").contains("Here: Heron, Carp.")
-  })
-}
-
-test "words that differ by an accent are different places" with scenarios {
-  (one, other) = each(("río", "rio"), ("ışık", "isik"))
-  with_server(() => {
-    _ = send("a", "join {one}")
-    expect send("b", "join {other}").ends_with("Here: Heron. Waiting for a friend.\n")
-  })
-}
-
-test "strangers whose terminals don't send UTF-8 aren't seated together" with scenarios {
-  with_server(() => {
-    for name in ["a", "b"] { _ = receive(name) }
-
-    // These are 柳 and 池, willow and pond, in GBK.
-    _ = write_bytes("a", concat(["join ", [0xc1, 0xf8], "\n"]), 1s)
-    reply = write_bytes("b", concat(["join ", [0xb3, 0xd8], "\n"]), 1s)
-    expect receive("a") == ""
-    expect reply.bytes().utf8_lossy().starts_with("That name didn't arrive as UTF-8.")
-    expect send("b", "join 池").starts_with("You are Heron.\n")
-  })
-}
-
-test "of five who join at once, four get different names and one is turned away" with scenarios {
-  with_server(() => {
-    for i in 0..5 { _ = receive("client-{i}") }
-    replies = simulate(only: [], () => tasks.map_index(5, i => send("client-{i}", "join")))
-    for start in ["You are Heron", "You are Carp", "You are Cricket", "You are Sparrow", "Four"] {
-      expect replies.count(reply => reply.starts_with(start)) == 1
-    }
-  })
-}
-
-test "a seat is freed however its connection ends" with scenarios {
-  with_server(() => {
-    _ = send("a", "join")
-    _ = send("b", "join")
-    _ = receive("a")
-    match each("quit", "drop", "flood") {
-      "quit" => expect write_bytes("b", "quit\n", 1s).is_closed()
-      "drop" => close("b")
-      else => expect send("b", "x".repeat(2000)) == "That line is too long. Goodbye.\n"
-    }
-
-    expect receive("a").starts_with("Carp goes home.\nHere: Heron.")
-    expect send("c", "join").contains("You are Carp.\n")
-  })
-}
-
-test "a player may wait for hours, but a visitor who never joins is sent away" with scenarios {
-  with_server(() => {
-    _ = send("a", "join")
-    _ = receive("b")
-    wait(3h)
-    expect receive("b") == "You doze off on a bench.\n"
-    expect send("a", "join") == "You've joined already.\n"
-  })
 }
 
 test "a shutdown says goodbye, and doesn't wait for a player" with scenarios {
@@ -211,64 +113,6 @@ test "a place is free again once everyone has dropped out of its verse" with sce
     expect send("c", "join").contains("Here: Heron. Waiting for a friend.")
   })
 }
-
-test "the rules are shown on arrival, and again for help" with scenarios {
-  with_server(() => {
-    expect receive("a").contains("On your turn:")
-    expect send("a", "help").contains("On your turn:")
-    for line in ["wait", "hello", "brush"] { expect send("a", line).starts_with("Type join") }
-    _ = send("a", "join")
-    expect send("a", "help").contains("On your turn:")
-    for topic in [
-      "reckoning",
-      "start afternoon",
-      "need 3 hot 12:20",
-      "look shows the last ending",
-      "the verse and the afternoon are lost",
-    ] {
-      expect send("a", "help").contains(topic)
-    }
-
-    expect send("a", "wait").starts_with("There's no verse yet.")
-  })
-}
-
-// `name` is that of the player's first connection, and `opening` is what it was sent at `noon`,
-// which is in milliseconds on the scene's clock.
-data Friend { name: Text, title: Text, token: Token, opening: Text = "", noon: Int = 0 }
-
-// Starts a verse at the gate, and returns its players in the order that was announced.
-fn gather(count: Int) -> List<Friend> { deal(meet(count)) }
-
-fn meet(count: Int, place: Str = "") -> List<Friend> {
-  List.filled_by(count, i => {
-    Friend {
-      name: "client-{i}",
-      title: Player.all[i].title,
-      token: token_in(send("client-{i}", "join {place}")),
-    }
-  })
-}
-
-// Has one of the friends type `line`, and returns them in the order that was announced.
-fn deal(take friends: List<Friend>, line: Str = "start") -> List<Friend> {
-  noon = checkpoint().at
-  for i, edit friend in friends {
-    friend.noon = noon
-    friend.opening = if i == 0 { send(friend.name, line) } else { receive(friend.name) }
-  }
-
-  expect friends.count(friend => friend.opening.contains("Your turn")) == 1
-  order = turns_in(friends[0].opening)
-  friends.sorted_by(friend => order.find(friend.title) else panic("no turn"))
-}
-
-fn rejoin(connection: Str, token: Str) -> Text {
-  _ = receive(connection)
-  send(connection, "rejoin {token}")
-}
-
-const no_seat = "No seat is kept for that token. Join your friends' place, as in: join willow.\n"
 
 test "the one who knows her time is cut off, and comes back knowing it" with scenarios {
   with_server(() => {
@@ -414,18 +258,6 @@ test "of three who come back at once with one token, just one keeps the seat" wi
   })
 }
 
-const dozed = "You doze off on a bench.\n"
-
-// Listens until the connection is told that it has dozed off and is closed, and returns when.
-fn time_of_doze(connection: Str) -> Int {
-  reply = write_bytes_until(connection, "", 1h, each => each.is_closed())
-  expect reply.bytes().utf8_lossy() == dozed and reply.is_closed()
-  checkpoint().at
-}
-
-// It can't be early, but a scene only reports it some 52 ms later.
-fn is_about(elapsed_ms: Int, expected: Duration) -> Bool { 0 <= elapsed_ms - expected.ms() <= 60 }
-
 test "looking and being refused don't keep the brush, and the last to doze frees the place"
     with scenarios {
   with_server(turn_limit: 2, () => {
@@ -532,17 +364,6 @@ test "a turn limit is a whole number of seconds, from 1 to 86,400" with scenario
   }
 }
 
-fn secrets_of(friends: [Friend]) -> Secrets { pool_secrets(friends.map(friend => friend.opening)) }
-
-fn rate_of(stone: KnownStone) -> Int {
-  if stone.heat == "cool" { 1 } else if stone.heat == "warm" { 2 } else { 4 }
-}
-
-// The drops that a dry stone needs at `minute`.
-fn drops_needed(secrets: Secrets, stone: Int, minute: Int) -> Int {
-  secrets.stones[stone].word.size + rate_of(secrets.stones[stone]) * (secrets.arrival - minute)
-}
-
 // The reckoning of a verse in which no word but the first was brushed.
 fn reckoning_for(friends: [Friend], first_outcome: Str, on_words: Int, on_hints: Int) -> Text {
   secrets = secrets_of(friends)
@@ -556,22 +377,6 @@ fn reckoning_for(friends: [Friend], first_outcome: Str, on_words: Int, on_hints:
   text
     + "{friends[secrets.lookout].title} knew her time. Of {bucket} drops, {on_words} went on words, "
     + "{on_hints} on hints, and {bucket - on_words - on_hints} stayed in the bucket.\n"
-}
-
-// Types the lines in turn from noon, and then waits until she has passed. Returns what each player
-// was sent from her coming on.
-fn play_out(friends: [Friend], lines: [Text]) -> List<Text> {
-  var seen: List<Text> = friends.map(_ => ""), minute = 0
-  while not seen.any(text => text.contains("SHE IS HERE")) {
-    mover = minute % friends.size
-    seen[mover].add(send(friends[mover].name, lines.get(minute) else "wait"))
-    minute += 1
-  }
-
-  List.filled_by(friends.size, i => {
-    all = seen[i] + receive(friends[i].name)
-    "{all.cut_text("SHE IS HERE").1 else panic("she didn't come in: {all}")}"
-  })
 }
 
 test "the reckoning tells both players every secret, and what the first word needed"
@@ -597,43 +402,6 @@ test "the reckoning counts the water already on a stone, and doesn't show a hint
       expect not ending.contains("THIRD") and not ending.contains("spare stone")
     }
   })
-}
-
-// The lines of a perfect game, and the drops that it leaves.
-fn perfect_play(friends: [Friend]) -> (List<Text>, Int) {
-  secrets = secrets_of(friends)
-  waits = secrets.arrival - secrets.stones.size
-  needs = List.filled_by(secrets.stones.size, i => drops_needed(secrets, i, waits + i))
-  lines = List.filled_by(secrets.arrival, i => if i < waits {
-    "wait"
-  } else {
-    "brush {needs[i - waits]}"
-  })
-
-  (lines, drops_at("12:00", friends[0].opening) - needs.sum())
-}
-
-// Plays perfectly, and returns the ending that everyone was sent and the drops left.
-fn win(friends: [Friend]) -> (Text, Int) {
-  (lines, spare) = perfect_play(friends)
-  ending = the_same(play_out(friends, lines))
-  expect ending.contains("with {spare} drops to spare. You win.")
-  for minute, line in lines {
-    drops = line.strip_prefix("brush ") else continue
-    expect ending.contains(": {drops} drops at 12:{minute.zero_pad(2)}, needed {drops}.\n")
-  }
-
-  (ending, spare)
-}
-
-// Pours the whole bucket on the first word, and returns the ending that everyone was sent.
-fn lose(friends: [Friend]) -> Text {
-  the_same(play_out(friends, ["brush {drops_at("12:00", friends[0].opening)}"]))
-}
-
-fn the_same(texts: [Text]) -> Text {
-  expect texts.all(text => text == texts[0])
-  texts[0]
 }
 
 fn standing(stage: Int, misses: Int, score: Int) -> Text {
@@ -1083,28 +851,5 @@ test "however a player is cut off, doing as they're told brings them back to the
     is_new_seat = count == 2 and how == "unnoticed" and has_she_passed and tries_join
     expect reply.starts_with("You are {if is_new_seat { "Cricket" } else { player.title }}.\n")
     expect reply.contains(partner.title) and not reply.contains("Waiting for a friend")
-  })
-}
-
-test "the help warns of each way in which a seat is lost" with scenarios {
-  way = each("you quit", "between verses", "away when she passes", "nobody is left connected")
-  with_server(() => {
-    [a, b] = gather(2) else panic("not two")
-    match way {
-      "you quit" => _ = send(b.name, "quit")
-      "between verses" => {
-        _ = lose([a, b])
-        close(b.name)
-      }
-      "away when she passes" => {
-        close(b.name)
-        _ = receive(a.name)
-        _ = lose([a])
-      }
-      else => wait(11m)
-    }
-
-    expect rejoin("new", b.token) == no_seat
-    expect send("new", "help").cut_text("You lose your seat").1?.contains(way) == some(true)
   })
 }
