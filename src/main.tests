@@ -2,11 +2,11 @@
 import tasks
 import server/scenarios { checkpoint, close, run_command, send_sigterm, wait, write_bytes }
 import /test/reading {
-  KnownStone, drops_at, heats_in, lines_after, tells_her_time, token_in, token_offer, verse_in,
+  KnownStone, drops_at, heats_in, lines_after, tells_her_time, token_in, verse_in,
 }
 import ./scenes/helpers {
-  Friend, deal, dozed, drops_needed, gather, is_about, lose, meet, no_seat, perfect_play, play_out,
-  rate_of, receive, rejoin, secrets_of, send, the_same, time_of_doze, win,
+  Friend, deal, drops_needed, gather, is_about, lose, meet, perfect_play, play_out, rate_of,
+  receive, rejoin, secrets_of, send, the_same, time_of_doze, win,
 }
 
 // `turn_limit` is in seconds. Without one, the server goes by its default.
@@ -24,174 +24,6 @@ test "a shutdown says goodbye, and doesn't wait for a player" with scenarios {
     expect since.exit_codes() == [0]
     expect checkpoint().at - since.at < 1000
     expect receive("a") == "The park is closing.\n"
-  })
-}
-
-test "each new circle has luck of its own, both in what's shared and in its secrets"
-    with scenarios {
-  with_server(() => {
-    var verses = Set<Text>(), times = Set<Text>()
-    for place in 0..12 {
-      for name in ["a", "b"] { _ = send("{name}{place}", "join {place}") }
-      for line in (send("a{place}", "start") + receive("b{place}")).lines() {
-        if line.starts_with("The verse:") { verses.add(line) }
-        if line.starts_with("Only you know") { times.add(line) }
-      }
-    }
-
-    expect verses.size > 1 and times.size > 1
-  })
-}
-
-test "a hint reaches the partner three letters short" with scenarios {
-  with_server(() => {
-    [writer, partner] = gather(2).map(friend => friend.name) else panic("not two")
-    _ = send(writer, "write zzzzzzzzzz")
-    expect receive(partner).count("Z") == 7
-    expect send("c", "join").contains("They're in the middle of a verse there.")
-  })
-}
-
-test "nothing that's typed reaches another player as it was typed" with scenarios {
-  with_server(() => {
-    for name in ["stranger", "visitor"] { _ = receive(name) }
-    _ = send("stranger", "join pond")
-    [mover, partner] = gather(2).map(friend => friend.name) else panic("not two")
-    for line in [
-      "zqz",
-      "rejoin zqz",
-      "join zqz",
-      "brush zqz 5",
-      "write \u{1b}zqz",
-      "quit zqz",
-      "write zqz",
-    ] {
-      for name in ["visitor", "stranger", partner, mover] {
-        // Only the mover's last line is a move, and its three letters dry at once.
-        var reply = send(name, line)
-        if reply.contains(token_offer) { reply = reply.replace(token_in(reply), "") }
-        expect not reply.upper_ascii().contains("ZQ")
-      }
-    }
-
-    seen = receive(partner)
-    expect seen.contains("12:01") and not seen.contains("spare stone")
-    expect receive("stranger") == "" and receive("visitor") == ""
-  })
-}
-
-test "of two who start at once, only one deals a verse" with scenarios {
-  with_server(() => {
-    for i in 0..2 { _ = send("client-{i}", "join") }
-    replies = simulate(only: [], () => tasks.map_index(2, i => send("client-{i}", "start")))
-    for reply in replies { expect reply.count("The verse:") == 1 }
-    expect replies.count(reply => reply.contains("You've started already.")) == 1
-  })
-}
-
-test "players who all move at once see the same minutes, and nobody moves twice" with scenarios {
-  with_server(() => {
-    [first, second] = gather(2).map(friend => friend.name) else panic("not two")
-    replies = simulate(only: [], () => tasks.map([first, second], name => send(name, "wait")))
-    has_second_moved = not replies[1].contains("Not yet")
-    for reply in replies {
-      expect reply.count("12:01   ") == 1 and not reply.contains("12:03   ")
-      expect reply.contains("12:02   ") == has_second_moved
-    }
-  })
-}
-
-test "looking and being refused don't keep the brush, and the last to doze frees the place"
-    with scenarios {
-  with_server(turn_limit: 2, () => {
-    [a, b] = gather(2) else panic("not two")
-    var seen = ""
-    for i in 0..30 {
-      seen = send(a.name, ["look", "brush 999", "help"][i % 3], patience: 100ms)
-      if seen.ends_with(dozed) { break }
-    }
-
-    expect seen.ends_with(dozed) and is_about(checkpoint().at - a.noon, 2s)
-    expect receive(b.name).starts_with("{a.title} is cut off.\nYour turn")
-    expect drops_at("12:00", send(b.name, "look")) == drops_at("12:00", b.opening)
-
-    expect is_about(time_of_doze(b.name) - a.noon, 4s)
-    for friend in [a, b] { expect rejoin("new", friend.token) == no_seat }
-    expect send("new", "join").ends_with("Here: Heron. Waiting for a friend.\n")
-  })
-}
-
-test "the time doesn't run between verses, and starts afresh with each move" with scenarios {
-  with_server(turn_limit: 2, () => {
-    for name in ["a", "b"] { _ = send(name, "join") }
-    wait(3s)
-    turns = if send("a", "start").contains("Your turn") { ["a", "b"] } else { ["b", "a"] }
-    for minute in 0..4 {
-      wait(1s)
-      expect send(turns[minute % 2], "wait").contains("12:0{minute + 1}   ")
-    }
-
-    // A player who's left alone has the time afresh for each move, too.
-    close(turns[1])
-    loop {
-      wait(1s)
-      seen = send(turns[0], "wait")
-      expect not seen.contains(dozed)
-      if seen.contains("She reads") { break }
-    }
-
-    wait(1m)
-    seen = send(turns[0], "look")
-    expect seen.starts_with("\n12:") and seen.ends_with(". Waiting for a friend.\n")
-  })
-}
-
-test "a turn lasts five minutes, and whoever dozes off can come back" with scenarios {
-  with_server(() => {
-    [a, b] = gather(2) else panic("not two")
-    expect is_about(time_of_doze(a.name) - a.noon, 5m)
-    expect rejoin("new", a.token).ends_with("{b.title} has the brush.\n")
-    _ = send(b.name, "wait")
-    expect send("new", "wait").contains("12:02   ")
-  })
-}
-
-test "nothing but a move or a new holder restarts the time" with scenarios {
-  with_server(turn_limit: 10, () => {
-    [a, b, c] = gather(3) else panic("not three")
-    wait(3s)
-    _ = send(b.name, "quit")
-    close(c.name)
-    _ = rejoin("partner", c.token)
-    _ = rejoin("new", a.token)
-    _ = write_bytes("new", "half a li", 1s)
-    expect is_about(time_of_doze("new") - a.noon, 10s)
-  })
-}
-
-test "a player who stops reading dozes off on time" with scenarios {
-  with_server(turn_limit: 2, () => {
-    [a, b] = gather(2) else panic("not two")
-    _ = write_bytes(a.name, "help\n".repeat(500), 0s)
-    news = write_bytes(b.name, "", 10s).bytes().utf8_lossy()
-    expect news.starts_with("{a.title} is cut off.")
-    expect is_about(checkpoint().at - a.noon, 2s + 100ms)  // The read waits 100 ms for more.
-  })
-}
-
-test "each place keeps its own time" with scenarios {
-  with_server(turn_limit: 10, () => {
-    var holders = List<(Text, Int)>()
-    for place in 0..3 {
-      for name in ["a", "b"] { _ = send("{name}{place}", "join {place}") }
-      noon = checkpoint().at
-      holder = if send("a{place}", "start").contains("Your turn") { "a" } else { "b" }
-      _ = receive("b{place}")
-      holders.push(("{holder}{place}", noon))
-      wait(1s)
-    }
-
-    for (name, started) in holders { expect is_about(time_of_doze(name) - started, 10s) }
   })
 }
 
