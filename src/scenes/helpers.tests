@@ -128,3 +128,7 @@ pub fn the_same(texts: [Text]) -> Text {
   expect texts.all(text => text == texts[0])
   texts[0]
 }
+
+pub fn standing(stage: Int, misses: Int, score: Int) -> Text {
+  "\nAfternoon: stage {stage} of 5, misses {misses} of 3, score {score}.\n"
+}
