@@ -48,6 +48,8 @@ test "a refused line costs nothing, and the partner hears nothing of it" {
   (player, line, reply) = each(
     (Player.carp, "wait", "Not yet: Heron has the brush."),
     (Player.carp, "write SOON", "Not yet: Heron has the brush."),
+    (Player.carp, "brush zebra 5", "Not yet: Heron has the brush."),
+    (Player.heron, "brush zebra 41", "Name a word of the verse, as in: brush COME 5."),
     (Player.heron, "brush 41", "The bucket only holds 40 drops."),
     (Player.heron, "brush tea 5", "The verse is written in order: COME is next."),
     (Player.heron, "brush 0 5", "Name a word of the verse, as in: brush COME 5."),

@@ -4,7 +4,9 @@ import server/scenarios { close, wait, write_bytes }
 import /test/reading { drops_at, heats_in, lines_after, pool_secrets, tells_her_time, token_in }
 import ../main { with_server }
 import ../token { Token }
-import ./helpers { deal, gather, meet, no_seat, receive, rejoin, secrets_of, send, time_of_doze }
+import ./helpers {
+  deal, gather, meet, no_seat, play_out, receive, rejoin, secrets_of, send, time_of_doze, unheard,
+}
 
 const taken_over = "You've come back on another line.\n"
 
@@ -69,6 +71,20 @@ test "whoever comes back sees only what's still wet, and has their old place in 
     expect seen.ends_with("{a.title} has the brush.\n")
     expect send(a.name, "wait").ends_with("{b.title} has the brush.\n")
     expect send("new", "wait").ends_with("{c.title} has the brush.\n")
+  })
+}
+
+test "a line that's a byte too long cuts its sender off, and they can come back" with scenarios {
+  with_server(() => {
+    [a, b] = gather(2) else panic("not two")
+    expect send(a.name, "x".repeat(1024)) == unheard
+    reply = write_bytes(a.name, "{"x".repeat(1025)}\n", 1s)
+    expect reply.bytes().utf8_lossy() == "That line is too long. Goodbye.\n" and reply.is_closed()
+    expect receive(b.name).starts_with("{a.title} is cut off.\nYour turn")
+
+    seen = rejoin("new", a.token)
+    expect seen.starts_with("You are {a.title}.\n") and seen.contains("\n12:00   ")
+    expect seen.ends_with("{b.title} has the brush.\n")
   })
 }
 
@@ -191,6 +207,21 @@ test "a cut-off player is told of rejoin, and once she has passed, to join their
     expect not send("new", "join willow").contains("SHE IS HERE")
     expect send("new", "look")
       == "{seen.cut_text("Here: ").0}Here: Heron, Carp. Type start when you're ready.\n"
+  })
+}
+
+test "a player whose seat is gone can join their friends once she has passed" with scenarios {
+  with_server(() => {
+    [heron, carp] = meet(2, "willow") else panic("not two")
+    _ = deal([heron, carp])
+    _ = send(carp.name, "quit")
+    expect rejoin("new", carp.token) == no_seat
+    expect send("new", "join willow")
+      == "They're in the middle of a verse there. Try another place, as in: join pond.\n{or_rejoin}"
+
+    _ = play_out([heron], [])
+    welcome = send("new", "join willow")
+    expect welcome.starts_with("You are Carp.\n") and token_in(welcome) != carp.token
   })
 }
 

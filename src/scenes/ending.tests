@@ -3,8 +3,8 @@ import server/scenarios
 import /test/reading { drops_at }
 import ../main { with_server }
 import ./helpers {
-  Friend, deal, drops_needed, gather, meet, play_out, receive, rejoin, secrets_of, send, standing,
-  the_same,
+  Friend, deal, deal_again, drops_needed, gather, meet, perfect_play, play_out, receive, rejoin,
+  secrets_of, send, standing, the_same,
 }
 
 // The reckoning of a verse in which no word but the first was brushed.
@@ -50,6 +50,22 @@ test "the reckoning counts the water already on a stone, and doesn't show a hint
       expect ending.contains("\n\n{reckoning_for(friends, outcome, 25, 10)}")
       expect not ending.contains("THIRD") and not ending.contains("spare stone")
     }
+  })
+}
+
+test "a last minute and a last drop are told in the singular" with scenarios {
+  with_server(() => {
+    var friends = gather(2)
+    while secrets_of(friends).arrival != 10 { friends = deal_again(friends) }
+    lookout = friends[secrets_of(friends).lookout]
+    for minute, line in perfect_play(friends).0[..9] { _ = send(friends[minute % 2].name, line) }
+    for friend in friends { _ = receive(friend.name) }
+
+    seen = send(lookout.name, "look")
+    expect seen.contains("\nOnly you know that she comes at 12:10, in 1 minute.\n")
+    ending = send(friends[1].name, "brush {drops_at("12:09", seen) - 1}")
+    expect ending.contains("\nEvery letter was wet, with 1 drop to spare. You win.\n")
+    expect receive(friends[0].name) == ending
   })
 }
 

@@ -19,6 +19,8 @@ pub fn rejoin(connection: Str, token: Str) -> Text {
 pub const no_seat =
   "No seat is kept for that token. Join your friends' place, as in: join willow.\n"
 
+pub const unheard = "Nobody hears that. The only way to talk is to write. Type help for more.\n"
+
 pub const dozed = "You doze off on a bench.\n"
 
 // Listens until the connection is told that it has dozed off and is closed, and returns when.
@@ -122,6 +124,12 @@ pub fn win(friends: [Friend]) -> (Text, Int) {
 // Pours the whole bucket on the first word, and returns the ending that everyone was sent.
 pub fn lose(friends: [Friend]) -> Text {
   the_same(play_out(friends, ["brush {drops_at("12:00", friends[0].opening)}"]))
+}
+
+// Loses the verse and starts another, for a scene that needs a certain kind of deal.
+pub fn deal_again(friends: [Friend]) -> List<Friend> {
+  _ = lose(friends)
+  deal(friends)
 }
 
 pub fn the_same(texts: [Text]) -> Text {

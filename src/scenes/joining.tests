@@ -3,7 +3,7 @@ import tasks
 import server/scenarios { close, wait, write_bytes }
 import /test/reading { token_in, token_offer }
 import ../main { with_server }
-import ./helpers { receive, send }
+import ./helpers { meet, receive, send }
 
 test "friends meet at a place, and don't see those at another" with scenarios {
   with_server(() => {
@@ -87,6 +87,20 @@ test "a seat is freed however its connection ends" with scenarios {
   })
 }
 
+test "a newcomer gets the name of one who went home, and is listed last" with scenarios {
+  with_server(() => {
+    [heron, carp, _] = meet(3) else panic("not three")
+    for name in [carp.name, "new"] { _ = receive(name) }
+    _ = send(heron.name, "quit")
+    expect receive(carp.name)
+      == "Heron goes home.\nHere: Carp, Cricket. Type start when you're ready.\n"
+
+    expect send("new", "join").starts_with("You are Heron.\n")
+    expect receive(carp.name)
+      == "Heron arrives with a brush.\nHere: Carp, Cricket, Heron. Type start when you're ready.\n"
+  })
+}
+
 test "a player may wait for hours, but a visitor who never joins is sent away" with scenarios {
   with_server(() => {
     _ = send("a", "join")
@@ -94,5 +108,18 @@ test "a player may wait for hours, but a visitor who never joins is sent away" w
     wait(3h)
     expect receive("b") == "You doze off on a bench.\n"
     expect send("a", "join") == "You've joined already.\n"
+  })
+}
+
+test "a visitor is told how to join until they do, and can quit without a word" with scenarios {
+  with_server(() => {
+    _ = receive("a")
+    for line in ["", "look", "join old willow"] {
+      expect send("a", line)
+        == "Type join to meet at the gate, or agree on a place with friends: join willow.\n"
+    }
+
+    reply = write_bytes("a", "quit\n", 1s)
+    expect reply.bytes().is_empty() and reply.is_closed()
   })
 }

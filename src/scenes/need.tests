@@ -4,8 +4,8 @@ import server/scenarios { checkpoint, wait }
 import /test/reading { KnownStone, heats_in, lines_after, tells_her_time, verse_in }
 import ../main { with_server }
 import ./helpers {
-  Friend, deal, drops_needed, gather, is_about, lose, meet, play_out, rate_of, receive, secrets_of,
-  send, the_same, time_of_doze,
+  Friend, deal, deal_again, drops_needed, gather, is_about, lose, meet, play_out, rate_of, receive,
+  secrets_of, send, the_same, time_of_doze,
 }
 
 const how_to_ask = "Ask like this: need 2, or need 2 hot 12:20.\n"
@@ -31,8 +31,7 @@ fn pass_turn(holder: Friend, next: Friend) {
 fn four_at_nine_past() -> List<Friend> {
   var friends = gather(4), secrets = secrets_of(friends)
   while secrets.arrival == 12 or secrets.stones[4].knower == secrets.lookout {
-    _ = lose(friends)
-    friends = deal(friends)
+    friends = deal_again(friends)
     secrets = secrets_of(friends)
   }
 
@@ -116,10 +115,7 @@ test "the guess that need suggests is about my stone, and gets a number" with sc
 test "a word that's a drop short needs 1 drop, and the reckoning agrees" with scenarios {
   with_server(() => {
     var friends = gather(2)
-    while first_stone_known_to(lookout_first(friends)[0]) != 0 {
-      _ = lose(friends)
-      friends = deal(friends)
-    }
+    while first_stone_known_to(lookout_first(friends)[0]) != 0 { friends = deal_again(friends) }
 
     secrets = secrets_of(friends)
     word = secrets.stones[0].word

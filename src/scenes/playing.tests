@@ -1,9 +1,9 @@
 // Starting a verse, moving in it, and what reaches the partners.
 import tasks
 import server/scenarios
-import /test/reading { token_in, token_offer }
+import /test/reading { drops_at, token_in, token_offer, verse_in }
 import ../main { with_server }
-import ./helpers { gather, receive, send }
+import ./helpers { deal_again, gather, receive, secrets_of, send, unheard }
 
 test "each new circle has luck of its own, both in what's shared and in its secrets"
     with scenarios {
@@ -27,6 +27,57 @@ test "of two who start at once, only one deals a verse" with scenarios {
     replies = simulate(only: [], () => tasks.map_index(2, i => send("client-{i}", "start")))
     for reply in replies { expect reply.count("The verse:") == 1 }
     expect replies.count(reply => reply.contains("You've started already.")) == 1
+  })
+}
+
+test "an empty line is a look, and a command with a word too many isn't heard" with scenarios {
+  with_server(() => {
+    [a, b] = gather(2) else panic("not two")
+    for friend in [a, b] {
+      for line in ["", "   "] { expect send(friend.name, line) == send(friend.name, "look") }
+    }
+
+    paving = send(a.name, "look")
+    expect paving.starts_with("\n12:00   ") and paving.contains("Your turn")
+    for line in ["wait 2", "quit now"] { expect send(a.name, line) == unheard }
+    expect send(a.name, "look") == paving
+    expect receive(b.name) == ""
+  })
+}
+
+test "once every word is begun, a brush has to name one, as its example does" with scenarios {
+  with_server(() => {
+    var friends = gather(2)
+    while verse_in(friends[0].opening)[0] != "THE" { friends = deal_again(friends) }
+    for minute in 0..6 { _ = send(friends[minute % 2].name, "brush 1") }
+
+    holder = friends[0]
+    seen = receive(holder.name)
+    expect seen.contains("12:06   ")
+    expect seen.ends_with("Your turn: brush WORD DROPS to go over a word, write TEXT or wait.\n")
+    expect send(holder.name, "brush 5") == "Name a word of the verse, as in: brush THE 5.\n"
+    expect drops_at("12:07", send(holder.name, "brush THE 5"))
+      == drops_at("12:00", holder.opening) - 11
+  })
+}
+
+test "the last drop pays for one letter, and then the minutes pass by themselves" with scenarios {
+  with_server(() => {
+    [a, b] = gather(2) else panic("not two")
+    bucket = drops_at("12:00", a.opening)
+    for seen in [send(a.name, "brush {bucket - 1}"), receive(b.name)] {
+      expect seen.starts_with("\n12:01   1 drop in the bucket\n")
+    }
+
+    for line in ["brush 2", "write a b"] {
+      expect send(b.name, line) == "The bucket only holds 1 drop.\n"
+    }
+
+    for seen in [send(b.name, "write a"), receive(a.name)] {
+      expect not seen.contains("spare stone")
+      expect seen.count("nothing to do but watch") == secrets_of([a, b]).arrival - 2
+      expect seen.contains(", {bucket - 1} went on words, 1 on hints, and 0 stayed in the bucket.")
+    }
   })
 }
 
