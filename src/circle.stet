@@ -165,8 +165,11 @@ fn Circle.roll_call(self) -> Text {
   "Here: {names}. {next}\n"
 }
 
-// Acts on a line that a player typed. One that's refused is only answered to its sender.
-pub fn Circle.hear(edit self, player: Player, line: [u8]) {
+pub type Intent = stays | quits
+
+// Acts on a line that a player typed. One that's refused is only answered to its sender. It's up to
+// the caller to send away a player who quits.
+pub fn Circle.hear(edit self, player: Player, line: [u8]) -> ignorable Intent {
   // Nobody can take my turn, and a line that takes no minute changes nothing in the game.
   claim if old @round is some(round) and round.game.turns.first() != some(player) {
     @minute() == (old self).minute()
@@ -222,24 +225,29 @@ pub fn Circle.hear(edit self, player: Player, line: [u8]) {
       )
   }
 
-  heard = command.parse(line) catch mistake { return @tell(player, "{mistake.advice}\n") }
+  heard = command.parse(line) catch mistake {
+    @tell(player, "{mistake.advice}\n")
+    return :stays
+  }
+
   match heard {
     :start(begins_afternoon) => @start(player, begins_afternoon)
     :brush(stone, drops) => @play(player, view => :brush(find_stone(view, stone), drops))
     :write(letters) => @play(player, _ => :write(letters))
     :wait => @play(player, _ => :wait)
     :need(stone, what_if) => @answer(player, stone, what_if)
-    :look => {
-      round = @round else return @tell(player, @interval())
-      @tell(player, screen.frame(round.game.view(player), player))
-    }
+    :look => @look(player)
     :join(_) | :rejoin(_) => @tell(player, "You've joined already.\n")
     :help => @tell(player, screen.help)
-    :quit => {
-      @tell(player, "You shake out your brush and go home.\n")
-      @outboxes[player].is_last = true
-    }
+    :quit => return :quits
   }
+
+  :stays
+}
+
+fn Circle.look(edit self, player: Player) {
+  round = @round else return @tell(player, @interval())
+  @tell(player, screen.frame(round.game.view(player), player))
 }
 
 fn Circle.start(edit self, player: Player, begins_afternoon: Bool) {

@@ -57,10 +57,6 @@ pub fn parse(line: [u8]) -> Command fails Mistake {
   }
 }
 
-pub fn is_quit(line: [u8]) -> Bool {
-  (parse(line) catch _ { return false }) is :quit
-}
-
 const dot_above: Char = '\u{307}'
 
 // Names with the same key are one place. Unicode's own key keeps ı apart from i, and turns İ into i

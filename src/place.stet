@@ -2,7 +2,6 @@
 // and how long the turn has lasted. A connection can lose its seat at any time, so whatever it does
 // starts by finding its seat.
 import ./circle { Circle, Departure, Outbox, Turn, is_shown_own_view, is_undisturbed }
-import ./command
 import ./deal { Luck }
 import ./player { Player }
 import ./screen
@@ -85,8 +84,10 @@ pub fn Place.hear(edit self, caller: Caller, line: [u8], now: MonotonicTime) -> 
 
   player = try @player_of(caller)
   turn = @circle.turn()
-  @circle.hear(player, line)
-  if command.is_quit(line) { return @send_away(player, :goes_home, "", now) }
+  if @circle.hear(player, line) is :quits {
+    return @send_away(player, :goes_home, screen.going_home, now)
+  }
+
   @settle(turn, now)
   none
 }

@@ -49,6 +49,7 @@ pub const help = """
 
   """
 
+pub const going_home = "You shake out your brush and go home.\n"
 pub const doze = "You doze off on a bench.\n"
 
 // A silent film's title card.
