@@ -9,25 +9,21 @@ import ./game {
   Game, Move, Refusal, View, WhatIf, comes_as_announced, differs_only_in_turns, follows_by,
   goes_on_from, have_same_secrets, in_step, is_fair, is_freshly_dealt, is_last_move,
 }
+import ./outbox { Outbox, Outboxes, holds_just, is_each_told, is_told, is_unheard_by_partners }
 import ./player { Player }
 import ./screen
 import ./token { Token }
 import ./verses { Verse }
-
-const max_outbox_size = 64 << 10  // A player who falls further behind than this is disconnected.
-
-// If `is_last` is set, the player's connection ends once the text has been sent.
-pub data Outbox { text: Text = "", is_last: Bool = false }
 
 pub data Turn { player: Player, minute: Minute }
 
 data Round { verse: Verse, game: Game }
 
 pub type Circle {
-  outboxes: Map<Player, Outbox> = Map(),  // A player who's away has none.
-  round: Round? = none,                   // This is none between verses.
-  afternoon: Afternoon? = none,           // This is none again as soon as one is over.
-  ending: Text = "",                      // the latest, as it was sent, until the next verse starts
+  outboxes: Outboxes = Outboxes(),  // A player who's away has none.
+  round: Round? = none,             // This is none between verses.
+  afternoon: Afternoon? = none,     // This is none again as soon as one is over.
+  ending: Text = "",                // the latest, as it was sent, until the next verse starts
 
   // Verses are taken in order from eight, so none comes twice in an afternoon, which has up to
   // seven.
@@ -82,8 +78,6 @@ pub fn Circle.new(take luck: Luck) -> Circle {
   Circle { verse_number: luck.open.below(1 << 20), luck }
 }
 
-pub fn Circle.is_empty(self) -> Bool { @outboxes.is_empty() }
-
 pub fn Circle.is_playing(self) -> Bool { @round is not none }
 
 // Who has the brush, and in which minute. It changes with each move, even for a player who's alone.
@@ -95,11 +89,11 @@ pub fn Circle.turn(self) -> Turn? {
 pub fn Circle.join(edit self, token: Token) -> Player {
   player = Player.all.first_where(each => not @outboxes.has(each)) else fail JoinRefusal.full
   if @round is not none { fail JoinRefusal.playing }
-  @tell_everyone("{player.title} arrives with a brush.\n")
-  @outboxes[player] = Outbox { text: greeting(player) }
-  @tell(player, "If you're cut off, connect again and type: rejoin {token}\n")
-  @tell(player, screen.standing(@afternoon))
-  @tell_everyone(@roll_call())
+  @outboxes.tell_everyone("{player.title} arrives with a brush.\n")
+  @outboxes.open(player, greeting(player))
+  @outboxes.tell(player, "If you're cut off, connect again and type: rejoin {token}\n")
+  @outboxes.tell(player, screen.standing(@afternoon))
+  @outboxes.tell_everyone(@roll_call())
   player
 }
 
@@ -121,9 +115,9 @@ pub fn Circle.leave(edit self, player: Player, how: Departure = :goes_home) {
     after.game.turns == before.game.turns.filter(each => each != player)
   }
 
-  @outboxes.retain((each, _) => each != player)
-  @tell_everyone("{player.title} {how.news}.\n")
-  edit round = @round else return @tell_everyone(@roll_call())
+  @outboxes.close(player)
+  @outboxes.tell_everyone("{player.title} {how.news}.\n")
+  edit round = @round else return @outboxes.tell_everyone(@roll_call())
   round.game.leave(player)
   @show_everyone((view, viewer) => screen.prompt(view, viewer))
 }
@@ -137,31 +131,34 @@ pub fn Circle.come_back(edit self, player: Player) {
 
   claim is_shown_own_view(self, player)
   claim if (old @outboxes).has(player) {
-    identical(@round, old @round) and is_unheard_by_partners(old self, self, player)
+    identical(@round, old @round) and is_unheard_by_partners(old @outboxes, @outboxes, player)
   } else {
-    every partner, _ in old @outboxes {
-      is_told(old self, self, partner, "{player.title} is back.\n")
-    }
+    is_each_told(old @outboxes, @outboxes, _ => "{player.title} is back.\n")
   }
 
   if not @outboxes.has(player) {
     edit round = @round else panic("a seat was kept between verses")
     round.game.come_back(player)
-    @tell_everyone("{player.title} is back.\n")
+    @outboxes.tell_everyone("{player.title} is back.\n")
   }
 
   // What was waiting to be sent is dropped, since it may show letters that have dried.
-  @outboxes[player] = Outbox { text: greeting(player) }
-  round = @round else return @tell(player, @interval())
-  @tell(player, screen.reminder(round.game.view(player), player, @afternoon))
+  @outboxes.open(player, greeting(player))
+  round = @round else return @outboxes.tell(player, @interval())
+  @outboxes.tell(player, screen.reminder(round.game.view(player), player, @afternoon))
 }
 
 // All that there is to see between verses. Any afternoon's standing is in the ending.
 fn Circle.interval(self) -> Text { @ending + @roll_call() }
 
 fn Circle.roll_call(self) -> Text {
-  names = @outboxes.keys().map(player => player.title).join(", ")
-  next = if @outboxes.size < 2 { "Waiting for a friend." } else { "Type start when you're ready." }
+  names = @outboxes.players().map(player => player.title).join(", ")
+  next = if @outboxes.players().size < 2 {
+    "Waiting for a friend."
+  } else {
+    "Type start when you're ready."
+  }
+
   "Here: {names}. {next}\n"
 }
 
@@ -188,29 +185,25 @@ pub fn Circle.hear(edit self, player: Player, line: [u8]) -> ignorable Intent {
   }
 
   // If a line neither starts a verse nor takes a minute, the partners are sent nothing.
-  claim if @minute() == (old self).minute() { is_unheard_by_partners(old self, self, player) }
-
-  // If it does, they're only sent a drawing of their own view. For the ending, see `show_minute`.
-  claim if old @round is none and @round is some(round) {
-    every viewer, _ in old @outboxes {
-      is_told(old self, self, viewer, screen.opening(round.game.view(viewer), viewer, @afternoon))
-    }
+  claim if @minute() == (old self).minute() {
+    is_unheard_by_partners(old @outboxes, @outboxes, player)
   }
 
-  claim if old @round is not none and @round is some(round) and @minute() != (old self).minute() {
-    every viewer, _ in old @outboxes {
-      is_told(old self, self, viewer, screen.frame(round.game.view(viewer), viewer))
-    }
+  // If it does, they're only sent a drawing of their own view. For the ending, see `show_minute`.
+  claim if old @round is none and @round is not none { each_sees_own_opening(old self, self) }
+
+  claim if old @round is not none and @round is not none and @minute() != (old self).minute() {
+    each_sees_own_frame(old self, self)
   }
 
   // Whoever looks is shown their own view.
   claim if old @round is some(round) and command.parse(line) returns :look {
-    is_told(old self, self, player, screen.frame(round.game.view(player), player))
+    is_told(old @outboxes, @outboxes, player, screen.frame(round.game.view(player), player))
   }
 
   // Between verses, they're shown the ending and who's there, and nothing else changes.
   claim if old @round is none and command.parse(line) returns :look {
-    is_told(old self, self, player, old @ending + (old self).roll_call())
+    is_told(old @outboxes, @outboxes, player, old @ending + (old self).roll_call())
       and identical(self, Circle { ..old self, outboxes: @outboxes })
   }
 
@@ -218,15 +211,15 @@ pub fn Circle.hear(edit self, player: Player, line: [u8]) -> ignorable Intent {
   claim if old @round is some(round) and command.parse(line) returns :need(stone, what_if) {
     identical(@round, old @round)
       and is_told(
-        old self,
-        self,
+        old @outboxes,
+        @outboxes,
         player,
         screen.answer(round.game.need(player, find_stone(round.game.view(player), stone), what_if)),
       )
   }
 
   heard = command.parse(line) catch mistake {
-    @tell(player, "{mistake.advice}\n")
+    @outboxes.tell(player, "{mistake.advice}\n")
     return :stays
   }
 
@@ -237,8 +230,8 @@ pub fn Circle.hear(edit self, player: Player, line: [u8]) -> ignorable Intent {
     :wait => @play(player, _ => :wait)
     :need(stone, what_if) => @answer(player, stone, what_if)
     :look => @look(player)
-    :join(_) | :rejoin(_) => @tell(player, "You've joined already.\n")
-    :help => @tell(player, screen.help)
+    :join(_) | :rejoin(_) => @outboxes.tell(player, "You've joined already.\n")
+    :help => @outboxes.tell(player, screen.help)
     :quit => return :quits
   }
 
@@ -246,8 +239,8 @@ pub fn Circle.hear(edit self, player: Player, line: [u8]) -> ignorable Intent {
 }
 
 fn Circle.look(edit self, player: Player) {
-  round = @round else return @tell(player, @interval())
-  @tell(player, screen.frame(round.game.view(player), player))
+  round = @round else return @outboxes.tell(player, @interval())
+  @outboxes.tell(player, screen.frame(round.game.view(player), player))
 }
 
 fn Circle.start(edit self, player: Player, begins_afternoon: Bool) {
@@ -255,20 +248,19 @@ fn Circle.start(edit self, player: Player, begins_afternoon: Bool) {
     is_freshly_dealt(round.game, allowance_due(@afternoon))
   }
 
-  claim if old @round is none and @round is some(round) {
-    every viewer, _ in old @outboxes {
-      is_told(old self, self, viewer, screen.opening(round.game.view(viewer), viewer, @afternoon))
-    }
+  claim if old @round is none and @round is not none {
+    each_sees_own_opening(old self, self)
   } else {
-    identical(@round, old @round) and is_unheard_by_partners(old self, self, player)
+    identical(@round, old @round) and is_unheard_by_partners(old @outboxes, @outboxes, player)
   }
 
-  if @round is not none { return @tell(player, "You've started already.\n") }
+  if @round is not none { return @outboxes.tell(player, "You've started already.\n") }
   if begins_afternoon and @afternoon is not none {
-    return @tell(player, "An afternoon is under way. Type start to go on.\n")
+    return @outboxes.tell(player, "An afternoon is under way. Type start to go on.\n")
   }
 
-  players = Players.of(@outboxes.keys()) else return @tell(player, "It takes at least two.\n")
+  players =
+    Players.of(@outboxes.players()) else return @outboxes.tell(player, "It takes at least two.\n")
   if begins_afternoon { @afternoon = Afternoon.new() }
 
   choices = verses.for_circle(players.size)
@@ -296,9 +288,9 @@ fn find_stone(view: View, name: Text?) -> Size {
 fn Circle.no_verse(self) -> Text { "There's no verse yet. {@roll_call()}" }
 
 fn Circle.answer(edit self, player: Player, stone: Text?, what_if: WhatIf) {
-  round = @round else return @tell(player, @no_verse())
+  round = @round else return @outboxes.tell(player, @no_verse())
   at = find_stone(round.game.view(player), stone)
-  @tell(player, screen.answer(round.game.need(player, at, what_if)))
+  @outboxes.tell(player, screen.answer(round.game.need(player, at, what_if)))
 }
 
 fn Circle.play(edit self, player: Player, choose_move: fn(View) -> Move) {
@@ -308,37 +300,31 @@ fn Circle.play(edit self, player: Player, choose_move: fn(View) -> Move) {
 
   claim if (old @round)?.game.turns.first() != some(player) { @minute() == (old self).minute() }
   claim if @minute() == (old self).minute() {
-    identical(@round, old @round) and is_unheard_by_partners(old self, self, player)
+    identical(@round, old @round) and is_unheard_by_partners(old @outboxes, @outboxes, player)
   }
 
-  claim if @round is some(round) and @minute() != (old self).minute() {
-    every viewer, _ in old @outboxes {
-      is_told(old self, self, viewer, screen.frame(round.game.view(viewer), viewer))
-    }
+  claim if @round is not none and @minute() != (old self).minute() {
+    each_sees_own_frame(old self, self)
   }
 
   // A refusal is worded from the mover's own view.
   claim if old @round is some(round) and @minute() == (old self).minute() {
     any reason: Refusal {
-      is_told(old self, self, player, screen.refusal(reason, round.game.view(player)))
+      is_told(old @outboxes, @outboxes, player, screen.refusal(reason, round.game.view(player)))
     }
   }
 
-  edit round = @round else return @tell(player, @no_verse())
+  edit round = @round else return @outboxes.tell(player, @no_verse())
   view = round.game.view(player)
   round.game.play(player, choose_move(view)) catch refusal {
-    return @tell(player, screen.refusal(refusal, view))
+    return @outboxes.tell(player, screen.refusal(refusal, view))
   }
 
   @show_minute()
 
   // These steps keep the proof quick.
   spec shown = self
-  prove if @round is some(now) {
-    every viewer, _ in old @outboxes {
-      is_told(old self, self, viewer, screen.frame(now.game.view(viewer), viewer))
-    }
-  }
+  prove if @round is not none { each_sees_own_frame(old self, self) }
 
   @watch_if_dry()
   prove @round is none or identical(self, shown)
@@ -369,12 +355,10 @@ fn Circle.show_minute(edit self) {
   }
 
   claim if old @round is some(round) {
-    every viewer, _ in old @outboxes {
-      if round.game.is_over() {
-        is_told(old self, self, viewer, @ending + @roll_call())
-      } else {
-        is_told(old self, self, viewer, screen.frame(round.game.view(viewer), viewer))
-      }
+    if round.game.is_over() {
+      is_each_told(old @outboxes, @outboxes, _ => @ending + @roll_call())
+    } else {
+      identical(@round, old @round) and each_sees_own_frame(old self, self)
     }
   }
 
@@ -388,7 +372,7 @@ fn Circle.show_minute(edit self) {
   @last_read = proof_only(some(round.game))
   @round = none
   @afternoon = if standing is some(run) and run.is_over() { none } else { standing }
-  @tell_everyone(@interval())
+  @outboxes.tell_everyone(@interval())
 }
 
 fn counted(take afternoon: Afternoon?, game: Game) -> Afternoon? {
@@ -424,53 +408,14 @@ fn afterword(game: Game, afternoon: Afternoon?) -> Text {
   screen.reckoning(game.reckoning()) + screen.standing(afternoon) + "\n"
 }
 
-// Sends each player a drawing of that player's own view.
 fn Circle.show_everyone(edit self, draw: fn(View, Player) -> Text) {
-  claim @outboxes.keys() == (old @outboxes).keys()
-  claim @round is some(shown) and every viewer, _ in old @outboxes {
-    is_told(old self, self, viewer, draw(shown.game.view(viewer), viewer))
-  }
+  claim @outboxes.players() == (old @outboxes).players()
+  claim each_sees_own_view(old self, self, draw)
 
   round = @round else panic("there's no game to show")
-  players = @outboxes.keys()
-  for at, player in players {
-    invariant @outboxes.keys() == players
-    invariant every viewer, _ in old @outboxes {
-      if players[..at].has(viewer) {
-        is_told(old self, self, viewer, draw(round.game.view(viewer), viewer))
-      } else {
-        @outboxes.get(viewer) == (old @outboxes).get(viewer)
-      }
-    }
-
-    @tell(player, draw(round.game.view(player), player))
-  }
+  @outboxes.tell_each(viewer => draw(round.game.view(viewer), viewer))
 }
 
-pub fn Circle.has_output(self, player: Player) -> Bool { @outboxes[player].text != "" }
+pub fn Circle.has_output(self, player: Player) -> Bool { @outboxes.has_output(player) }
 
-pub fn Circle.take_outbox(edit self, player: Player) -> Outbox {
-  outbox = replace(edit @outboxes[player], Outbox {})
-  @outboxes[player].is_last = outbox.is_last
-  outbox
-}
-
-fn Circle.tell(edit self, player: Player, text: Str) {
-  claim @outboxes.keys() == (old @outboxes).keys()
-  claim is_told(old self, self, player, text) and is_unheard_by_partners(old self, self, player)
-
-  @outboxes[player].add(text)
-}
-
-fn Circle.tell_everyone(edit self, text: Str) {
-  claim @outboxes.keys() == (old @outboxes).keys()
-  claim every viewer, _ in old @outboxes { is_told(old self, self, viewer, text) }
-
-  for _, edit outbox in @outboxes { outbox.add(text) }
-}
-
-pub fn Outbox.add(edit self, text: Str) {
-  if @is_last { return }
-  @is_last = @text.size + text.size > max_outbox_size
-  @text.add(if @is_last { "You fell too far behind.\n" } else { text })
-}
+pub fn Circle.take_outbox(edit self, player: Player) -> Outbox { @outboxes.take_outbox(player) }

@@ -1,3 +1,4 @@
+import ./outbox { max_outbox_size }
 import ./shadow { Shadow }
 import ./stone { Heat, Stone }
 import ./examples { afternoon_after, game_after, luck_from, small_deal }
@@ -8,7 +9,7 @@ fn small_circle(deal: Deal = small_deal()) -> Circle {
   for _ in 0..2 { _ = circle.join("TOKEN") }
   verse = Verse { line: "COME FOR TEA", reply: "SHE COMES." }
   circle.round = Round { verse, game: game_after([], deal) }
-  for player in circle.outboxes.keys() { _ = circle.news(player) }
+  for player in circle.outboxes.players() { _ = circle.news(player) }
   circle
 }
 
@@ -151,7 +152,7 @@ test "whoever has gone home, those who start a verse are told all of its secrets
   var circle = Circle.new(luck_from(each(0..8)))
   for _ in 0..3 { _ = circle.join("TOKEN") }
   circle.leave(each(Player.heron, :carp, :cricket))
-  players = circle.outboxes.keys()
+  players = circle.outboxes.players()
   circle.hear(players[0], "start")
 
   views = players.map(player => circle.game().view(player))

@@ -93,25 +93,6 @@ spec fn is_counted(before: Afternoon?, after: Afternoon?, game: Game) -> Bool {
   if is_last { after is none } else { after is some(now) and is_one_verse_on(was, now, game) }
 }
 
-// Whether a player was sent just `text`, unless they've quit or fallen too far behind.
-spec fn is_told(before: Circle, after: Circle, player: Player, text: [u8]) -> Bool {
-  was = before.outboxes.get(player) else return false
-  now = after.outboxes.get(player) else return false
-  if was.is_last {
-    now == was
-  } else if was.text.size + text.size > max_outbox_size {
-    now.is_last and now.text == was.text + "You fell too far behind.\n"
-  } else {
-    not now.is_last and now.text.bytes == was.text.bytes + text
-  }
-}
-
-spec fn is_unheard_by_partners(before: Circle, after: Circle, player: Player) -> Bool {
-  every partner: Player {
-    partner == player or after.outboxes.get(partner) == before.outboxes.get(partner)
-  }
-}
-
 // Whether the verse stands just as it did, with the same minute, stones, hints, bucket and secrets,
 // and so does any afternoon.
 pub spec fn is_undisturbed(before: Circle, after: Circle) -> Bool {
@@ -123,15 +104,22 @@ pub spec fn is_undisturbed(before: Circle, after: Circle) -> Bool {
 // Whether all that's waiting for a player is their name, and their own view as it is now. Between
 // verses, that's the ending and who's there.
 pub spec fn is_shown_own_view(circle: Circle, player: Player) -> Bool {
-  outbox = circle.outboxes.get(player) else return false
-  round = circle.round else return holds_just(outbox, greeting(player), circle.interval())
-  holds_just(
-    outbox,
-    greeting(player),
-    screen.reminder(round.game.view(player), player, circle.afternoon),
-  )
+  round = circle.round
+    else return holds_just(circle.outboxes, player, greeting(player), circle.interval())
+  reminder = screen.reminder(round.game.view(player), player, circle.afternoon)
+  holds_just(circle.outboxes, player, greeting(player), reminder)
 }
 
-spec fn holds_just(outbox: Outbox, first: [u8], second: [u8]) -> Bool {
-  first.size + second.size > max_outbox_size or outbox.text.bytes == first + second
+// Whether each player was sent just a drawing of their own view, as it is now.
+spec fn each_sees_own_view(before: Circle, after: Circle, draw: fn(View, Player) -> Text) -> Bool {
+  round = after.round else return false
+  is_each_told(before.outboxes, after.outboxes, viewer => draw(round.game.view(viewer), viewer))
+}
+
+spec fn each_sees_own_opening(before: Circle, after: Circle) -> Bool {
+  each_sees_own_view(before, after, (view, viewer) => screen.opening(view, viewer, after.afternoon))
+}
+
+spec fn each_sees_own_frame(before: Circle, after: Circle) -> Bool {
+  each_sees_own_view(before, after, (view, viewer) => screen.frame(view, viewer))
 }

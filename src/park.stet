@@ -2,8 +2,8 @@
 // on a draft, so if it fails or panics, the park stays as it was.
 import shared_state { SharedState, Table, Tx, Visitor }
 import tasks
-import ./circle { Outbox }
 import ./deal { Luck }
+import ./outbox { Outbox }
 import ./place { Caller, Farewell, NoSeat, Place }
 import ./token { Token }
 

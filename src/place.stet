@@ -1,8 +1,9 @@
 // A meeting place: its circle, the token that each seat is kept for, the connection that's in each,
 // and how long the turn has lasted. A connection can lose its seat at any time, so whatever it does
 // starts by finding its seat.
-import ./circle { Circle, Departure, Outbox, Turn, is_shown_own_view, is_undisturbed }
+import ./circle { Circle, Departure, Turn, is_shown_own_view, is_undisturbed }
 import ./deal { Luck }
+import ./outbox { Outbox }
 import ./player { Player }
 import ./screen
 import ./token { Token }
