@@ -1,5 +1,5 @@
 // A run of verses that gets harder with each win, and keeps score.
-import ./deal { Allowance }
+import ./deal { Allowance, single_verse_allowance }
 import ./game { Game }
 
 const allowances: [Allowance; 5] = [10, 8, 6, 4, 2]
@@ -19,6 +19,10 @@ pub fn Afternoon.stage(self) -> Int { @wins + 1 }
 
 pub fn Afternoon.allowance(self) -> Allowance { allowances[@wins] }
 
+pub fn allowance_in(afternoon: Afternoon?) -> Allowance {
+  afternoon?.allowance() else single_verse_allowance
+}
+
 pub fn Afternoon.is_won(self) -> Bool { @wins == stage_count }
 
 pub fn Afternoon.is_over(self) -> Bool { @is_won() or @misses == miss_limit }
@@ -34,6 +38,19 @@ pub fn Afternoon.count(edit self, game: Game) {
   } else {
     @misses += 1
   }
+}
+
+// The afternoon, if there is one, with a verse that she has read counted.
+pub fn counted(take afternoon: Afternoon?, game: Game) -> Afternoon? {
+  proved require game.is_over()
+  claim if old afternoon is some(was) {
+    result is some(now) and is_one_verse_on(was, now, game)
+  } else {
+    result is none
+  }
+
+  if edit afternoon is some(run) { run.count(game) }
+  afternoon
 }
 
 // Whether `game` was counted once: as a win that scores the drops left, or as a miss that scores

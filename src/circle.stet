@@ -2,31 +2,26 @@
 part circle_proofs
 
 import random { Rng }
-import ./afternoon { Afternoon, is_one_verse_on }
+import ./afternoon { Afternoon, allowance_in, counted, is_one_verse_on }
 import ./command { Command }
-import ./deal { Allowance, Deal, Luck, Minute, Players, single_verse_allowance }
+import ./deal { Luck, Minute, Players }
 import ./game {
   Game, Move, Refusal, View, WhatIf, comes_as_announced, differs_only_in_turns, follows_by,
   goes_on_from, have_same_secrets, in_step, is_fair, is_freshly_dealt, is_last_move,
 }
 import ./outbox { Outbox, Outboxes, holds_just, is_each_told, is_told, is_unheard_by_partners }
 import ./player { Player }
+import ./round { Round }
 import ./screen
 import ./token { Token }
-import ./verses { Verse }
 
 pub data Turn { player: Player, minute: Minute }
-
-data Round { verse: Verse, game: Game }
 
 pub type Circle {
   outboxes: Outboxes = Outboxes(),  // A player who's away has none.
   round: Round? = none,             // This is none between verses.
   afternoon: Afternoon? = none,     // This is none again as soon as one is over.
   ending: Text = "",                // the latest, as it was sent, until the next verse starts
-
-  // Verses are taken in order from eight, so none comes twice in an afternoon, which has up to
-  // seven.
   verse_number: Size,
   luck: Luck,
   last_read: ProofOnly<Game?> = proof_only(none),  // the latest game, as it was when she came
@@ -263,17 +258,12 @@ fn Circle.start(edit self, player: Player, begins_afternoon: Bool) {
     Players.of(@outboxes.players()) else return @outboxes.tell(player, "It takes at least two.\n")
   if begins_afternoon { @afternoon = Afternoon.new() }
 
-  choices = verses.for_circle(players.size)
-  verse = choices[@verse_number % choices.size]
+  @round = Round.new(players, @verse_number, edit @luck, allowance_in(@afternoon))
   @verse_number += 1
-  deal = Deal.new(players, verse, edit @luck, @allowance())
-  @round = Round { verse, game: Game.new(deal, random.new(@luck.open.next())) }
   @ending = ""
   afternoon = @afternoon
   @show_everyone((view, viewer) => screen.opening(view, viewer, afternoon))
 }
-
-fn Circle.allowance(self) -> Allowance { @afternoon?.allowance() else single_verse_allowance }
 
 // If there's no such stone, this returns a position past the row's end, which the game refuses.
 fn find_stone(view: View, name: Text?) -> Size {
@@ -373,39 +363,6 @@ fn Circle.show_minute(edit self) {
   @round = none
   @afternoon = if standing is some(run) and run.is_over() { none } else { standing }
   @outboxes.tell_everyone(@interval())
-}
-
-fn counted(take afternoon: Afternoon?, game: Game) -> Afternoon? {
-  proved require game.is_over()
-  claim if old afternoon is some(was) {
-    result is some(now) and is_one_verse_on(was, now, game)
-  } else {
-    result is none
-  }
-
-  if edit afternoon is some(run) { run.count(game) }
-  afternoon
-}
-
-// What she read, the reckoning and any standing. All see the same paving, so any view will do.
-fn Round.ending(self, afternoon: Afternoon?) -> Text {
-  proved require @game.is_over()
-  claim every viewer: Player {
-    if screen.ending(@game.view(viewer), @verse, @game.is_won()) returns own {
-      result == own + afterword(@game, afternoon)
-    }
-  } by {
-    screen.endings_are_alike(@game.view(viewer), @game.view(:heron), @verse, @game.is_won())
-  }
-
-  screen.ending(@game.view(:heron), @verse, @game.is_won()) + afterword(@game, afternoon)
-}
-
-// What follows the verdict.
-fn afterword(game: Game, afternoon: Afternoon?) -> Text {
-  proved require game.is_over()
-
-  screen.reckoning(game.reckoning()) + screen.standing(afternoon) + "\n"
 }
 
 fn Circle.show_everyone(edit self, draw: fn(View, Player) -> Text) {

@@ -1,6 +1,8 @@
+import ./deal { Deal }
 import ./outbox { max_outbox_size }
 import ./shadow { Shadow }
 import ./stone { Heat, Stone }
+import ./verses { Verse }
 import ./examples { afternoon_after, game_after, luck_from, small_deal }
 
 // Heron and Carp, at noon of the small example game, with nothing left to read.
