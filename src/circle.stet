@@ -171,9 +171,8 @@ pub fn Circle.hear(edit self, player: Player, line: [u8]) -> ignorable Intent {
 
   // A move is played as it was typed, if it's fair. No other line takes a minute.
   claim if old @round is some(round) {
-    if command.parse(line) returns heard
-        and move_meant(heard, round.game.view(player)) is some(move) {
-      is_played_if_fair(old self, self, player, move)
+    if command.parse(line) returns heard {
+      is_played_if_fair(old self, self, player, move_meant(heard, round.game.view(player)))
     } else {
       identical(@round, old @round)
     }
@@ -209,7 +208,7 @@ pub fn Circle.hear(edit self, player: Player, line: [u8]) -> ignorable Intent {
         old @outboxes,
         @outboxes,
         player,
-        screen.answer(round.game.need(player, find_stone(round.game.view(player), stone), what_if)),
+        screen.answer(round.need(player, stone, what_if)),
       )
   }
 
@@ -220,7 +219,7 @@ pub fn Circle.hear(edit self, player: Player, line: [u8]) -> ignorable Intent {
 
   match heard {
     :start(begins_afternoon) => @start(player, begins_afternoon)
-    :brush(stone, drops) => @play(player, view => :brush(find_stone(view, stone), drops))
+    :brush(stone, drops) => @play(player, view => :brush(try view.find_stone(stone), drops))
     :write(letters) => @play(player, _ => :write(letters))
     :wait => @play(player, _ => :wait)
     :need(stone, what_if) => @answer(player, stone, what_if)
@@ -265,25 +264,14 @@ fn Circle.start(edit self, player: Player, begins_afternoon: Bool) {
   @show_everyone((view, viewer) => screen.opening(view, viewer, afternoon))
 }
 
-// If there's no such stone, this returns a position past the row's end, which the game refuses.
-fn find_stone(view: View, name: Text?) -> Size {
-  wanted = name else return view.words_begun
-  for i, stone in view.stones {
-    if wanted == stone.word or wanted == "{i + 1}" { return i }
-  }
-
-  view.stones.size
-}
-
 fn Circle.no_verse(self) -> Text { "There's no verse yet. {@roll_call()}" }
 
 fn Circle.answer(edit self, player: Player, stone: Text?, what_if: WhatIf) {
   round = @round else return @outboxes.tell(player, @no_verse())
-  at = find_stone(round.game.view(player), stone)
-  @outboxes.tell(player, screen.answer(round.game.need(player, at, what_if)))
+  @outboxes.tell(player, screen.answer(round.need(player, stone, what_if)))
 }
 
-fn Circle.play(edit self, player: Player, choose_move: fn(View) -> Move) {
+fn Circle.play(edit self, player: Player, choose_move: fn(View) -> Move?) {
   claim if old @round is some(round) {
     is_played_if_fair(old self, self, player, choose_move(round.game.view(player)))
   }
@@ -306,7 +294,7 @@ fn Circle.play(edit self, player: Player, choose_move: fn(View) -> Move) {
 
   edit round = @round else return @outboxes.tell(player, @no_verse())
   view = round.game.view(player)
-  round.game.play(player, choose_move(view)) catch refusal {
+  round.play(player, choose_move(view)) catch refusal {
     return @outboxes.tell(player, screen.refusal(refusal, view))
   }
 

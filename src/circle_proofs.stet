@@ -57,16 +57,21 @@ spec fn Circle.minute(self) -> Int? {
 
 spec fn move_meant(heard: Command, view: View) -> Move? {
   match heard {
-    :brush(stone, drops) => some(:brush(find_stone(view, stone), drops))
+    :brush(stone, drops) => if view.find_stone(stone) is some(at) {
+      some(:brush(at, drops))
+    } else {
+      none
+    }
     :write(letters) => some(:write(letters))
     :wait => some(:wait)
     else => none
   }
 }
 
-// An unfair move changes nothing. A fair one is the only move made, unless it ends the verse.
-spec fn is_played_if_fair(before: Circle, after: Circle, player: Player, move: Move) -> Bool {
+// Nothing changes without a fair move. A fair one is the only move made, unless it ends the verse.
+spec fn is_played_if_fair(before: Circle, after: Circle, player: Player, meant: Move?) -> Bool {
   was = before.round else return false
+  move = meant else return identical(after.round, before.round)
   if not is_fair(was.game, player, move) { return identical(after.round, before.round) }
   now = after.round else return is_last_move(was.game, move)
   follows_by(now.game, was.game, move) and not is_last_move(was.game, move)

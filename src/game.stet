@@ -101,9 +101,14 @@ fn Move.cost(self) -> Size {
   }
 }
 
-fn Game.refusal(self, player: Player, move: Move) -> Refusal? {
+// Why the player can't make any move now.
+pub fn Game.turn_refusal(self, player: Player) -> Refusal? {
   if @is_over() { return :game_over }
-  if @turns.first() != some(player) { return :not_your_turn }
+  if @turns.first() != some(player) { :not_your_turn } else { none }
+}
+
+fn Game.refusal(self, player: Player, move: Move) -> Refusal? {
+  if @turn_refusal(player) is some(reason) { return reason }
   if move is :brush(stone, _) {
     if stone >= @stones.size { return :no_such_stone }
     if stone > @words_begun { return :out_of_order }

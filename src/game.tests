@@ -115,6 +115,15 @@ test "partners see the same paving, but different secrets" {
   expect carp.stones.map(stone => stone.heat) == [none, some(:cool), some(:hot)]
 }
 
+test "a stone is found by its word or its number, and the next one only while there is one" {
+  view = game_after([:brush(0, 1)]).view(:heron)
+  expect ["TEA", "1", "4", "0", "ZEBRA"].map(name => view.find_stone(name))
+    == [some(2), some(0), none, none, none]
+  expect view.find_stone(none) == some(1)
+  expect game_after([:brush(0, 1), :brush(1, 1), :brush(2, 1)]).view(:heron).find_stone(none)
+    is none
+}
+
 test "the reckoning has every secret, each word's last brushing, and where the water went" {
   game = game_after([:brush(0, 9), write("THIRD IS HOT"), :brush(1, 2), :brush(0, 4), :wait])
   expect game.reckoning() == Reckoning {

@@ -1,8 +1,8 @@
-// A verse that's under way: dealing it, and what comes of it.
+// A verse that's under way: dealing it, the moves and questions in it, and its ending.
 import random
 import ./afternoon { Afternoon }
 import ./deal { Allowance, Deal, Luck, Players }
-import ./game { Game }
+import ./game { Answer, Game, Move, Refusal, WhatIf }
 import ./player { Player }
 import ./screen
 import ./verses { Verse }
@@ -20,6 +20,24 @@ pub fn Round.new(
   verse = choices[verse_number % choices.size]
   deal = Deal.new(players, verse, edit luck, allowance)
   Round { verse, game: Game.new(deal, random.new(luck.open.next())) }
+}
+
+// `move` is none if the player named no stone of the row.
+pub fn Round.play(edit self, player: Player, move: Move?) fails Refusal {
+  meant = move else fail (@game.turn_refusal(player) else Refusal.no_such_stone)
+  @game.play(player, meant)
+}
+
+pub fn Round.need(self, asker: Player, name: Text?, what_if: WhatIf) -> Answer {
+  // It's just the game's answer to the asker.
+  claim if @game.view(asker).find_stone(name) is some(at) {
+    result == @game.need(asker, at, what_if)
+  } else {
+    result is :bad_question
+  }
+
+  stone = @game.view(asker).find_stone(name) else return :bad_question
+  @game.need(asker, stone, what_if)
 }
 
 // What she read, the reckoning and any standing. All see the same paving, so any view will do.

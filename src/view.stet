@@ -75,6 +75,18 @@ pub fn Game.view(self, viewer: Player) -> View {
   }
 }
 
+// Finds the stone that has this word or number. With no name, it's the next to be begun.
+pub fn View.find_stone(self, name: Text?) -> Size? {
+  claim if result is some(at) { at < @stones.size }
+
+  wanted = name else return if @words_begun < @stones.size { @words_begun } else { none }
+  for i, stone in @stones {
+    if wanted == stone.word or wanted == "{i + 1}" { return i }
+  }
+
+  none
+}
+
 spec fn is_blank(seen: StoneView) -> Bool {
   every mark in seen.face { mark == ' ' }
 }
