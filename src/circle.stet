@@ -10,7 +10,7 @@ import ./game {
   goes_on_from, have_same_secrets, in_step, is_fair, is_freshly_dealt, is_last_move,
 }
 import ./outbox { Outbox, Outboxes, holds_just, is_each_told, is_told, is_unheard_by_partners }
-import ./player { Player }
+import ./player { Departure, JoinRefusal, Player }
 import ./round { Round }
 import ./screen
 import ./token { Token }
@@ -64,11 +64,6 @@ pub type Circle {
   }
   claim if @round is not none { @ending == "" }
 
-pub table JoinRefusal | advice: Str {
-  full                | "Four are there already."
-  playing             | "They're in the middle of a verse there."
-}
-
 pub fn Circle.new(take luck: Luck) -> Circle {
   Circle { verse_number: luck.open.below(1 << 20), luck }
 }
@@ -84,19 +79,12 @@ pub fn Circle.turn(self) -> Turn? {
 pub fn Circle.join(edit self, token: Token) -> Player {
   player = Player.all.first_where(each => not @outboxes.has(each)) else fail JoinRefusal.full
   if @round is not none { fail JoinRefusal.playing }
-  @outboxes.tell_everyone("{player.title} arrives with a brush.\n")
-  @outboxes.open(player, greeting(player))
-  @outboxes.tell(player, "If you're cut off, connect again and type: rejoin {token}\n")
+  @outboxes.tell_everyone(screen.news_of_arrival(player))
+  @outboxes.open(player, screen.greeting(player))
+  @outboxes.tell(player, screen.token_offer(token))
   @outboxes.tell(player, screen.standing(@afternoon))
   @outboxes.tell_everyone(@roll_call())
   player
-}
-
-fn greeting(player: Player) -> Text { "You are {player.title}.\n" }
-
-pub table Departure | news: Str {
-  goes_home         | "goes home"
-  cut_off           | "is cut off"
 }
 
 pub fn Circle.leave(edit self, player: Player, how: Departure = :goes_home) {
@@ -111,7 +99,7 @@ pub fn Circle.leave(edit self, player: Player, how: Departure = :goes_home) {
   }
 
   @outboxes.close(player)
-  @outboxes.tell_everyone("{player.title} {how.news}.\n")
+  @outboxes.tell_everyone(screen.news_of_departure(player, how))
   edit round = @round else return @outboxes.tell_everyone(@roll_call())
   round.game.leave(player)
   @show_everyone((view, viewer) => screen.prompt(view, viewer))
@@ -134,11 +122,11 @@ pub fn Circle.come_back(edit self, player: Player) {
   if not @outboxes.has(player) {
     edit round = @round else panic("a seat was kept between verses")
     round.game.come_back(player)
-    @outboxes.tell_everyone("{player.title} is back.\n")
+    @outboxes.tell_everyone(screen.news_of_return(player))
   }
 
   // What was waiting to be sent is dropped, since it may show letters that have dried.
-  @outboxes.open(player, greeting(player))
+  @outboxes.open(player, screen.greeting(player))
   round = @round else return @outboxes.tell(player, @interval())
   @outboxes.tell(player, screen.reminder(round.game.view(player), player, @afternoon))
 }
@@ -146,16 +134,7 @@ pub fn Circle.come_back(edit self, player: Player) {
 // All that there is to see between verses. Any afternoon's standing is in the ending.
 fn Circle.interval(self) -> Text { @ending + @roll_call() }
 
-fn Circle.roll_call(self) -> Text {
-  names = @outboxes.players().map(player => player.title).join(", ")
-  next = if @outboxes.players().size < 2 {
-    "Waiting for a friend."
-  } else {
-    "Type start when you're ready."
-  }
-
-  "Here: {names}. {next}\n"
-}
+fn Circle.roll_call(self) -> Text { screen.roll_call(@outboxes.players()) }
 
 pub type Intent = stays | quits
 
@@ -224,7 +203,7 @@ pub fn Circle.hear(edit self, player: Player, line: [u8]) -> ignorable Intent {
     :wait => @play(player, _ => :wait)
     :need(stone, what_if) => @answer(player, stone, what_if)
     :look => @look(player)
-    :join(_) | :rejoin(_) => @outboxes.tell(player, "You've joined already.\n")
+    :join(_) | :rejoin(_) => @outboxes.tell(player, screen.already_joined)
     :help => @outboxes.tell(player, screen.help)
     :quit => return :quits
   }

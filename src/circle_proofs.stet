@@ -110,9 +110,9 @@ pub spec fn is_undisturbed(before: Circle, after: Circle) -> Bool {
 // verses, that's the ending and who's there.
 pub spec fn is_shown_own_view(circle: Circle, player: Player) -> Bool {
   round = circle.round
-    else return holds_just(circle.outboxes, player, greeting(player), circle.interval())
+    else return holds_just(circle.outboxes, player, screen.greeting(player), circle.interval())
   reminder = screen.reminder(round.game.view(player), player, circle.afternoon)
-  holds_just(circle.outboxes, player, greeting(player), reminder)
+  holds_just(circle.outboxes, player, screen.greeting(player), reminder)
 }
 
 // Whether each player was sent just a drawing of their own view, as it is now.

@@ -1,5 +1,6 @@
 // What each player has yet to be sent. Nothing here waits, so a slow reader holds up nobody.
 import ./player { Player }
+import ./screen
 
 pub const max_outbox_size = 64 << 10  // A player who falls further behind is disconnected.
 
@@ -9,7 +10,7 @@ pub data Outbox { text: Text = "", is_last: Bool = false }
 pub fn Outbox.add(edit self, text: Str) {
   if @is_last { return }
   @is_last = @text.size + text.size > max_outbox_size
-  @text.add(if @is_last { "You fell too far behind.\n" } else { text })
+  @text.add(if @is_last { screen.too_far_behind } else { text })
 }
 
 // There's one for each player who's connected.

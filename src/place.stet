@@ -1,10 +1,10 @@
 // A meeting place: its circle, the token that each seat is kept for, the connection that's in each,
 // and how long the turn has lasted. A connection can lose its seat at any time, so whatever it does
 // starts by finding its seat.
-import ./circle { Circle, Departure, Turn, is_shown_own_view, is_undisturbed }
+import ./circle { Circle, Turn, is_shown_own_view, is_undisturbed }
 import ./deal { Luck }
 import ./outbox { Outbox }
-import ./player { Player }
+import ./player { Departure, Player }
 import ./screen
 import ./token { Token }
 
@@ -73,7 +73,7 @@ pub fn Place.rejoin(edit self, caller: Caller, token: Token) -> Farewell? {
   claim @turn_began == old @turn_began
 
   player = @player_with(token) else fail NoSeat {}
-  farewell = @unplug(player, "You've come back on another line.\n")
+  farewell = @unplug(player, screen.taken_over)
   @seats[player].caller = caller
   @circle.come_back(player)
   farewell

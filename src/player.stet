@@ -5,3 +5,8 @@ pub table Player | title: Str {
   cricket        | "Cricket"
   sparrow        | "Sparrow"
 }
+
+// Why a visitor can't become a player at a place.
+pub type JoinRefusal = full | playing
+
+pub type Departure = goes_home | cut_off

@@ -3,9 +3,9 @@
 import /test/reading {
   drops_at, faces_in, heats_in, lines_after, pool_secrets, turns_in, verse_in, words_after,
 }
-import ./circle { Circle, Departure }
+import ./circle { Circle }
 import ./examples { luck_from }
-import ./player { Player }
+import ./player { Departure, Player }
 
 // `found` is the water that was on the stone already, and `told` is what `need` said just before.
 data ModelBrushing { minute: Int, drops: Int, found: Int, told: Int? }

@@ -1,56 +1,14 @@
-// Draws the game as text. Until she has passed it's only given a View or an Answer, so it has no
-// secret to let slip.
+// Words all that players are told. This file draws a verse that's under way, and the parts have the
+// rest. Until she has passed it's only given a View or an Answer, so it has no secret to let slip.
+part screen/notices
+
 import ./afternoon { Afternoon, miss_limit, stage_count }
 import ./command { Mistake }
 import ./deal { Minute, arrival_window }
 import ./game { Answer, Brushing, Reckoning, Refusal, StoneView, Untold, View, WhatIf }
-import ./player { Player }
+import ./player { Departure, JoinRefusal, Player }
+import ./token { Token }
 import ./verses { Verse }
-
-pub const help = """
-
-  Brush a verse in water, a word to a stone, so that every letter is wet when an
-  old friend walks past. Each of you knows how hot a few stones are, and one of
-  you knows when she will come. You share one bucket, and it is never refilled.
-
-  A turn takes a minute. Each minute, a cool stone loses 1 drop, a warm one 2 and
-  a hot one 4. When she comes, a word must still have a drop for each letter.
-  So PLUM, on a warm stone, 3 minutes before she comes, needs 4 + 2 x 3 = 10.
-
-    PLUM soaked    plum just wet    p.u. too dry    //// hidden by a shadow
-
-  On your turn:
-    brush 10        brush the next word with 10 drops
-    brush plum 5    go over a word again (or name its stone: brush 3 5)
-    write 1 IS HOT  write on a spare stone, for a drop a letter. It loses 3
-                    letters a minute, and the first 3 before anyone can read it
-    wait            let the minute pass
-  To have the sum done for you, for free and in anyone's turn:
-    need            the drops that the next word needs now (or: need plum)
-    need 3 hot      the same for stone 3, if it were hot
-    need 3 12:20    or if she came at 12:20 (or both: need 3 hot 12:20). You
-                    have to guess any heat or time that only a partner knows
-  At any time: look, help, quit. Between verses: start, start afternoon.
-
-  Once she has passed, a reckoning tells everyone each stone's secret, and how
-  many drops its word had and needed. Between verses, look shows the last ending.
-  An afternoon is a run of five stages, each with less water to spare. A win
-  scores the drops left and moves up a stage, and a loss is a miss. Type start
-  for each next verse. The fifth win or the third miss ends it.
-
-  If your connection drops during a verse, connect again, and type rejoin and the
-  token that you were given when you joined.
-  Each turn has a time limit, of five minutes unless your host chose another.
-  If it runs out, you doze and are disconnected, and can rejoin in the same way.
-  You lose your seat if you quit, if your connection ends between verses, if you
-  are away when she passes, or if nobody is left connected, as when you all doze.
-  When nobody is left connected, the verse and the afternoon are lost too.
-
-
-  """
-
-pub const going_home = "You shake out your brush and go home.\n"
-pub const doze = "You doze off on a bench.\n"
 
 // A silent film's title card.
 fn caption(text: Str) -> Text { "        ~ {text} ~\n" }

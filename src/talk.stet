@@ -15,16 +15,8 @@ pub const options: listener.Options = listener.Options {
   limits: tasks.Limits { cpu: :per_slice(10s), memory: 2 << 20 },
 }
 
-const title = "BEFORE THE FIRST WORD DRIES\n"
-
-const how_to_join =
-  "Type join to meet at the gate, or agree on a place with friends: join willow.\n"
-
-const or_rejoin = "If one of those seats is yours, type rejoin and your token.\n"
-const no_seat = "No seat is kept for that token. Join your friends' place, as in: join willow.\n"
-
 pub fn handle_connection(edit connection: listener.Connection) {
-  connection.send("{title}{screen.help}{how_to_join}")
+  connection.send(screen.welcome)
   seat = find_seat(edit connection) else return
 
   // A player may wait a long time for friends. TCP keepalive drops a dead connection.
@@ -38,22 +30,22 @@ fn find_seat(edit connection: listener.Connection) -> Seat? {
     connection.mark_idle()
     line = connection.read_line(max_line_size)
     heard = command.parse(line) catch mistake {
-      connection.send(if mistake is :bad_place { "{mistake.advice}\n" } else { how_to_join })
+      connection.send(if mistake is :bad_place { "{mistake.advice}\n" } else { screen.how_to_join })
       continue
     }
 
     match heard {
       :join(place) => return park.join(place) catch refusal {
-        connection.send("{refusal.advice} Try another place, as in: join pond.\n{or_rejoin}")
+        connection.send(screen.join_refusal(refusal))
         continue
       }
       :rejoin(token) => return park.rejoin(token) catch _ {
-        connection.send(no_seat)
+        connection.send(screen.no_seat)
         continue
       }
       :quit => return none
-      :help => connection.send("{screen.help}{how_to_join}")
-      else => connection.send(how_to_join)
+      :help => connection.send(screen.visitor_help)
+      else => connection.send(screen.how_to_join)
     }
   }
 }
@@ -75,10 +67,10 @@ fn stay_seated(edit connection: listener.Connection, seat: Seat) {
 // The listener calls this whenever a connection ends, unless handle_connection returned normally.
 pub fn send_goodbye(socket: net.Conn, reason: listener.EndReason) {
   goodbye = match reason {
-    :full => "The park is full. Come back later.\n"
-    :draining => "The park is closing.\n"
+    :full => screen.park_full
+    :draining => screen.park_closing
     :idle => screen.doze
-    :too_long => "That line is too long. Goodbye.\n"
+    :too_long => screen.line_too_long
     :stopped(_) | :closed | :aborted => return
   }
 
