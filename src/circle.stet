@@ -192,7 +192,7 @@ pub fn Circle.hear(edit self, player: Player, line: [u8]) -> ignorable Intent {
   }
 
   heard = command.parse(line) catch mistake {
-    @outboxes.tell(player, "{mistake.advice}\n")
+    @outboxes.tell(player, screen.advice(mistake))
     return :stays
   }
 
@@ -227,13 +227,13 @@ fn Circle.start(edit self, player: Player, begins_afternoon: Bool) {
     identical(@round, old @round) and is_unheard_by_partners(old @outboxes, @outboxes, player)
   }
 
-  if @round is not none { return @outboxes.tell(player, "You've started already.\n") }
+  if @round is not none { return @outboxes.tell(player, screen.already_started) }
   if begins_afternoon and @afternoon is not none {
-    return @outboxes.tell(player, "An afternoon is under way. Type start to go on.\n")
+    return @outboxes.tell(player, screen.afternoon_under_way)
   }
 
   players =
-    Players.of(@outboxes.players()) else return @outboxes.tell(player, "It takes at least two.\n")
+    Players.of(@outboxes.players()) else return @outboxes.tell(player, screen.too_few_players)
   if begins_afternoon { @afternoon = Afternoon.new() }
 
   @round = Round.new(players, @verse_number, edit @luck, allowance_in(@afternoon))
@@ -243,10 +243,8 @@ fn Circle.start(edit self, player: Player, begins_afternoon: Bool) {
   @show_everyone((view, viewer) => screen.opening(view, viewer, afternoon))
 }
 
-fn Circle.no_verse(self) -> Text { "There's no verse yet. {@roll_call()}" }
-
 fn Circle.answer(edit self, player: Player, stone: Text?, what_if: WhatIf) {
-  round = @round else return @outboxes.tell(player, @no_verse())
+  round = @round else return @outboxes.tell(player, screen.no_verse(@outboxes.players()))
   @outboxes.tell(player, screen.answer(round.need(player, stone, what_if)))
 }
 
@@ -271,7 +269,7 @@ fn Circle.play(edit self, player: Player, choose_move: fn(View) -> Move?) {
     }
   }
 
-  edit round = @round else return @outboxes.tell(player, @no_verse())
+  edit round = @round else return @outboxes.tell(player, screen.no_verse(@outboxes.players()))
   view = round.game.view(player)
   round.play(player, choose_move(view)) catch refusal {
     return @outboxes.tell(player, screen.refusal(refusal, view))

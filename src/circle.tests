@@ -58,7 +58,7 @@ test "a refused line costs nothing, and the partner hears nothing of it" {
     (Player.heron, "brush 0 5", "Name a word of the verse, as in: brush COME 5."),
     (Player.heron, "start", "You've started already."),
     (Player.heron, "start afternoon", "You've started already."),
-    (Player.heron, "she comes at five", command.Mistake.unknown.advice),
+    (Player.heron, "she comes at five", screen.advice(:unknown).trim_end()),
   )
   var circle = small_circle()
   circle.hear(player, line)

@@ -19,13 +19,7 @@ pub type Command =
   | help
   | quit
 
-pub table Mistake | advice: Str {
-  unknown         | "Nobody hears that. The only way to talk is to write. Type help for more."
-  bad_place       | "That name didn't arrive as UTF-8. Try plain letters: join pond."
-  bad_brush       | "Say how many drops, from 1 up: brush 12, or brush WORD 12."
-  bad_hint        | "Write something in plain letters, digits and marks: write THIRD IS HOT."
-  bad_need        | "Ask like this: need 2, or need 2 hot 12:20."
-}
+pub type Mistake = unknown | bad_place | bad_brush | bad_hint | bad_need
 
 const default_place = "gate"
 

@@ -1,12 +1,13 @@
 // Words all that players are told. This file draws a verse that's under way, and the parts have the
 // rest. Until she has passed it's only given a View or an Answer, so it has no secret to let slip.
-part screen/notices
+part screen/notices, screen/replies
 
 import ./afternoon { Afternoon, miss_limit, stage_count }
 import ./command { Mistake }
 import ./deal { Minute, arrival_window }
 import ./game { Answer, Brushing, Reckoning, Refusal, StoneView, Untold, View, WhatIf }
 import ./player { Departure, JoinRefusal, Player }
+import ./shadow { Caster }
 import ./token { Token }
 import ./verses { Verse }
 
@@ -43,7 +44,7 @@ fn briefing(view: View) -> Text {
 // What a player is shown each minute until she comes.
 pub fn frame(view: View, viewer: Player) -> Text {
   var text = "\n{clock(view.minute)}   {view.bucket.with_noun("drop", "drops")} in the bucket\n\n"
-  if view.new_shadow is some(caster) { text.add(caption(caster.caption) + "\n") }
+  if view.new_shadow is some(caster) { text.add(caption(passing_shadow(caster)) + "\n") }
   if view.footsteps is some(minutes) { text.add(caption(footsteps(minutes)) + "\n") }
   text.add(row("stone", view, (i, _) => "{i + 1}"))
   text.add(paving(view))
@@ -64,6 +65,15 @@ pub fn frame(view: View, viewer: Player) -> Text {
   text + prompt(view, viewer)
 }
 
+table passing_shadow(caster: Caster) -> Str {
+  :kite    => "A KITE'S SHADOW. NO CHILD IN SIGHT."
+  :cloud   => "ONE SMALL CLOUD, IN NO HURRY."
+  :parasol => "A PARASOL. NOT HERS."
+  :pigeons => "PIGEONS, ON BUSINESS."
+  :balloon => "THE BALLOON SELLER. ALL HIS STOCK."
+  :ladder  => "TWO MEN. ONE LADDER."
+}
+
 table footsteps(minutes_away: Minute) -> Str {
   1    => "HER STEP. ONE MINUTE."
   2    => "FOOTSTEPS ON THE BRIDGE. TWO MINUTES."
@@ -76,42 +86,6 @@ pub fn prompt(view: View, viewer: Player) -> Text {
   next = view.stones.get(view.words_begun)
     else return "Your turn: brush WORD DROPS to go over a word, write TEXT or wait.\n"
   "Your turn: brush DROPS for {next.word} ({next.word.size} letters), write TEXT or wait.\n"
-}
-
-pub fn refusal(reason: Refusal, view: View) -> Text {
-  match reason {
-    :game_over => "She has already passed.\n"
-    :not_your_turn => "Not yet: {view.turns[0].title} has the brush.\n"
-    :no_such_stone => "Name a word of the verse, as in: brush {view.stones[0].word} 5.\n"
-    :out_of_order =>
-      "The verse is written in order: {view.stones[view.words_begun].word} is next.\n"
-    :not_enough_water => "The bucket only holds {view.bucket.with_noun("drop", "drops")}.\n"
-  }
-}
-
-// What a player is told for asking what a word needs.
-pub fn answer(given: Answer) -> Text {
-  match given {
-    :needs(word, drops) => "{word} needs {drops.with_noun("drop", "drops")} now.\n"
-    :withheld(untold, stone, guess) =>
-      "You haven't been told {secret(untold)}. Guess, as in: {question(stone, guess)}.\n"
-    :too_early(minute) => "Give a time later than {clock(minute)}.\n"
-    :bad_question => "{Mistake.bad_need.advice}\n"
-  }
-}
-
-// The line that a player would type to ask this.
-fn question(stone: Size, what_if: WhatIf) -> Text {
-  var line = "need {stone + 1}"
-  if what_if.heat is some(heat) { line.add(" {heat.name}") }
-  if what_if.arrival is some(time) { line.add(" {clock(time)}") }
-  line
-}
-
-table secret(untold: Untold) -> Str {
-  :heat => "its heat"
-  :time => "her time"
-  :both => "its heat or her time"
 }
 
 // What everyone is shown when she has come.

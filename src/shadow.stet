@@ -2,14 +2,7 @@
 // ever.
 import random { Rng }
 
-pub table Caster | caption: Str {
-  kite           | "A KITE'S SHADOW. NO CHILD IN SIGHT."
-  cloud          | "ONE SMALL CLOUD, IN NO HURRY."
-  parasol        | "A PARASOL. NOT HERS."
-  pigeons        | "PIGEONS, ON BUSINESS."
-  balloon        | "THE BALLOON SELLER. ALL HIS STOCK."
-  ladder         | "TWO MEN. ONE LADDER."
-}
+pub type Caster = kite | cloud | parasol | pigeons | balloon | ladder
 
 // It falls on `first_stone` at `first_minute`, and moves on by a stone each minute.
 pub data Shadow { caster: Caster, first_minute: Size, first_stone: Size }

@@ -30,7 +30,9 @@ fn find_seat(edit connection: listener.Connection) -> Seat? {
     connection.mark_idle()
     line = connection.read_line(max_line_size)
     heard = command.parse(line) catch mistake {
-      connection.send(if mistake is :bad_place { "{mistake.advice}\n" } else { screen.how_to_join })
+      connection.send(
+        if mistake is :bad_place { screen.advice(mistake) } else { screen.how_to_join }
+      )
       continue
     }
 
