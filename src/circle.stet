@@ -127,12 +127,12 @@ pub fn Circle.come_back(edit self, player: Player) {
 
   // What was waiting to be sent is dropped, since it may show letters that have dried.
   @outboxes.open(player, screen.greeting(player))
-  round = @round else return @outboxes.tell(player, @interval())
+  round = @round else return @outboxes.tell(player, @ending_and_roll_call())
   @outboxes.tell(player, screen.reminder(round.game.view(player), player, @afternoon))
 }
 
 // All that there is to see between verses. Any afternoon's standing is in the ending.
-fn Circle.interval(self) -> Text { @ending + @roll_call() }
+fn Circle.ending_and_roll_call(self) -> Text { @ending + @roll_call() }
 
 fn Circle.roll_call(self) -> Text { screen.roll_call(@outboxes.players()) }
 
@@ -212,7 +212,7 @@ pub fn Circle.hear(edit self, player: Player, line: [u8]) -> ignorable Intent {
 }
 
 fn Circle.look(edit self, player: Player) {
-  round = @round else return @outboxes.tell(player, @interval())
+  round = @round else return @outboxes.tell(player, @ending_and_roll_call())
   @outboxes.tell(player, screen.frame(round.game.view(player), player))
 }
 
@@ -327,7 +327,7 @@ fn Circle.show_minute(edit self) {
   @last_read = proof_only(some(round.game))
   @round = none
   @afternoon = if standing is some(run) and run.is_over() { none } else { standing }
-  @outboxes.tell_everyone(@interval())
+  @outboxes.tell_everyone(@ending_and_roll_call())
 }
 
 fn Circle.show_everyone(edit self, draw: fn(View, Player) -> Text) {

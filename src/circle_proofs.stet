@@ -109,8 +109,12 @@ pub spec fn is_undisturbed(before: Circle, after: Circle) -> Bool {
 // Whether all that's waiting for a player is their name, and their own view as it is now. Between
 // verses, that's the ending and who's there.
 pub spec fn is_shown_own_view(circle: Circle, player: Player) -> Bool {
-  round = circle.round
-    else return holds_just(circle.outboxes, player, screen.greeting(player), circle.interval())
+  round = circle.round else return holds_just(
+    circle.outboxes,
+    player,
+    screen.greeting(player),
+    circle.ending_and_roll_call(),
+  )
   reminder = screen.reminder(round.game.view(player), player, circle.afternoon)
   holds_just(circle.outboxes, player, screen.greeting(player), reminder)
 }

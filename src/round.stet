@@ -44,19 +44,13 @@ pub fn Round.need(self, asker: Player, name: Text?, what_if: WhatIf) -> Answer {
 pub fn Round.ending(self, afternoon: Afternoon?) -> Text {
   proved require @game.is_over()
   claim every viewer: Player {
-    if screen.ending(@game.view(viewer), @verse, @game.is_won()) returns own {
-      result == own + afterword(@game, afternoon)
+    if screen.reading_and_verdict(@game.view(viewer), @verse, @game.is_won()) returns own {
+      result == own + screen.reckoning_and_standing(@game.reckoning(), afternoon)
     }
   } by {
-    screen.endings_are_alike(@game.view(viewer), @game.view(:heron), @verse, @game.is_won())
+    screen.readings_are_alike(@game.view(viewer), @game.view(:heron), @verse, @game.is_won())
   }
 
-  screen.ending(@game.view(:heron), @verse, @game.is_won()) + afterword(@game, afternoon)
-}
-
-// What follows the verdict.
-fn afterword(game: Game, afternoon: Afternoon?) -> Text {
-  proved require game.is_over()
-
-  screen.reckoning(game.reckoning()) + screen.standing(afternoon) + "\n"
+  screen.reading_and_verdict(@game.view(:heron), @verse, @game.is_won())
+    + screen.reckoning_and_standing(@game.reckoning(), afternoon)
 }

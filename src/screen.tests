@@ -6,9 +6,9 @@ import ./verses
 
 const verse = Verse { line: "COME FOR TEA", reply: "SHE COMES." }
 
-fn ending_after(moves: [Move]) -> Text {
+fn reading_after(moves: [Move]) -> Text {
   game = game_after(moves)
-  ending(game.view(:carp), verse, game.is_won())
+  reading_and_verdict(game.view(:carp), verse, game.is_won())
 }
 
 test "the lookout's frame" {
@@ -43,7 +43,7 @@ test "a partner's frame" {
 }
 
 test "the ending shows exactly what she read" {
-  expect ending_after([:wait, :wait, :brush(0, 8), :brush(1, 1), :brush(2, 9)]) == """
+  expect reading_after([:wait, :wait, :brush(0, 8), :brush(1, 1), :brush(2, 9)]) == """
 
     12:05
             ~ SHE IS HERE. SHE LOOKS DOWN. ~
@@ -62,13 +62,13 @@ test "the ending shows exactly what she read" {
 }
 
 test "she only replies to a whole verse" {
-  won = ending_after([:wait, :wait, :brush(0, 10), :brush(1, 5), :brush(2, 7)])
+  won = reading_after([:wait, :wait, :brush(0, 10), :brush(1, 5), :brush(2, 7)])
   expect won.contains("She reads: \"COME FOR TEA\"\n\n        ~ SHE COMES. ~\n")
   expect won.ends_with("Every letter was wet, with 18 drops to spare. You win.\n")
 
-  expect ending_after([:wait, :wait, :brush(0, 10), :brush(1, 5), :brush(2, 6)]).contains("ALMOST")
-  expect ending_after([:wait, :wait, :wait, :wait, :brush(0, 3)]).contains("RAIN")
-  expect ending_after([:wait, :wait, :wait, :wait, :wait]).contains("ONLY PAVING")
+  expect reading_after([:wait, :wait, :brush(0, 10), :brush(1, 5), :brush(2, 6)]).contains("ALMOST")
+  expect reading_after([:wait, :wait, :wait, :wait, :brush(0, 3)]).contains("RAIN")
+  expect reading_after([:wait, :wait, :wait, :wait, :wait]).contains("ONLY PAVING")
 }
 
 test "the reckoning has a line for each stone, and one for her time and the water" {
@@ -109,7 +109,7 @@ test "every verse fits in 80 columns" {
     var luck = luck_from(0)
     deal = Deal.new(Player.all[..count], each_verse, edit luck)
     view = Game.new(deal, luck.open).view(deal.lookout)
-    text = briefing(view) + frame(view, view.turns[0]) + ending(view, each_verse, true)
+    text = briefing(view) + frame(view, view.turns[0]) + reading_and_verdict(view, each_verse, true)
     for line in text.lines() { expect line.size <= 80 }
   }
 }
@@ -140,7 +140,7 @@ test "a shadow hides each stone that it crosses, but not from her" {
   expect not passing.contains("KITE") and passing.contains("| CoMe | ///  |      |")
 
   game = game_after(moves, deal)
-  expect ending(game.view(:carp), verse, game.is_won()) == ending_after(moves)
+  expect reading_and_verdict(game.view(:carp), verse, game.is_won()) == reading_after(moves)
 }
 
 test "each time that the help suggests is still to come, even in the longest verse" {
