@@ -77,10 +77,7 @@ pub fn arrival_window(word_count: Int, player_count: Int) -> (Minute, Minute) {
 
 // The drops that each word needs if the verse is brushed in the last minutes before she comes.
 pub fn Deal.needs(self) -> List<Int> {
-  List.filled_by(
-    @stones.size,
-    i => @stones[i].word.size + @stones[i].heat.rate * (@stones.size - i),
-  )
+  List.filled_by(@stones.size, i => @stones[i].drops_to_last(@stones.size - i))
 }
 
 // The bucket holds what the verse needs, and some more for hints and guesses. It's rounded up to

@@ -90,24 +90,24 @@ fn Game.last_blank_minute(self, stone: Size) -> Minute {
   claim result == last_seen_dry(self, stone, @minute)
   claim water_after(@moves[result..], stone, @stones[stone].heat) == @stones[stone].water
 
-  var replayed = Stone { ..@stones[stone], water: 0 }, latest: Minute = 0
+  heat = @stones[stone].heat
+  var water: Size = 0, latest: Minute = 0
   for minute, move in @moves {
-    // It holds what the real stone did, and all of that was brushed since it was last blank.
-    invariant replayed.water == water_after(@moves[..minute], stone, @stones[stone].heat)
+    // This is what the stone held then, and all of that was brushed since it was last blank.
+    invariant water == water_after(@moves[..minute], stone, heat)
     invariant latest == last_seen_dry(self, stone, minute)
-    invariant replayed.water == water_after(@moves[latest..minute], stone, @stones[stone].heat)
+    invariant water == water_after(@moves[latest..minute], stone, heat)
 
-    replay(edit replayed, stone, move)
-    if replayed.water == 0 and not @is_in_shadow(stone, minute + 1) { latest = minute + 1 }
+    water = replay(move, stone, heat, water)
+    if water == 0 and not @is_in_shadow(stone, minute + 1) { latest = minute + 1 }
   }
 
   latest
 }
 
-// Plays a move and its minute of sun again, on a stand-in for the stone at `at`.
-fn replay(edit stand_in: Stone, at: Size, move: Move) {
-  if move is :brush(brushed, drops) and brushed == at { stand_in.water += drops }
-  stand_in.dry()
+// What a stone that held `water` would hold after a move and its minute of sun.
+fn replay(move: Move, stone: Size, heat: Heat, water: Size) -> Size {
+  heat.dry(if move is :brush(brushed, drops) and brushed == stone { water + drops } else { water })
 }
 
 // This is given no secret but the asker's own. It does the sum for each heat and time that they
@@ -152,15 +152,15 @@ fn possible_arrivals(view: View, what_if: WhatIf) -> (Int, Int) {
 fn drops_if(moves: [Move], stone: Size, word: Word, heat: Heat, minutes_left: Int) -> Size {
   claim result == shortfall(moves, stone, word.size, heat, minutes_left)
 
-  var imagined = Stone { word, heat, known_to: :heron }  // Who knows it makes no difference.
+  var water: Size = 0
   for minute, move in moves {
-    // It holds what the moves so far would leave on a stone of that heat.
-    invariant imagined.water == water_after(moves[..minute], stone, heat)
+    // This is what the moves so far would leave on a stone of that heat.
+    invariant water == water_after(moves[..minute], stone, heat)
 
-    replay(edit imagined, stone, move)
+    water = replay(move, stone, heat, water)
   }
 
-  imagined.drops_to_last(minutes_left)
+  heat.drops_to_last(word, water, minutes_left)
 }
 
 // The letters, plus the rate times the minutes that are left, less what's still on the stone.

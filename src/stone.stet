@@ -10,17 +10,24 @@ pub table Heat | rate: Int {
 
 pub type Word = Text where 1 <= it.size <= 12, it.bytes.all(byte => byte is 'A'..='Z')
 
+// What's left of `water` after a minute of sun.
+pub fn Heat.dry(self, water: Size) -> Size { max(water - @rate, 0) }
+
+// The fewest drops to add to `water` now, for the word to be whole in so many minutes.
+pub fn Heat.drops_to_last(self, word: Word, water: Size, minutes: Int) -> Size {
+  max(word.size + @rate * minutes - water, 0)
+}
+
 // Only the player that it's `known_to` is told its heat.
 pub data Stone { word: Word, heat: Heat, known_to: Player, water: Size = 0 }
 
 // A word needs a drop for each letter.
 pub fn Stone.is_whole(self) -> Bool { @water >= @word.size }
 
-pub fn Stone.dry(edit self) { @water = max(@water - @heat.rate, 0) }
+pub fn Stone.dry(edit self) { @water = @heat.dry(@water) }
 
-// The fewest drops to add now, for the word to be whole in so many minutes.
 pub fn Stone.drops_to_last(self, minutes: Int) -> Size {
-  max(@word.size + @heat.rate * minutes - @water, 0)
+  @heat.drops_to_last(@word, @water, minutes)
 }
 
 // Returns what anyone would see on the stone. A letter with two drops is a capital, and one with a
