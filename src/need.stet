@@ -212,54 +212,3 @@ pub proof fn the_reckoning_agrees(game: Game, ended: Game, asker: Player, stone:
     }
   }
 }
-
-// An answer tells nothing but what's in the asker's view, and the drops brushed on that stone since
-// it was last seen dry. The games may differ in any other secret, in what their hints said, and in
-// all that was brushed before then.
-pub proof fn asking_lets_no_secret_out(
-  a: Game,
-  b: Game,
-  asker: Player,
-  stone: Size,
-  what_if: WhatIf,
-) {
-  require a.view(asker) == b.view(asker)
-  require are_poured_alike(moves_since_seen_dry(a, stone), moves_since_seen_dry(b, stone), stone)
-
-  claim if a.need(asker, stone, what_if) returns one {
-    if b.need(asker, stone, what_if) returns other { one == other }
-  }
-
-  only_the_drops_count(
-    a.view(asker),
-    moves_since_seen_dry(a, stone),
-    moves_since_seen_dry(b, stone),
-    stone,
-    what_if,
-  )
-}
-
-proof fn only_the_drops_count(view: View, a: [Move], b: [Move], stone: Size, what_if: WhatIf) {
-  require are_poured_alike(a, b, stone)
-
-  claim if work_out(view, a, stone, what_if) returns one {
-    if work_out(view, b, stone, what_if) returns other { one == other }
-  }
-
-  same_drops_leave_the_same_water(a, b, stone)
-}
-
-spec fn are_poured_alike(a: [Move], b: [Move], stone: Int) -> Bool {
-  a.size == b.size
-    and every minute, move in a { poured_on(stone, move) == poured_on(stone, b[minute]) }
-}
-
-proof fn same_drops_leave_the_same_water(a: [Move], b: [Move], stone: Int) {
-  require are_poured_alike(a, b, stone)
-
-  claim every heat: Heat { water_after(a, stone, heat) == water_after(b, stone, heat) }
-
-  if a.size > 0 {
-    same_drops_leave_the_same_water(a[..a.size - 1], b[..b.size - 1], stone)
-  }
-}

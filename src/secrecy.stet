@@ -1,6 +1,90 @@
-// Proves that the secrets stay out of all that the players share, from noon until she comes. The
-// server never calls this code.
+// Proves that secrets stay out of a player's view, out of the answers from `need`, and out of all
+// that the players share from noon until she comes. The server never calls this code.
 part of game
+
+// A stone shows its water, and gives no other sign of how hot it is.
+pub proof fn heat_is_unseen(a: Stone, b: Stone) {
+  require a.word == b.word, a.water == b.water
+
+  claim a.face() == b.face()
+}
+
+// A player can't tell apart two games that differ only in other players' secrets, in water that
+// doesn't show, or in the luck that's still to come.
+pub proof fn secrets_are_kept(a: Game, b: Game, viewer: Player) {
+  require a.minute == b.minute, a.bucket == b.bucket, a.turns == b.turns, a.shadows == b.shadows
+  require a.words_begun == b.words_begun, a.hints == b.hints, a.stones.size == b.stones.size
+  require a.order == b.order
+  require every i, stone in a.stones {
+    stone.word == b.stones[i].word and stone.face() == b.stones[i].face()
+  }
+
+  require every i, stone in a.stones {
+    if stone.known_to == viewer or b.stones[i].known_to == viewer {
+      stone.known_to == b.stones[i].known_to and stone.heat == b.stones[i].heat
+    }
+  }
+
+  require if a.lookout == viewer or b.lookout == viewer {
+    a.lookout == b.lookout and a.arrival == b.arrival
+  }
+
+  // In her last three minutes, her footsteps give the time away.
+  require if min(a.arrival, b.arrival) - a.minute <= 3 { a.arrival == b.arrival }
+
+  claim a.view(viewer) == b.view(viewer)
+}
+
+// An answer tells nothing but what's in the asker's view, and the drops brushed on that stone since
+// it was last seen dry. The games may differ in any other secret, in what their hints said, and in
+// all that was brushed before then.
+pub proof fn asking_lets_no_secret_out(
+  a: Game,
+  b: Game,
+  asker: Player,
+  stone: Size,
+  what_if: WhatIf,
+) {
+  require a.view(asker) == b.view(asker)
+  require are_poured_alike(moves_since_seen_dry(a, stone), moves_since_seen_dry(b, stone), stone)
+
+  claim if a.need(asker, stone, what_if) returns one {
+    if b.need(asker, stone, what_if) returns other { one == other }
+  }
+
+  only_the_drops_count(
+    a.view(asker),
+    moves_since_seen_dry(a, stone),
+    moves_since_seen_dry(b, stone),
+    stone,
+    what_if,
+  )
+}
+
+proof fn only_the_drops_count(view: View, a: [Move], b: [Move], stone: Size, what_if: WhatIf) {
+  require are_poured_alike(a, b, stone)
+
+  claim if work_out(view, a, stone, what_if) returns one {
+    if work_out(view, b, stone, what_if) returns other { one == other }
+  }
+
+  same_drops_leave_the_same_water(a, b, stone)
+}
+
+spec fn are_poured_alike(a: [Move], b: [Move], stone: Int) -> Bool {
+  a.size == b.size
+    and every minute, move in a { poured_on(stone, move) == poured_on(stone, b[minute]) }
+}
+
+proof fn same_drops_leave_the_same_water(a: [Move], b: [Move], stone: Int) {
+  require are_poured_alike(a, b, stone)
+
+  claim every heat: Heat { water_after(a, stone, heat) == water_after(b, stone, heat) }
+
+  if a.size > 0 {
+    same_drops_leave_the_same_water(a[..a.size - 1], b[..b.size - 1], stone)
+  }
+}
 
 // Two games that are the same in all that's shared, and in the luck that's still to come. They may
 // have any heats, any lookout and any arrival, and so may have begun with different buckets.

@@ -70,10 +70,3 @@ pub spec fn is_legible(mark: u8, capital: u8) -> Bool {
 fn soaking_order(letter: Size, size: Size) -> Int {
   if letter % 2 == 0 { letter / 2 } else { (size + 1) / 2 + letter / 2 }
 }
-
-// A stone shows its water, and gives no other sign of how hot it is.
-pub proof fn heat_is_unseen(a: Stone, b: Stone) {
-  require a.word == b.word, a.water == b.water
-
-  claim a.face() == b.face()
-}

@@ -96,32 +96,6 @@ fn Game.is_in_shadow(self, stone: Size, minute: Minute) -> Bool {
   minute != @arrival and @shadows.any(shadow => shadow.covers(stone, minute))
 }
 
-// A player can't tell apart two games that differ only in other players' secrets, in water that
-// doesn't show, or in the luck that's still to come.
-pub proof fn secrets_are_kept(a: Game, b: Game, viewer: Player) {
-  require a.minute == b.minute, a.bucket == b.bucket, a.turns == b.turns, a.shadows == b.shadows
-  require a.words_begun == b.words_begun, a.hints == b.hints, a.stones.size == b.stones.size
-  require a.order == b.order
-  require every i, stone in a.stones {
-    stone.word == b.stones[i].word and stone.face() == b.stones[i].face()
-  }
-
-  require every i, stone in a.stones {
-    if stone.known_to == viewer or b.stones[i].known_to == viewer {
-      stone.known_to == b.stones[i].known_to and stone.heat == b.stones[i].heat
-    }
-  }
-
-  require if a.lookout == viewer or b.lookout == viewer {
-    a.lookout == b.lookout and a.arrival == b.arrival
-  }
-
-  // In her last three minutes, her footsteps give the time away.
-  require if min(a.arrival, b.arrival) - a.minute <= 3 { a.arrival == b.arrival }
-
-  claim a.view(viewer) == b.view(viewer)
-}
-
 // The verdict agrees with the paving: they've won exactly when she can read every letter.
 pub proof fn a_win_is_legible(game: Game, viewer: Player) {
   require game.is_over()
