@@ -1,5 +1,5 @@
 // The rules of one verse, from noon until she comes.
-part view, need, reckoning, secrecy
+part view, need, need_proofs, reckoning, secrecy
 
 import random { Rng }
 import ./deal { Deal, Minute, arrival_window, is_noon_bucket }

@@ -23,62 +23,14 @@ pub fn Game.need(self, asker: Player, stone: Size, what_if: WhatIf) -> Answer {
     == (stone < @stones.size and what_if.arrival is some(time) and time <= @minute)
   claim if result is :too_early(clock) { clock == @minute }
 
-  // A number is the true sum since the stone was last seen dry, with whatever was left out taken as
-  // it really is.
   claim if comes_as_announced(self) and result is :needs(word, drops) {
-    word == @stones[stone].word
-      and drops == shortfall(
-        moves_since_seen_dry(self, stone),
-        stone,
-        word.size,
-        what_if.heat else @stones[stone].heat,
-        (what_if.arrival else @arrival) - @minute,
-      )
+    word == @stones[stone].word and is_true_sum(self, asker, stone, what_if, drops)
   }
 
-  // With the stone's real heat, that counts just the water that's really on it.
-  claim if comes_as_announced(self)
-      and result is :needs(word, drops)
-      and (what_if.heat else @stones[stone].heat) == @stones[stone].heat {
-    drops == shortfall(
-      @moves,
-      stone,
-      word.size,
-      @stones[stone].heat,
-      (what_if.arrival else @arrival) - @minute,
-    )
-  }
-
-  // No water is counted on a stone that the asker can see is dry, whatever heat they give it.
-  claim if comes_as_announced(self)
-      and result is :needs(word, drops)
-      and is_blank(@view(asker).stones[stone]) {
-    drops
-      == word.size
-        + (what_if.heat else @stones[stone].heat).rate * ((what_if.arrival else @arrival) - @minute)
-  }
-
-  // It's never withheld from someone who has given or been told both the heat and the time.
-  claim if result is :withheld(_, _, _) {
-    (what_if.heat is none and @stones[stone].known_to != asker)
-      or (what_if.arrival is none and @lookout != asker and @arrival - @minute > 3)
-  }
-
-  // A guess keeps the stone and all that was given, and adds just what's said to be untold.
   claim if result is :withheld(untold, about, guess) {
-    about == stone
-      and if untold is :time {
-        guess.heat == what_if.heat
-      } else {
-        what_if.heat is none and guess.heat == some(:hot)
-      }
-      and if untold is :heat {
-        guess.arrival == what_if.arrival
-      } else {
-        what_if.arrival is none
-          and guess.arrival is some(time)
-          and time == @stones.size + @order.size + 5
-      }
+    lacks_a_secret(self, asker, stone, what_if)
+      and about == stone
+      and is_guess_for(self, what_if, untold, guess)
   }
 
   if stone >= @stones.size { return :bad_question }
@@ -161,54 +113,4 @@ fn drops_if(moves: [Move], stone: Size, word: Word, heat: Heat, minutes_left: In
   }
 
   heat.drops_to_last(word, water, minutes_left)
-}
-
-// The letters, plus the rate times the minutes that are left, less what's still on the stone.
-spec fn shortfall(moves: [Move], stone: Int, letters: Int, heat: Heat, minutes_left: Int) -> Int {
-  max(letters + heat.rate * minutes_left - water_after(moves, stone, heat), 0)
-}
-
-// The latest minute, up to `minute`, in which the stone was dry and no shadow hid it.
-spec fn last_seen_dry(game: Game, stone: Size, minute: Minute) -> Int {
-  claim 0 <= result <= minute
-
-  if minute == 0 or minute > game.moves.size or stone >= game.stones.size { return 0 }
-  if water_after(game.moves[..minute], stone, game.stones[stone].heat) == 0
-      and (minute == game.arrival or not game.shadows.any(shadow => shadow.covers(stone, minute))) {
-    return minute
-  }
-
-  last_seen_dry(game, stone, minute - 1)
-}
-
-spec fn moves_since_seen_dry(game: Game, stone: Size) -> [Move] {
-  game.moves[last_seen_dry(game, stone, game.minute)..]
-}
-
-// Whether she comes between the two times that were announced at noon.
-pub spec fn comes_as_announced(game: Game) -> Bool {
-  0 <= game.arrival - (game.stones.size + game.order.size) <= 5
-}
-
-// Whoever asks the guess that they were given, in the same minute, is told a number.
-pub proof fn a_guess_gets_a_number(game: Game, asker: Player, stone: Size, what_if: WhatIf) {
-  require comes_as_announced(game), not game.is_over()
-
-  claim if game.need(asker, stone, what_if) returns :withheld(_, about, guess) {
-    if game.need(asker, about, guess) returns answer { answer is :needs(_, _) }
-  }
-}
-
-// If a word is last brushed in the minute of a plain question, the reckoning agrees with the
-// answer.
-pub proof fn the_reckoning_agrees(game: Game, ended: Game, asker: Player, stone: Size) {
-  require comes_as_announced(game), goes_on_from(ended, game), ended.is_over()
-
-  claim if game.need(asker, stone, WhatIf {}) returns answer {
-    if answer is :needs(_, drops)
-        and ended.reckoning().stones[stone].last_brushing is some(last)
-        and last.minute == game.minute {
-      last.needed == drops
-    }
-  }
 }
