@@ -51,13 +51,18 @@
   A heat is settled only by giving it or being told it. Her time is also settled by her footsteps, and
   until then it's any announced minute that's more than three away. So anyone can be told `0 drops`, if
   that holds even for a hot stone and her latest time.
-- A stone counts as shown dry for everyone, even a player who was away in that minute.
+- A time that's given can be any that's later than the clock, up to 12:59.
+- A heat that's given is taken as the stone's since the paving last showed it dry. A stone in a shadow
+  isn't shown as dry. One that is counts for everyone, even a player who was away in that minute.
+- The guess that it suggests is the asker's own question, with `hot` or the later announced time added for
+  what they lack.
 - Between verses, it's well formed with any word or number, and any time from 12:00 to 12:59. Any other
   form is told how to ask.
 
 ### Endings and afternoons
 - Everyone who's connected gets the same reckoning. It names players who have left, and never shows what
   a hint said.
+- An ending is forgotten when the next verse starts.
 - An afternoon's standing is shown in each opening, after each reckoning, and to whoever joins or comes
   back. Where an ending is shown again, it's only in that. The others aren't shown it again when someone
   comes or goes.
@@ -68,7 +73,9 @@
 
 ### Seats and connections
 - A visitor who hasn't joined is told how to join for any line but `join`, `rejoin` and `quit`.
-- A place's name that isn't UTF-8 is refused.
+- A place's name is one word in any alphabet, and is refused if it isn't UTF-8. Its case doesn't matter, and
+  I, İ, ı and i count as one letter, however İ is typed. Other accents do matter. Other names that look
+  alike may be different places, such as `o'hare` and `o’hare`, or a pasted word with an invisible mark.
 - Nobody can join a place that has four players or is in the middle of a verse, except by `rejoin`.
   Both refusals tell of `rejoin`, whether or not a seat is being kept.
 - The park gives a player the first name that's free, of Heron, Carp, Cricket and Sparrow.
@@ -80,11 +87,10 @@
 - There's no limit on how often a player can come back.
 - If the seat is still connected, the new connection takes it over as it stands, and the partners are
   told nothing. The old one is closed. What it had yet to be sent doesn't go to the new one.
-- If nobody is left connected, the verse is dropped.
+- If nobody is left connected, the verse or its ending is dropped.
 - A `rejoin` with a wrong token, or with none, is refused, and the visitor stays connected. The words are
   the same for every token, so they give no place away. A seated player can't `join` or `rejoin`.
 - A turn's time runs from getting the brush, and afresh after each move. Nothing else restarts it, and it
   doesn't run between verses. Even the last player can doze off.
 - A visitor who hasn't joined is disconnected after 10 silent minutes, and so is anyone who sends a
   line of over 1,024 bytes or falls more than 64 KB behind.
-- Games are kept in memory, and end when the server stops.

@@ -1,45 +1,60 @@
 # Before the First Word Dries
 
-A cooperative game for two to four friends, played over TCP. You brush a verse in water on hot
-paving, so that all of it is wet when an old friend walks past. Each of you knows how hot a few
-stones are, and only one knows when she will come. The only way to talk is to write on a spare
-stone, from the same bucket, and those letters evaporate too.
+This is a cooperative game for two to four friends, about saying enough with very little. Together you
+brush a verse in water on hot paving, so that all of it is wet when an old friend walks past. Each of you
+knows how hot a few stones are, and only one knows when she will come. The only way to talk is to write
+on a spare stone, from the same bucket, and those letters evaporate too.
+
+## A first verse
+One of you builds the server and starts it:
 
     stet build
     tmp/main --listen 127.0.0.1:7000
 
-Each player connects with any line-by-line client, such as `nc 127.0.0.1 7000`, and types
-`join willow`, or any other word that you've agreed on. When everyone is there, one types `start`.
-A bare `join` meets at the gate, which is open to anyone. Someone determined can still hold it, by
-moving slowly or by coming back again and again, so use a word of your own.
+Each player connects with any line-by-line client, and joins a place by a word that you've agreed on. To
+try it alone, use two terminals.
 
-A place's name can be in any alphabet. Its case doesn't matter, and I, İ, ı and i count as one letter,
-however İ is typed. Other accents do matter. Other names that look alike may be different places, such as
-`o'hare` and `o’hare`, or a pasted word that holds an invisible mark.
+    nc 127.0.0.1 7000
+    join willow
 
-    12:10   41 drops in the bucket
+The park names you Heron and Carp. Then type these lines, which work in any deal:
 
-            ~ FAR OFF, FOOTSTEPS. THREE MINUTES. ~
+| Who | Types | To |
+|-|-|-|
+| Either player | `start` | deal a verse |
+| The one who's told `Your turn` | `write FIRST IS COOL` | give a hint about the first stone |
+| The other | `need 1 cool 12:10` | ask what that stone needs, if it's cool and she comes at 12:10 |
+| The same player | `brush 13` | brush the first word with 13 drops |
+| Each in turn, until she comes | `wait` | let a minute pass |
 
-    stone   1      2       3       4         5      6
-          +------+-------+-------+---------+------+--------+
-          | OUR  | ///// | TiLtS |         |      |        |
-          +------+-------+-------+---------+------+--------+
-    verse   OUR    BENCH   TILTS   WITHOUT   YOUR   WEIGHT
-    heat    ?      ?       ?       warm      cool   cool
+Every deal is different, so your verse, heats and times will be too. In one game, Heron gave the hint, and
+Carp saw this:
 
-    Only you know that she comes at 12:13, in 3 minutes.
-    Your turn: brush DROPS for WITHOUT (7 letters), write TEXT or wait.
+    12:01   79 drops in the bucket
+
+    stone   1      2      3      4      5       6
+          +------+------+------+------+-------+------+
+          |      |      |      |      |       |      |
+          +------+------+------+------+-------+------+
+    verse   EVEN   THE    CARP   ASK    AFTER   YOU
+    heat    ?      warm   ?      warm   ?       warm
+
+    On Heron's spare stone:  FIRS     COOL
+    Only you know that she comes at 12:10, in 9 minutes.
+    Your turn: brush DROPS for EVEN (4 letters), write TEXT or wait.
+
+Carp asked, and was told `EVEN needs 13 drops now.` At 12:10 she read EVEN and five dry stones. To win,
+`start` again and brush every word.
 
 ## Playing
 Each turn is a minute in the park. In a minute, a cool stone loses 1 drop, a warm one 2 and a hot
-one 4. When she comes, each word must still have a drop for each of its letters.
-So WITHOUT, above, needs 7 + 2 × 3 = 13.
+one 4. When she comes, each word must still have a drop for each of its letters. So EVEN, above,
+needs 4 + 1 × 9 = 13. The later you brush a word, the less it costs.
 
 | Type | To |
 |-|-|
 | `brush 13` | brush the next word with 13 drops |
-| `brush bench 5` or `brush 2 5` | go over a word again |
+| `brush even 5` or `brush 1 5` | go over a word again |
 | `write THIRD IS HOT` | write a hint, for a drop a letter. It loses 3 letters a minute, the first 3 before it's read |
 | `wait` | let the minute pass |
 | `need`, `need 2` or `need 2 hot 12:20` | have the sum done for you. This is free, and takes no turn |
@@ -49,40 +64,33 @@ So WITHOUT, above, needs 7 + 2 × 3 = 13.
 
 ### Having the sum done
 At any time in a verse, `need` tells you the fewest drops that, brushed in this minute, would leave the
-next word whole for her. It counts the water that's on the stone, and your partners hear nothing.
+next word whole for her. It counts the water that's on the stone. `need after` or `need 5` asks about any
+word, begun or not. To ask what if, add a heat, a time or both.
 
-    BENCH needs 13 drops now.
-
-`need bench` or `need 2` asks about any word, begun or not. To ask what if, add a heat, a time or both:
-`need 2 hot`, `need 2 12:20` or `need 2 hot 12:20`. The time is taken as hers, and can be any that's later
-than the clock, up to 12:59. The heat is taken as the stone's since the paving last showed it dry (blank),
-and nothing that was brushed on it before then is counted. A stone in a shadow isn't shown as dry. So a
-number may still tell whether a shadowed or wet stone was gone over.
-
-What you leave out is taken as it really is, but `need` won't give away a partner's secret. If the number
-turns on a heat that you haven't been told, or on her time before you can tell it, you have to guess:
+What you leave out is taken as it really is. But if the number turns on a partner's secret, you have to
+guess:
 
     You haven't been told her time. Guess, as in: need 2 hot 12:13.
 
-That example is your own question, with `hot` or the later announced time added for what you lack.
+### The ending
+When she comes, everyone is shown the ending: what she read, the verdict, a reckoning, and the standing
+of any afternoon. The reckoning lets the secrets out. It has a line for each stone, and one for her time
+and the water:
 
-### The reckoning
-Once she has passed, the secrets are out. After the verdict everyone gets a line for each stone, and
-one for her time and the water:
-
-    3 AND, warm, known to Carp: 9 drops at 12:06, needed 11.
-    6 HAT, hot, known to Heron: never brushed.
-    Carp knew her time. Of 80 drops, 62 went on words, 9 on hints, and 9 stayed in the bucket.
+    1 EVEN, cool, known to Heron: 13 drops at 12:01, needed 13.
+    2 THE, warm, known to Carp: never brushed.
+    ...
+    Carp knew her time. Of 90 drops, 13 went on words, 11 on hints, and 66 stayed in the bucket.
 
 A line gives that word's last brushing. `needed` is the fewest drops that would have done then,
 counting the water that was on the stone already.
 
 Between verses, `look` shows anyone at the place its latest ending, just as it was first sent, and then
-who's there now. So does `rejoin`. It's forgotten when the next verse starts or nobody is left connected.
+who's there now. So does `rejoin`.
 
 ### An afternoon
 `start` plays a single verse. `start afternoon` begins a run of five stages, and from then on `start`
-deals its next verse. None comes twice.
+deals its next verse. None comes twice. The standing tells you how it's going:
 
     Afternoon: stage 2 of 5, misses 1 of 3, score 14.
 
@@ -96,16 +104,26 @@ The afternoon belongs to the place, so friends can come and go. It waits while o
 is gone when nobody is left connected.
 
 ### If you're cut off
-You're given a token when you join. If your connection drops during a verse, your partners take over
-the turns, and your seat and secrets are kept. Connect again and type `rejoin TOKEN`. That works
-even if the server hasn't noticed the drop, so keep the token to yourself. You lose the seat if you
-quit, if you hang up between verses, if you're away when she passes, or if nobody is left connected.
+You're given a token when you join. If your connection drops during a verse, your seat and secrets are
+kept. The same goes if you take over five minutes for a move, and doze off. Connect again and type
+`rejoin TOKEN`. That works even if the server hasn't noticed the drop, so keep the token to yourself.
+**Try `rejoin` first,** since `join` may seat you beside your own dead connection.
 
-Try `rejoin` first, since `join` may seat you beside your own dead connection. If your seat is gone, wait
-until she has passed, and then `join` your friends' place. `look` shows any ending that you missed.
+You lose the seat if you quit, if you hang up between verses, if you're away when she passes, or if nobody
+is left connected. If your seat is gone, wait until she has passed, and then `join` your friends' place.
+`look` shows any ending that you missed.
 
-You have five minutes for each move, or else you doze off and are cut off in the same way. To change
-that, start the server with `--turn-limit SECONDS`, from 1 to 86,400.
+## Hosting
+For friends on other machines, give `--listen` an address that they can reach. To change the five minutes
+for a move, add `--turn-limit SECONDS`, from 1 to 86,400. Games are kept in memory, and end when the server
+stops. There are no accounts, and nothing is encrypted, not even a token. So take care who can reach it:
+
+- **A stranger who can name a place can spoil it.** They can join, start a verse and leave with its
+  secrets, or hold it up by moving slowly or coming back again and again. A bare `join` meets at the place
+  called gate, which anyone can name, so use a word of your own.
+- **Joiners who sit idle can fill the park.** It holds 448 connections with 1,024 file descriptors, and
+  someone who has joined may stay silent for ever between verses. While it's full, nobody can connect, even
+  to `rejoin`. A higher limit on file descriptors makes more room.
 
 ## What's proved
 The numbers are those of the rules in NOTES.md. A *circle* is the friends at one place, and a player's

@@ -3,7 +3,9 @@ import tasks
 import server/scenarios
 import /test/reading { drops_at, token_in, token_offer, verse_in }
 import ../main { with_server }
-import ./helpers { deal_again, gather, receive, secrets_of, send, unheard }
+import ./helpers {
+  deal, deal_again, gather, meet, play_out, receive, secrets_of, send, the_same, unheard,
+}
 
 test "each new circle has luck of its own, both in what's shared and in its secrets"
     with scenarios {
@@ -18,6 +20,22 @@ test "each new circle has luck of its own, both in what's shared and in its secr
     }
 
     expect verses.size > 1 and times.size > 1
+  })
+}
+
+test "the README's first verse can be typed as it's shown, whichever verse is dealt"
+    with scenarios {
+  with_server(() => {
+    friends = meet(2, "willow")
+    for _ in 0..8 {
+      [a, b] = deal(friends) else panic("not two")
+      word = verse_in(a.opening)[0]
+      _ = send(a.name, "write FIRST IS COOL")
+      expect receive(b.name).contains("On {a.title}'s spare stone:")
+      expect send(b.name, "need 1 cool 12:10") == "{word} needs {word.size + 9} drops now.\n"
+      expect drops_at("12:02", send(b.name, "brush 13")) == drops_at("12:00", a.opening) - 24
+      expect the_same(play_out([a, b], [])).contains("13 went on words, 11 on hints")
+    }
   })
 }
 
