@@ -125,114 +125,51 @@ stops. There are no accounts, and nothing is encrypted, not even a token. So tak
   someone who has joined may stay silent for ever between verses. While it's full, nobody can connect, even
   to `rejoin`. A higher limit on file descriptors makes more room.
 
-## What's proved
-The numbers are those of the rules in NOTES.md. A *circle* is the friends at one place, and a player's
-*view* is the facts that their screen is drawn from.
+## What's proved, and what's only tested
+The compiler proves these for every game:
 
-1. **The bucket** holds what it did at noon, less the drops brushed and the letters written. No stone
-   holds more than was taken out, and nothing deals a verse again while it's under way.
-2. **A stone** starts dry, and holds what was brushed on it less its own rate for each minute,
-   whatever is played and whoever leaves. Its heat never changes.
-3. **A hint** in the game is only ever one that was written, with three letters blanked for each minute
-   since. None is gone before its last letter is.
-4. **Secrets.** Your view has the true bucket, turns and hints, each stone that's not in a shadow, and
-   your own secrets. Your partners' secrets show in it in just three ways:
-   - The bucket at noon tells a weighted total of the heats, to within ten drops. **That can give a
-     stone away:** in a game for two, about one player in seven could be certain of a partner's.
-   - A stone that's been brushed shows how it dries.
-   - Her footsteps tell her time in the last three minutes. Until then, the silence tells you that she's
-     further off.
+- **The water.** Every move is paid for from the bucket, which never refills. Each stone dries at its own
+  rate, and a hint keeps only its wet letters.
+- **Fair play.** A move is accepted exactly when the rules allow it, and a refused one changes nothing.
+  Players who knew every secret could win any deal with its allowance left.
+- **Secrets.** Each minute's screen is drawn from what everyone can see and your own secrets, apart from
+  the ways below.
+- **The sums.** A number from `need` is right, and asking changes nothing in the game. You win exactly
+  when every letter is wet, the reckoning is true, and an afternoon counts each verse that she reads once.
+- **Seats.** At a place, a token gets back just its own seat. While someone stays connected, being cut off
+  or coming back changes nothing in the game but the turns. A turn that's found to be over its limit ends.
 
-   The secrets don't affect the verse, the turns, the shadows or which letters of a hint dry, and the
-   random draws for those don't affect the secrets. Whether a move is refused depends on them only
-   through the bucket and her coming.
+A partner's secret can still show in these ways:
 
-   Your opening, each minute's screen, `look`, refusals and the final paving are drawn from your own view,
-   with any afternoon's standing. Your partners hear nothing of a line that you type, unless it starts a
-   verse, takes a minute, or is `quit` or `rejoin`.
-5. **Every deal can be won** with its whole allowance left, by players who know all of its secrets. Each
-   bucket has its stage's allowance, or 6 outside an afternoon. Each secret goes to a player in the deal.
-6. **The verdict** is a win exactly when every letter in the final view is legible, and that view shows
-   what's on the stones.
-7. **A move** is accepted exactly when she hasn't come, it's your turn, the bucket can pay for it, and any
-   word that it brushes is the next or one that's begun. It ends the verse exactly when it empties the
-   bucket or she comes. Otherwise it's played as it was read, and takes one minute. A refused move changes
-   nothing in the game, and nor does any other line but `quit` and `rejoin`.
-8. **A token** is accepted at a place exactly when a seat is kept for it there, and gets just that seat.
-   A wrong one changes nothing. If you come back during a verse, you're sent only your name, your view as
-   it is now, and any afternoon's standing. Your partners are told that you're back, or nothing if your
-   seat was still connected. No line from a seated player, hang-up or doze seats anyone or changes a
-   token, and a connection that has lost its seat can't change anything at the place.
-9. **Hanging up, dozing off and coming back** change nothing in the game but the turns, as long as someone
-   stays connected. Coming back leaves the brush where it is, and takes nobody out of the turns. A hang-up
-   can only take the brush from the one who hung up, and a doze from one whose time has run out.
-10. **A turn's time** starts afresh when the brush changes hands or a minute passes, and no other line,
-    hang-up or return restarts it. When it's checked at or after the limit, the holder loses the brush.
-    That it's checked on time is only tested.
-11. **The reckoning** can't be had until she has come, and is the same for everyone. It has the true
-    secrets, and each word's last brushing as it was made. `needed` is the fewest drops that would have
-    done then, so a word was whole exactly when it had that many. The drops on words and on hints are
-    what the moves spent, and with those left they add up to the bucket at noon.
-12. **An afternoon** begins from nothing, and only changes as she reads a verse. That verse counts once:
-    as a win that scores the drops left, or as a miss that scores none. The fifth win or the third miss
-    ends it, and no other verse does. Joining, leaving, dozing off and coming back don't change it, as
-    long as someone stays connected.
-13. **Asking `need`** in a verse changes nothing in the game or the turn's time, and your partners are sent
-    nothing. Your answer depends only on your own view, when that stone was last shown dry, and the drops
-    that were brushed on it in each minute since. **Those drops can give a stone away:** a number may tell
-    whether a shadowed or wet stone was gone over, and with the paving, that can tell of its heat.
+- The bucket at noon tells a weighted total of the heats, to within ten drops. In a game for two, a test
+  counts that about one player in seven could be certain of a partner's stone.
+- A stone that's been brushed shows how it dries.
+- Her footsteps tell her time in the last three minutes, and the silence before them says she's further off.
+- A number from `need` may tell whether a shadowed or wet stone was gone over. With the paving, that can
+  tell of its heat.
+- Players can signal by what they spend, and by when they move, go or come back. The bucket also tells how
+  many letters a hint had.
+- The secrets come from a fast generator that isn't made to withstand cryptanalysis, and each reckoning
+  shows what it drew.
 
-    **An ending** is kept just as everyone was sent it, doesn't change between verses, and is gone during
-    the next. Between verses, `look` sends you just that and who's there, and changes nothing else in the
-    circle. Coming back sends the same after your name. Your partners are sent nothing for either.
-14. **A number from `need`** is the letters, plus the rate times the minutes left, less what would be on the
-    stone, and is never below 0. It goes by any heat and time that you gave, and otherwise by the real
-    ones. If you gave neither, and that word is last brushed in that minute, the reckoning's `needed` is
-    the same number. A question about a word of the verse always gets a number if you give or know the
-    heat, and give a time that's still to come, or give none and know or can hear hers. Just when else it
-    gets one is only tested.
-15. **Once a stone has been shown dry,** no answer depends on what was brushed on it before. No water is
-    counted on a stone that you see blank.
-16. **The guess that `need` suggests** keeps your stone and all that you gave, and adds just what it says
-    you lack. Asked in the same minute, it gets a number. Wording it and reading it back are only tested.
-
-### Where the proofs stop
-They go as far as the text that a circle has ready to send to each player. They don't cover how a view, an
-answer, a reckoning or a standing is put into words. Nor do they rule out a crash, except in playing a move
-(`Game.play`) and in the winning play of rule 5. They say nothing of timing, or of what players
-signal by how much they spend, or by coming and going. The secrets come from a fast generator with a
-64-bit seed for each circle, which isn't made to withstand cryptanalysis, and each reckoning shows what
-it drew. A token is 60 random bits from the system. Like all else, it's sent unencrypted.
-
-These are only tested:
-- Reading a line as a move, finding the stone that it names, drawing a view as text, and the rates 1,
-  2 and 4. src/referee.tests checks every screen of whole verses against a plain model. The drawing
-  hides the blanks at a hint's ends, though the bucket tells how many letters it had.
-- Reading a `need`, finding the stone that it names, wording its answer, and what it's told between
-  verses. src/referee.tests checks the answers in a verse against a plain model.
-- That the other replies, and the news of who comes and goes, hold no secret.
-- That the move which ends a verse is played as it was read, and sends nothing but its last
-  minutes and the ending.
-- Drawing the reckoning, and putting it after the verdict. src/referee.tests checks those too.
-- When `start afternoon` is accepted, drawing the standing, where it's shown, and that no verse comes
-  twice in an afternoon. src/place.tests checks those against a plain model.
-- That a verse is dealt to just those who are there, and that a circle's two seeds are drawn
-  separately. The one in seven is counted by a test, over every deal for two at each stage.
-- When a seat is kept or given up, and the order of turns after someone comes back. src/place.tests
-  checks those, the turn's time and which ending is shown against a plain model.
-- That once nobody is left connected, the verse, its seats, any ending and any afternoon are dropped.
-- Which names are one place, and the advice for a refused `join` or `rejoin`.
-- Making a token, telling it to just its owner, and finding its place.
-- That a line is taken as coming from the player who typed it, and that text reaches the right connection.
-- Shadows, joining, many players acting at once, and that the rest of the server doesn't panic.
-
-These are checked as it runs: that a deal has two to four players, dry stones and a minute for each
-word, and that a hint holds only printable ASCII.
+The rest is only tested. That includes reading a line and finding the stone that it names, the rates 1, 2
+and 4, all wording and drawing, and getting text to the right connection. It includes joining, making a
+token and finding its place, when a seat is kept, checking the turn limit on time, shadows, and exactly when
+`need` makes you guess. It's also only tested that the move which ends a verse is played as it was typed, and
+that the other replies and news hold no secret. A crash is ruled out only in the rules for making a move.
 
 ## The code
-src/game.stet has the rules, src/view.stet what a player may know, src/need.stet the sum that's done for
-them, and src/reckoning.stet what all may know once she has passed. src/screen.stet draws those.
-src/circle.stet runs one group's games, src/afternoon.stet keeps their score, and src/place.stet keeps
-its seats and times its turns. src/park.stet holds the places and watches the clock, and src/talk.stet
-handles a connection. src/secrecy.stet and src/circle_proofs.stet prove that secrets are kept, by
-comparing two games. The verses are in src/verses.stet. NOTES.md has the smaller rules.
+| Where | What it has |
+|-|-|
+| src/game.stet | The rules of a verse. src/view.stet has what a player may know, src/need.stet the sum that's done for them, and src/reckoning.stet what all may know in the end. |
+| src/round.stet | Dealing a verse from src/verses.stet, and its ending. src/afternoon.stet keeps the score. |
+| src/circle.stet, src/circle/ | The friends at one place, and what comes of their lines. What they've yet to be sent is in src/outbox.stet. |
+| src/screen.stet, src/screen/ | The wording of all that players are told. src/command.stet reads what they type. |
+| src/place.stet | Tokens, kept seats and the turn's time. src/park.stet holds the places, and src/talk.stet handles a connection. |
+| src/secrecy.stet, src/circle/secrecy.stet | The proofs that secrets are kept, which compare two games. |
+| src/scenes/ | Tests of the whole server, by subject. |
+| src/referee.tests, src/place.tests | Plain models that check whole verses, and seats, turns and afternoons. |
+| test/ | run.stet plays the built server on real sockets, and reading.stet reads screens for the tests. |
+
+NOTES.md has the rules that must always hold, and the smaller ones. To check a change, run
+`stet prove --thorough` and then `stet test --thorough --scripts`.

@@ -23,10 +23,12 @@ pub fn Game.need(self, asker: Player, stone: Size, what_if: WhatIf) -> Answer {
     == (stone < @stones.size and what_if.arrival is some(time) and time <= @minute)
   claim if result is :too_early(clock) { clock == @minute }
 
+  // A number is the true sum.
   claim if comes_as_announced(self) and result is :needs(word, drops) {
     word == @stones[stone].word and is_true_sum(self, asker, stone, what_if, drops)
   }
 
+  // It's only withheld from someone who lacks a secret, and they're told what to guess.
   claim if result is :withheld(untold, about, guess) {
     lacks_a_secret(self, asker, stone, what_if)
       and about == stone
