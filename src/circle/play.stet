@@ -59,7 +59,6 @@ fn Circle.play(edit self, player: Player, choose_move: fn(View) -> Move?) {
 
   // These steps keep the proof quick.
   spec shown = self
-  prove if @round is not none { each_sees_own_frame(old self, self) }
 
   @watch_if_dry()
   prove @round is none or identical(self, shown)
